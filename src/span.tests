@@ -1,0 +1,54 @@
+import vectors { vec3 }
+import ./geometry { x_axis, y_axis, z_axis }
+import ./samples { GridPoint, is_near }
+
+fn units(vectors: [Vector]) -> List<Vector> { vectors.filter_map(vector => vector.normalize()) }
+
+// The rank by exact arithmetic: the size of the largest minor that isn't zero.
+fn exact_rank(points: [GridPoint]) -> Int {
+  var rank = 0
+  for a in points {
+    if (a.x, a.y, a.z) != (0, 0, 0) { rank = max(rank, 1) }
+    for b in points {
+      (x, y, z) = (a.y * b.z - a.z * b.y, a.z * b.x - a.x * b.z, a.x * b.y - a.y * b.x)
+      if (x, y, z) != (0, 0, 0) { rank = max(rank, 2) }
+      if points.any(c => x * c.x + y * c.y + z * c.z != 0) { rank = 3 }
+    }
+  }
+
+  rank
+}
+
+test "the dead axes are just those that exact arithmetic finds" (points: List<GridPoint>) {
+  axes = units(points.map(point => point.vector()))
+  span = Span.of(axes)
+  expect span.dead_axes.size == 3 - exact_rank(points)
+  for dead in span.dead_axes { expect axes.all(axis => axis.dot(dead).abs() < 1e-9) }
+}
+
+test "the shares add up to all of the total that isn't about a dead axis" (
+  points: List<GridPoint>,
+  total: GridPoint,
+) {
+  axes = units(points.map(point => point.vector()))
+  span = Span.of(axes)
+  var made = zero
+  for axis in axes { made += axis * span.share(axis, total.vector()) }
+  for dead in span.dead_axes { made += dead * dead.dot(total.vector()) }
+  expect is_near(made, total.vector(), 1e-8)
+}
+
+test "axes in one plane are noticed even when they were rounded" {
+  rounded = [
+    vec3(0.707, -0.707, 0.0),
+    vec3(0.408, 0.408, -0.816),
+    vec3(0.802, -0.267, -0.535),
+    vec3(-0.152, 0.771, -0.618),
+  ]
+  [dead] = Span.of(units(rounded)).dead_axes else panic("one axis is dead")
+  expect dead.cross(vec3(1.0, 1.0, 1.0)).length() < 0.01
+}
+
+test "a wheel that leans a degree out of the plane is enough" {
+  expect Span.of(units([x_axis, y_axis, x_axis + z_axis * 0.0175])).dead_axes.is_empty()
+}
