@@ -1,0 +1,58 @@
+// One reaction wheel, and the only code that can command it.
+import ./geometry { Vector }
+
+pub type Positive = F64 where 1e-12 <= it <= 1e12
+
+// `axis` is a unit vector in the body frame. Torque is in N·m, and momentum in N·m·s.
+pub data WheelDesign {
+  name: Text,
+  axis: Vector,
+  max_torque: Positive,
+  max_momentum: Positive,
+  initial_momentum: F64 = 0.0,
+} where -max_momentum <= initial_momentum <= max_momentum
+
+// `torque` is the latest command, which speeds the wheel up and turns the craft the other way.
+pub type Wheel {
+  pub readonly design: WheelDesign,
+  pub readonly has_failed: Bool,
+  pub readonly torque: F64,
+  pub readonly momentum: F64,
+}
+  claim if @has_failed { @torque == 0.0 and @momentum == 0.0 }
+  claim -@design.max_torque <= @torque <= @design.max_torque
+  claim -@design.max_momentum <= @momentum <= @design.max_momentum
+
+// A wheel that has failed has also stopped.
+pub fn Wheel.new(design: WheelDesign, has_failed: Bool) -> Wheel {
+  Wheel {
+    design,
+    has_failed,
+    torque: 0.0,
+    momentum: if has_failed { 0.0 } else { design.initial_momentum },
+  }
+}
+
+// How much of its momentum the wheel is using, from 0 to 1.
+pub fn Wheel.fullness(self) -> F64 { @momentum.abs() / @design.max_momentum }
+
+// Returns the least and the greatest torque that the wheel can keep up for this long.
+pub fn Wheel.torque_range(self, seconds: Positive) -> (F64, F64) {
+  (max_torque, max_momentum) = (@design.max_torque, @design.max_momentum)
+  (
+    ((-max_momentum - @momentum) / seconds).clamp(-max_torque, 0.0),
+    ((max_momentum - @momentum) / seconds).clamp(0.0, max_torque),
+  )
+}
+
+// Applies as much of the torque as the wheel's limits allow.
+pub fn Wheel.command(edit self, torque: F64, seconds: Positive) {
+  proved require not @has_failed
+  require torque.is_finite()
+
+  (low, high) = @torque_range(seconds)
+  @torque = torque.clamp(low, high)
+
+  // This clamp only takes up rounding.
+  @momentum = (@momentum + @torque * seconds).clamp(-@design.max_momentum, @design.max_momentum)
+}

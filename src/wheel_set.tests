@@ -1,0 +1,67 @@
+import vectors { vec3 }
+import ./geometry { x_axis, y_axis }
+import ./samples { GridPoint, four_wheels, is_near, three_wheels }
+
+// Drives the wheels for a second, and returns the torque that they made.
+fn WheelSet.made(edit self, torque: Vector) -> Vector {
+  before = @stored()
+  @drive(torque, 1.0)
+  @stored() - before
+}
+
+test "a small torque is made exactly, whichever one of four wheels has failed" (torque: GridPoint) {
+  for failed in [none, some(0), some(1), some(2), some(3)] {
+    var set = WheelSet.new(four_wheels(), failed)
+    expect set.span.dead_axes.is_empty()
+    expect is_near(set.made(torque.vector() * 0.001), torque.vector() * 0.001, 1e-15)
+  }
+}
+
+test "the others take over from a wheel that's at its greatest torque" {
+  var set = WheelSet.new(four_wheels(), none)
+  expect is_near(set.made(x_axis * 0.015), x_axis * 0.015, 1e-15)
+  expect set.wheels[0].torque.is_near(0.01, 1e-15)
+}
+
+test "the others take over from a wheel that's full" {
+  var designs = four_wheels()
+  designs[0].initial_momentum = 0.2
+  var set = WheelSet.new(designs, none)
+  expect is_near(set.made(x_axis * 0.004), x_axis * 0.004, 1e-15)
+  expect set.wheels[0].torque == 0.0
+}
+
+test "two wheels make the part of a torque that they can" {
+  var set = WheelSet.new(three_wheels(), 2)
+  expect set.span.dead_axes.size == 1
+  expect is_near(set.made(vec3(0.001, 0.002, 0.003)), x_axis * 0.001 + y_axis * 0.002, 1e-15)
+}
+
+test "wheels that spin against each other slow down, without turning the craft" {
+  var designs = four_wheels()
+  for edit design in designs[..3] { design.initial_momentum = 0.1 }
+  designs[3].initial_momentum = -0.1 * F64(3.0).sqrt()
+  var set = WheelSet.new(designs, none)
+  for _ in 0..600 { expect is_near(set.made(zero), zero, 1e-15) }
+  expect set.wheels.all(wheel => wheel.fullness() < 0.001)
+}
+
+type FailedWheel = Int where 0 <= it <= 3
+
+test "whatever is asked, the limits hold and a failed wheel stays still" (
+  torques: List<GridPoint>,
+  failed: FailedWheel,
+) {
+  var designs = four_wheels()
+  for edit design in designs { design.initial_momentum = 0.15 }
+  var set = WheelSet.new(designs, failed)
+  for torque in torques {
+    before = set.wheels
+    set.drive(torque.vector() * 0.01, 10.0)
+    expect set.wheels[failed].torque == 0.0 and set.wheels[failed].momentum == 0.0
+    for index, wheel in set.wheels {
+      expect wheel.torque.abs() <= 0.01 and wheel.momentum.abs() <= 0.2
+      expect wheel.momentum.is_near(before[index].momentum + wheel.torque * 10.0, 1e-15)
+    }
+  }
+}
