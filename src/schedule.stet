@@ -1,0 +1,36 @@
+// Cuts the day into stretches in which no exposure begins or ends.
+import ./exposure { Target }
+
+// `exposing` has the positions of the targets that are being exposed, and `aim` is the position of
+// the one that the camera should point at.
+pub data Stretch { end: Duration, exposing: List<Size>, aim: Size }
+
+// Returns the stretch that begins now, or none once every exposure is over. The camera goes to the
+// unfinished target that starts first, and in a tie, to the one that's listed first.
+pub fn stretch_from(targets: [Target], now: Duration) -> Stretch? {
+  claim (result is none) == targets.all(target => target.end <= now)
+  claim if result is some(stretch) { now < stretch.end and stretch.aim < targets.size }
+  claim if result is some(stretch) {
+    every index, target in targets {
+      if stretch.exposing.has(index) {
+        target.start <= now and stretch.end <= target.end
+      } else {
+        target.end <= now or stretch.end <= target.start
+      }
+    }
+  }
+
+  var aim: Size? = none, end = Duration.from_seconds(Int.max_value()), exposing = List<Size>()
+  for index, target in targets {
+    if target.end <= now { continue }
+    if aim is not some(earlier) or target.start < targets[earlier].start { aim = index }
+    if target.start <= now {
+      exposing.push(index)
+      end = min(end, target.end)
+    } else {
+      end = min(end, target.start)
+    }
+  }
+
+  Stretch { end, exposing, aim: try aim }
+}
