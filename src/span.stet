@@ -1,10 +1,16 @@
 // Which ways a set of wheel axes can turn the craft.
+import math
 import extra/space { Mat3 }
 import ./geometry { Matrix, Vector, outer_square, principal_axes, zero }
 
 // A direction is dead if the root sum of squares of the axes' parts along it is under this. That's
 // about a tenth of a degree, so axes in one plane still count as such when typed to three decimals.
 const least_leverage = 0.002
+
+// Whether wheels on these axes can turn the craft about this direction. All are unit vectors.
+pub fn has_leverage(axes: [Vector], direction: Vector) -> Bool {
+  math.sum_of(axes, axis => axis.dot(direction).powi(2)).sqrt() >= least_leverage
+}
 
 // `dead_axes` are perpendicular unit vectors about which the wheels can't turn the craft.
 pub type Span { pub readonly dead_axes: List<Vector>, pseudo_inverse: Matrix }
@@ -16,7 +22,7 @@ pub fn Span.of(axes: [Vector]) -> Span {
 
   var dead_axes = List<Vector>()
   for principal in principal_axes(gram) {
-    if principal.value < least_leverage * least_leverage {
+    if not has_leverage(axes, principal.axis) {
       dead_axes.push(principal.axis)
     } else {
       pseudo_inverse += outer_square(principal.axis) / principal.value

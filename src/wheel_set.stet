@@ -13,6 +13,10 @@ pub fn WheelSet.new(designs: [WheelDesign], failed: Int?) -> WheelSet {
   WheelSet { wheels, span: Span.of(axes) }
 }
 
+pub fn WheelSet.working(self) -> List<WheelDesign> {
+  @wheels.filter(wheel => not wheel.has_failed).map(wheel => wheel.design)
+}
+
 // The wheels' total momentum, in the body frame.
 pub fn WheelSet.stored(self) -> Vector {
   var total = zero
