@@ -1,6 +1,12 @@
 // Generated values that several modules' tests use.
 import vectors { vec3 }
-import ./geometry { Vector, x_axis, y_axis, z_axis }
+import extra/space { Mat3, Quat }
+import ./body { Inertia }
+import ./control { Tuning }
+import ./environment { Environment, Field, FieldSample }
+import ./exposure { Target }
+import ./geometry { Vector, x_axis, y_axis, z_axis, zero }
+import ./mission { Mission }
 import ./wheel { WheelDesign }
 
 pub type Small = Int where -3 <= it <= 3
@@ -27,3 +33,21 @@ pub fn three_wheels() -> List<WheelDesign> {
 }
 
 pub fn four_wheels() -> List<WheelDesign> { three_wheels() + [wheel_on("S", vec3(1.0, 1.0, 1.0))] }
+
+// A craft at rest with four wheels, whose camera looks along z. Nothing disturbs it.
+pub fn quiet_mission(targets: [Target]) -> Mission {
+  field = Field { samples: [FieldSample { time: 0s, tesla: y_axis * 3e-5 }], repeats: false }
+  Mission {
+    inertia: Inertia.new(Mat3.from_scale(vec3(2.0, 2.5, 1.5))) catch _ {
+      panic("it's a real body")
+    },
+    camera: z_axis,
+    wheels: four_wheels(),
+    tuning: Tuning { bandwidth: 0.5 },
+    initial_attitude: Quat.identity(),
+    initial_rate: zero,
+    environment: Environment { field, disturbances: [] },
+    max_step: 100ms,
+    targets: copy targets,
+  }
+}

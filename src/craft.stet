@@ -1,0 +1,104 @@
+// The craft in flight: its controller, wheels and body, taken forward a step at a time.
+import math
+import extra/space { angle_between }
+import ./body { Motion, Step }
+import ./control { Controller }
+import ./envelope { Envelope }
+import ./geometry { Vector, zero }
+import ./mission { Mission }
+import ./wheel_set { WheelSet }
+
+pub type Craft {
+  mission: read Mission,
+  controller: Controller,
+  steady_step: Duration?,
+  pub readonly time: Duration,
+  pub readonly motion: Motion,
+  pub readonly wheel_set: WheelSet,
+}
+
+pub fn Craft.new(mission: Mission, failed: Int?) -> Craft {
+  wheel_set = WheelSet.new(mission.wheels, failed)
+  controller = Controller {
+    tuning: mission.tuning,
+    inertia: mission.inertia,
+    camera: mission.camera,
+    envelope: Envelope.of(wheel_set),
+  }
+
+  motion =
+    Motion.new(mission.inertia, mission.initial_attitude, mission.initial_rate, wheel_set.stored())
+  Craft { mission, controller, steady_step: steady_step(mission), time: 0s, motion, wheel_set }
+}
+
+// In the body frame.
+pub fn Craft.rate(self) -> Vector { @motion.rate(@mission.inertia, @wheel_set.stored()) }
+
+// No turn, wobble or oscillation may get further than this in one step, in radians.
+const most_phase = 0.2
+
+// If the motion needs a shorter step than this, it's too fast to follow.
+const least_step = 1ms
+
+// Returns a step for motion at up to this many radians a second, or none if that's too fast.
+fn step_for(frequency: F64, longest: Duration) -> Duration? {
+  seconds = most_phase / frequency
+  if seconds >= longest.float_seconds() { return longest }
+  step = try Duration.from_float_seconds(seconds)
+  if step >= least_step { step } else { none }
+}
+
+// The longest step that suits the controller, the disturbances and the greatest acceleration.
+fn steady_step(mission: Mission) -> Duration? {
+  disturbances = mission.environment.disturbances
+  torque = math.sum_of(mission.wheels, wheel => wheel.max_torque)
+    + math.sum_of(disturbances, disturbance => disturbance.torque.length())
+  var frequency = max(2.0 * mission.tuning.bandwidth, (torque / mission.inertia.least).sqrt())
+  for disturbance in disturbances {
+    wave = disturbance.wave else continue
+    frequency = max(frequency, math.tau / wave.period.float_seconds())
+  }
+
+  step_for(frequency, mission.max_step)
+}
+
+// Returns how long the next step may be, or none if the craft moves too fast to follow.
+pub fn Craft.longest_step(self) -> Duration? {
+  // The body can't spin or wobble faster than it would with all this momentum on its lightest axis.
+  momentum = @motion.momentum.length() + @wheel_set.stored().length()
+  step_for(momentum / @mission.inertia.least, try @steady_step)
+}
+
+// Flies until this time, steering the camera toward a direction in the inertial frame.
+pub fn Craft.advance(edit self, to: Duration, aim: Vector) {
+  require to > @time
+
+  torque = @controller.torque(@motion.to_body(aim), @rate(), @motion.to_body(@motion.momentum))
+  stored_before = @wheel_set.stored()
+  @wheel_set.drive(-torque, (to - @time).float_seconds())
+  step = Step { from: @time, to, stored_before, stored_after: @wheel_set.stored(), dipole: zero }
+  @motion = @motion.after(step, @mission.inertia, @mission.environment)
+  @time = to
+}
+
+// Where the camera points in the inertial frame, and how fast it's sweeping across the sky.
+pub data View { time: Duration, direction: Vector, speed: F64 }
+
+pub fn Craft.view(self) -> View {
+  View {
+    time: @time,
+    direction: @motion.attitude.rotate(@mission.camera),
+    speed: @rate().cross(@mission.camera).length(),
+  }
+}
+
+pub fn View.error(self, target: Vector) -> F64 { angle_between(@direction, target) }
+
+// Returns the greatest error at any moment of a step, and not just at its ends. The camera has to
+// get from the first error out to the greatest and back to the last, within the path that it
+// travels. Its velocity changes almost linearly during a step, so it's fastest at one end.
+pub fn View.worst_error_until(self, later: View, target: Vector) -> F64 {
+  (first, last) = (@error(target), later.error(target))
+  path = max(@speed, later.speed) * (later.time - @time).float_seconds()
+  min(max(max(first, last), (first + last + path) / 2.0), math.pi)
+}

@@ -1,0 +1,58 @@
+import ./environment { Disturbance, Wave }
+import ./geometry { x_axis, y_axis, z_axis }
+import ./samples { GridPoint, is_near, quiet_mission }
+
+fn Craft.steer(edit self, aim: Vector, until: Duration) {
+  while @time < until {
+    @advance(min(@time + (@longest_step() else panic("it's slow")), until), aim)
+  }
+}
+
+type FailedWheel = Int where 0 <= it <= 3
+
+test "the camera settles on any target, with any one wheel failed, and keeps its momentum" (
+  aim: GridPoint,
+  stored: GridPoint,
+  failed: FailedWheel?,
+) {
+  direction = aim.vector().normalize() else return
+  var mission = quiet_mission([])
+  for index, level in [stored.x, stored.y, stored.z] {
+    mission.wheels[index].initial_momentum = F64(level) * 0.01
+  }
+
+  var craft = Craft.new(mission, failed)
+  momentum = craft.motion.momentum
+  craft.steer(direction, until: 200s)
+  expect craft.view().error(direction) < 1e-6
+  expect is_near(craft.motion.attitude.rotate(craft.wheel_set.stored()), momentum, 1e-6)
+}
+
+test "a steady torque holds the camera off by the torque over the stiffness" {
+  var mission = quiet_mission([])
+  mission.environment.disturbances = [Disturbance { torque: x_axis * 1e-4, frame: :body }]
+  var craft = Craft.new(mission, none)
+  craft.steer(z_axis, until: 100s)
+  expect craft.view().error(z_axis).is_near(1e-4 / (2.0 * 0.5 * 0.5), 1e-9)
+  expect is_near(craft.wheel_set.stored(), x_axis * 0.01, 1e-9)
+}
+
+test "an error that peaks between two steps is seen" {
+  // The camera leaves at 0.1 rad/s and comes back a second later, so it strays 0.025 rad.
+  leaving = View { time: 0s, direction: z_axis, speed: 0.1 }
+  expect leaving.worst_error_until(View { ..leaving, time: 1s }, z_axis) >= 0.025
+}
+
+test "the step shortens for a fast controller, disturbance or spin" {
+  var mission = quiet_mission([])
+  expect Craft.new(mission, none).longest_step() == 100ms
+  mission.tuning.bandwidth = 2.0
+  expect Craft.new(mission, none).longest_step() == 50ms
+  wave = Wave { period: 314.16ms, phase: 0.0 }
+  mission.environment.disturbances = [Disturbance { torque: y_axis * 1e-4, frame: :body, wave }]
+  expect Craft.new(mission, none).longest_step() == 10ms
+  mission.initial_rate = z_axis * 100.0
+  expect Craft.new(mission, none).longest_step() == 2ms
+  mission.initial_rate = z_axis * 201.0
+  expect Craft.new(mission, none).longest_step() is none
+}

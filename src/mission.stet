@@ -1,0 +1,20 @@
+// All that the engineers supply, in SI units.
+import ./body { Inertia }
+import ./control { Tuning }
+import ./environment { Environment }
+import ./exposure { Target }
+import ./geometry { Rotation, Vector }
+import ./wheel { WheelDesign }
+
+// `camera` is a unit vector, and it and `initial_rate` are in the body frame.
+pub data Mission {
+  inertia: Inertia,
+  camera: Vector,
+  wheels: List<WheelDesign>,
+  tuning: Tuning,
+  initial_attitude: Rotation,
+  initial_rate: Vector,
+  environment: Environment,
+  max_step: Duration,
+  targets: List<Target>,
+}
