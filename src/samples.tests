@@ -51,3 +51,8 @@ pub fn quiet_mission(targets: [Target]) -> Mission {
     targets: copy targets,
   }
 }
+
+// A target whose tolerance is a tenth of a degree.
+pub fn target_at(start: Duration, end: Duration, direction: Vector) -> Target {
+  Target { name: "T", start, end, direction, tolerance: F64(0.1).to_radians() }
+}

@@ -1,0 +1,55 @@
+// One run through the day's targets, with all wheels working or with one failed.
+import ./craft { Craft }
+import ./exposure { Exposure, Reading }
+import ./geometry { Vector }
+import ./mission { Mission }
+import ./schedule { Stretch, stretch_from }
+
+pub data Flight {
+  failed: Int?,               // The position of the wheel that has failed.
+  dead_axes: List<Vector>,    // The body axes that the wheels can't turn the craft about.
+  exposures: List<Exposure>,  // One for each target, in the mission's order.
+  peak_fullness: List<F64>,   // One for each wheel.
+  final_stored: F64,          // The size of the wheels' total momentum at the end.
+  stopped_at: Duration?,      // When the craft became too fast to follow, if it did.
+}
+
+pub fn fly(mission: Mission, failed: Int?) -> Flight {
+  claim result.failed == failed
+
+  // Each target has exactly one exposure, which gives its verdict.
+  claim result.exposures.size == mission.targets.size
+  claim every index, target in mission.targets { identical(result.exposures[index].target, target) }
+
+  var craft = Craft.new(mission, failed)
+  var exposures = mission.targets.map(target => Exposure.new(target))
+  var peak_fullness = craft.wheel_set.wheels.map(wheel => wheel.fullness())
+  var stopped_at: Duration? = none
+  while stopped_at is none and stretch_from(mission.targets, craft.time) is some(stretch) {
+    while craft.time < stretch.end {
+      step = craft.longest_step() else {
+        stopped_at = craft.time
+        break
+      }
+
+      fly_step(edit craft, edit exposures, stretch, to: min(craft.time + step, stretch.end))
+      for index, wheel in craft.wheel_set.wheels {
+        peak_fullness[index] = max(peak_fullness[index], wheel.fullness())
+      }
+    }
+  }
+
+  dead_axes = craft.wheel_set.span.dead_axes
+  final_stored = craft.wheel_set.stored().length()
+  Flight { failed, dead_axes, exposures, peak_fullness, final_stored, stopped_at }
+}
+
+fn fly_step(edit craft: Craft, edit exposures: List<Exposure>, stretch: Stretch, to: Duration) {
+  before = craft.view()
+  craft.advance(to, aim: exposures[stretch.aim].target.direction)
+  after = craft.view()
+  for index in stretch.exposing {
+    error = before.worst_error_until(after, exposures[index].target.direction)
+    exposures[index].record(Reading { from: before.time, to: after.time, error })
+  }
+}

@@ -1,0 +1,84 @@
+import math { tau }
+import ./environment { Disturbance, Wave }
+import ./exposure { Verdict }
+import ./geometry { x_axis, y_axis, z_axis }
+import ./samples { GridPoint, is_near, quiet_mission, target_at, three_wheels }
+
+fn Flight.verdicts(self) -> List<Verdict> { @exposures.map(exposure => exposure.verdict()) }
+
+test "a target is captured if there's time to turn to it, whatever order it's listed in" {
+  mission = quiet_mission([
+    target_at(200s, 210s, -x_axis),
+    target_at(80s, 90.05s, x_axis),
+    target_at(95s, 100s, y_axis),
+  ])
+  expect fly(mission, none).verdicts() == [:captured, :captured, :late]
+}
+
+test "overlapping targets are each judged by where the camera really points" {
+  mission = quiet_mission([
+    target_at(0s, 10s, z_axis),
+    target_at(2s, 3s, z_axis),
+    target_at(5s, 200s, x_axis),
+  ])
+  expect fly(mission, none).verdicts() == [:captured, :captured, :late]
+}
+
+test "a picture is lost when a wheel fills up during it" {
+  var mission = quiet_mission([target_at(0s, 190s, z_axis), target_at(190s, 230s, z_axis)])
+  mission.environment.disturbances = [Disturbance { torque: x_axis * 1e-3, frame: :body }]
+  mission.tuning.bandwidth = 1.0
+  expect fly(mission, none).verdicts() == [:captured, :captured]
+
+  // Without the skewed wheel, X is full after 0.2 N·m·s / 0.001 N·m = 200 s.
+  flight = fly(mission, 3)
+  expect flight.verdicts() is [:captured, :drifted(time)] and 200s < time < 203s
+  expect flight.peak_fullness[0].is_near(1.0, 1e-12) and flight.peak_fullness[3] == 0.0
+}
+
+test "a craft with a dead axis says which, and is still flown" {
+  var mission = quiet_mission([target_at(100s, 110s, x_axis)])
+  mission.wheels = three_wheels()
+  expect fly(mission, none).dead_axes.is_empty()
+  expect fly(mission, 1).dead_axes == [y_axis] and fly(mission, 1).verdicts() == [:late]
+  expect fly(mission, 2).dead_axes == [z_axis] and fly(mission, 2).verdicts() == [:captured]
+}
+
+test "a craft that spins up too far to follow stops, and its targets still get verdicts" {
+  var mission = quiet_mission([target_at(0s, 1s, z_axis), target_at(100s, 101s, z_axis)])
+  mission.environment.disturbances = [Disturbance { torque: z_axis * 100.0, frame: :body }]
+  flight = fly(mission, none)
+  expect flight.stopped_at is some(time) and 2.9s < time < 3.1s
+  expect flight.verdicts() == [:captured, :not_flown]
+}
+
+// With no wheels, a torque of T cos(ωt) swings the craft out to 2T / Iω² and back.
+type PeriodMs = Int where 40 <= it <= 5000
+
+test "the worst error is never under the true peak, wherever the steps fall" (period_ms: PeriodMs) {
+  wave = Wave { period: 1ms * period_ms, phase: tau / 4.0 }
+  var mission = quiet_mission([target_at(0s, wave.period, z_axis)])
+  mission.wheels = []
+  mission.environment.disturbances = [Disturbance { torque: x_axis * 0.01, frame: :body, wave }]
+  peak = 2.0 * 0.01 / (2.0 * (tau / wave.period.float_seconds()).powi(2))
+  expect peak <= fly(mission, none).exposures[0].worst_error <= peak * 1.02
+}
+
+type Tenths = Int where 0 <= it <= 600
+data Shot { start: Tenths, length: Tenths, toward: GridPoint }
+
+test "every target is watched from its start to its end, however they're timed" (
+  shots: List<Shot>,
+) {
+  targets = shots.filter_map(shot => {
+    start = 101ms * shot.start
+    target_at(start, start + 7ms * shot.length + 1us, try shot.toward.vector().normalize())
+  })
+
+  flight = fly(quiet_mission(targets), none)
+  expect flight.exposures.map(exposure => exposure.target) == targets
+  for exposure in flight.exposures {
+    expect exposure.watched_until == exposure.target.end
+    expect (exposure.verdict() is :captured) == (exposure.worst_error <= exposure.target.tolerance)
+  }
+}
