@@ -15,6 +15,7 @@ pub type Craft {
   pub readonly time: Duration,
   pub readonly motion: Motion,
   pub readonly wheel_set: WheelSet,
+  pub readonly dipole: Vector = zero,  // What the coils made during the latest step.
 }
 
 pub fn Craft.new(mission: Mission, failed: Int?) -> Craft {
@@ -48,12 +49,14 @@ fn step_for(frequency: F64, longest: Duration) -> Duration? {
   if step >= least_step { step } else { none }
 }
 
-// The longest step that suits the controller, the disturbances and the greatest acceleration.
+// The longest step that suits the controller, the coils, the disturbances and the greatest
+// acceleration.
 fn steady_step(mission: Mission) -> Duration? {
   disturbances = mission.environment.disturbances
   torque = math.sum_of(mission.wheels, wheel => wheel.max_torque)
     + math.sum_of(disturbances, disturbance => disturbance.torque.length())
   var frequency = max(2.0 * mission.tuning.bandwidth, (torque / mission.inertia.least).sqrt())
+  frequency = max(frequency, 1.0 / mission.coils.unload_time.float_seconds())
   for disturbance in disturbances {
     wave = disturbance.wave else continue
     frequency = max(frequency, math.tau / wave.period.float_seconds())
@@ -70,13 +73,19 @@ pub fn Craft.longest_step(self) -> Duration? {
 }
 
 // Flies until this time, steering the camera toward a direction in the inertial frame.
-pub fn Craft.advance(edit self, to: Duration, aim: Vector) {
+pub fn Craft.advance(edit self, to: Duration, aim: Vector, may_use_coils: Bool) {
   require to > @time
+  claim may_use_coils or @dipole == zero
 
-  torque = @controller.torque(@motion.to_body(aim), @rate(), @motion.to_body(@motion.momentum))
+  momentum = @motion.to_body(@motion.momentum)
+  field = @motion.to_body(@mission.environment.field.at(@time))
+  @dipole = if may_use_coils { @mission.coils.dipole(momentum, field) } else { zero }
+
+  // The wheels cancel the coils' torque, which is how they slow down while the craft holds still.
+  torque = @controller.torque(@motion.to_body(aim), @rate(), momentum) - @dipole.cross(field)
   stored_before = @wheel_set.stored()
   @wheel_set.drive(-torque, (to - @time).float_seconds())
-  step = Step { from: @time, to, stored_before, stored_after: @wheel_set.stored(), dipole: zero }
+  step = Step { from: @time, to, stored_before, stored_after: @wheel_set.stored(), dipole: @dipole }
   @motion = @motion.after(step, @mission.inertia, @mission.environment)
   @time = to
 }

@@ -4,7 +4,11 @@ import ./samples { GridPoint, is_near, quiet_mission }
 
 fn Craft.steer(edit self, aim: Vector, until: Duration) {
   while @time < until {
-    @advance(min(@time + (@longest_step() else panic("it's slow")), until), aim)
+    @advance(
+      min(@time + (@longest_step() else panic("it's slow")), until),
+      aim,
+      may_use_coils: true,
+    )
   }
 }
 

@@ -46,7 +46,11 @@ pub fn fly(mission: Mission, failed: Int?) -> Flight {
 
 fn fly_step(edit craft: Craft, edit exposures: List<Exposure>, stretch: Stretch, to: Duration) {
   before = craft.view()
-  craft.advance(to, aim: exposures[stretch.aim].target.direction)
+  craft.advance(
+    to,
+    aim: exposures[stretch.aim].target.direction,
+    may_use_coils: stretch.exposing.is_empty(),
+  )
   after = craft.view()
   for index in stretch.exposing {
     error = before.worst_error_until(after, exposures[index].target.direction)

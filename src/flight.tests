@@ -1,4 +1,5 @@
 import math { tau }
+import vectors { vec3 }
 import ./environment { Disturbance, Wave }
 import ./exposure { Verdict }
 import ./geometry { x_axis, y_axis, z_axis }
@@ -34,6 +35,18 @@ test "a picture is lost when a wheel fills up during it" {
   flight = fly(mission, 3)
   expect flight.verdicts() is [:captured, :drifted(time)] and 200s < time < 203s
   expect flight.peak_fullness[0].is_near(1.0, 1e-12) and flight.peak_fullness[3] == 0.0
+}
+
+test "the coils slow the wheels between targets, and not during one" {
+  var mission = quiet_mission([target_at(100s, 101s, z_axis)])
+  mission.wheels[0].initial_momentum = 0.1
+  mission.coils.max_dipole = vec3(50.0, 50.0, 50.0)
+  waiting = fly(mission, none)
+  expect waiting.final_stored.is_near(0.1 * F64(-1.0).exp(), 1e-4)
+  expect waiting.exposures[0].worst_error < 1e-9
+
+  mission.targets = [target_at(0s, 50s, z_axis), target_at(50s, 101s, z_axis)]
+  expect fly(mission, none).final_stored.is_near(0.1, 1e-12)
 }
 
 test "a craft with a dead axis says which, and is still flown" {

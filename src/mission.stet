@@ -1,5 +1,6 @@
 // All that the engineers supply, in SI units.
 import ./body { Inertia }
+import ./coils { Coils }
 import ./control { Tuning }
 import ./environment { Environment }
 import ./exposure { Target }
@@ -11,6 +12,7 @@ pub data Mission {
   inertia: Inertia,
   camera: Vector,
   wheels: List<WheelDesign>,
+  coils: Coils,
   tuning: Tuning,
   initial_attitude: Rotation,
   initial_rate: Vector,

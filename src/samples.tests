@@ -2,6 +2,7 @@
 import vectors { vec3 }
 import extra/space { Mat3, Quat }
 import ./body { Inertia }
+import ./coils { Coils }
 import ./control { Tuning }
 import ./environment { Environment, Field, FieldSample }
 import ./exposure { Target }
@@ -34,7 +35,7 @@ pub fn three_wheels() -> List<WheelDesign> {
 
 pub fn four_wheels() -> List<WheelDesign> { three_wheels() + [wheel_on("S", vec3(1.0, 1.0, 1.0))] }
 
-// A craft at rest with four wheels, whose camera looks along z. Nothing disturbs it.
+// A craft at rest with four wheels and no coils, whose camera looks along z. Nothing disturbs it.
 pub fn quiet_mission(targets: [Target]) -> Mission {
   field = Field { samples: [FieldSample { time: 0s, tesla: y_axis * 3e-5 }], repeats: false }
   Mission {
@@ -43,6 +44,7 @@ pub fn quiet_mission(targets: [Target]) -> Mission {
     },
     camera: z_axis,
     wheels: four_wheels(),
+    coils: Coils { max_dipole: zero, unload_time: 100s },
     tuning: Tuning { bandwidth: 0.5 },
     initial_attitude: Quat.identity(),
     initial_rate: zero,
