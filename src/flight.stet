@@ -57,3 +57,5 @@ fn fly_step(edit craft: Craft, edit exposures: List<Exposure>, stretch: Stretch,
     exposures[index].record(Reading { from: before.time, to: after.time, error })
   }
 }
+
+pub fn Flight.has_captured(self, target: Size) -> Bool { @exposures[target].verdict() is :captured }
