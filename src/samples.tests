@@ -58,3 +58,24 @@ pub fn quiet_mission(targets: [Target]) -> Mission {
 pub fn target_at(start: Duration, end: Duration, direction: Vector) -> Target {
   Target { name: "T", start, end, direction, tolerance: F64(0.1).to_radians() }
 }
+
+// Three wheels, a target that's straight ahead, and one that takes a turn about y.
+pub const small_file = """
+  \{
+    "inertia_kg_m2": [[2, 0, 0], [0, 2.5, 0], [0, 0, 1.5]],
+    "wheels": [
+      \{"name": "X", "axis": [2, 0, 0], "max_torque_nm": 0.01, "max_momentum_nms": 0.2},
+      \{"name": "Y", "axis": [0, 1, 0], "max_torque_nm": 0.02, "max_momentum_nms": 0.1},
+      \{"name": "Z", "axis": [0, 0, 1], "max_torque_nm": 0.01, "max_momentum_nms": 0.2}
+    ],
+    "coils": \{"max_dipole_am2": [1, 2, 3]},
+    "field": \{"samples": [
+      \{"time_s": 0, "nanotesla": [0, 30000, 0]},
+      \{"time_s": 110.5, "nanotesla": [0, 30000, 1000]}
+    ]},
+    "targets": [
+      \{"name": "Ahead", "start_s": 0, "exposure_s": 5, "direction": [0, 0, 1], "tolerance_deg": 0.1},
+      \{"name": "Abeam", "start_s": 100, "exposure_s": 10.5, "direction": [3, 0, 0], "tolerance_deg": 0.5}
+    ]
+  }
+  """

@@ -1,0 +1,81 @@
+import math { pi }
+import ./geometry { x_axis, y_axis, z_axis, zero }
+import ./samples { is_near, small_file }
+
+fn with_extra(members: Str) -> Text { small_file.replace(`"coils"`, members + `, "coils"`) }
+
+test "a file is converted to SI units and unit vectors" {
+  mission = read_mission(small_file)
+  expect mission.wheels[0]
+    == WheelDesign { name: "X", axis: x_axis, max_torque: 0.01, max_momentum: 0.2 }
+  expect mission.coils == Coils { max_dipole: vec3(1.0, 2.0, 3.0), unload_time: 300s }
+  expect is_near(mission.environment.field.at(0s), y_axis * 3e-5, 1e-18)
+  expect mission.targets[1] == Target {
+    name: "Abeam",
+    start: 100s,
+    end: 110.5s,
+    direction: x_axis,
+    tolerance: F64(0.5).to_radians(),
+  }
+
+  expect mission.camera == z_axis and mission.initial_rate == zero and mission.max_step == 100ms
+}
+
+test "the optional members are read" {
+  mission = read_mission(
+    with_extra(
+      `"camera_axis": [0, 5, 0], "initial_rate_deg_s": [180, 0, 0], `
+        + `"initial_attitude": {"w": 1, "x": 0, "y": 0, "z": 1}, `
+        + `"control": {"bandwidth_rad_s": 2, "max_slew_deg_s": 90, "max_step_s": 0.5}, `
+        + `"disturbances": [{"torque_nm": [1, 0, 0], "frame": "body", "period_s": 60, "phase_deg": 90}]`
+    )
+  )
+  expect mission.camera == y_axis and mission.initial_rate == x_axis * pi
+  expect is_near(mission.initial_attitude.rotate(x_axis), y_axis, 1e-15)
+  expect mission.tuning == Tuning { bandwidth: 2.0, max_slew_rate: pi / 2.0 }
+  expect mission.max_step == 500ms
+  expect mission.environment.disturbances
+    == [Disturbance { torque: x_axis, frame: :body, wave: Wave { period: 60s, phase: pi / 2.0 } }]
+}
+
+fn complaint(source: Str) -> Text {
+  _ = read_mission(source) catch e { return "{e.place} {e.reason}" }
+  "none"
+}
+
+fn after_replacing(right: Str, wrong: Str) -> Text { complaint(small_file.replace(right, wrong)) }
+
+test "a mistake is refused, with its place" {
+  expect after_replacing("[2, 0, 0], \"max", "[0, 0, 0], \"max") == "wheels[0].axis can't be zero"
+  expect after_replacing("0.02", "0") == "wheels[1].max_torque_nm must be from 1e-9 to 1e9"
+  expect after_replacing(`"Y"`, `"X"`) == "wheels[1].name is already taken"
+  expect after_replacing(`"Y"`, `"Y", "initial_momentum_nms": -0.11`)
+    == "wheels[1] has an initial momentum beyond its limit"
+  expect after_replacing("Abeam", "Ahead") == "targets[1].name is already taken"
+  expect after_replacing("Abeam", `A\nB`)
+    == "targets[1].name can't be blank or hold control characters"
+  expect after_replacing(`"start_s": 100`, `"start_s": -1`)
+    == "targets[1].start_s must be from 0 to 1e9"
+  expect after_replacing(`"exposure_s": 5`, `"exposure_s": 0`)
+    == "targets[0].exposure_s must be at least a microsecond"
+  expect after_replacing("[0, 2.5, 0]", "[1, 2.5, 0]") == "inertia_kg_m2 must be symmetric"
+  expect after_replacing(`"time_s": 0`, `"time_s": 1`) == "field.samples must begin at time 0"
+  expect after_replacing("110.5", "0") == "field.samples[1].time_s must be after the one before"
+  expect after_replacing("110.5", "110")
+    == "field.samples must repeat, or reach the end of the last exposure at 110.5s"
+  expect complaint(with_extra(`"initial_attitude": {"w": 0, "x": 0, "y": 0, "z": 0}`))
+    == "initial_attitude can't be zero"
+  expect complaint(
+    with_extra(`"disturbances": [{"torque_nm": [1, 0, 0], "frame": "body", "phase_deg": 9}]`)
+  ) == "disturbances[0] has a phase but no period"
+  expect complaint(with_extra(`"disturbance": []`)).starts_with("disturbance ")
+  expect complaint(small_file.cut_text(`"targets"`).0 + `"targets": []}`)
+    == "targets can't be empty"
+}
+
+test "a damaged file is read or refused, and never panics" (position: u16, new_byte: u8?) {
+  var source = copy small_file.bytes
+  index = Int(position) % source.size
+  if new_byte is some(byte) { source[index] = byte } else { source.truncate(index) }
+  _ = read_mission(source) catch Invalid(_) {}
+}
