@@ -88,7 +88,10 @@ pub data Invalid { place: Text, reason: Text }
 
 pub fn read_mission(source: [u8]) -> Mission {
   entry = json.decode_strict<MissionEntry>(source, accepts_non_finite: false) catch e {
-    fail Invalid { place: e.path, reason: "{e.reason}" }
+    fail Invalid {
+      place: if e.path.is_empty() { "the mission" } else { e.path },
+      reason: "{e.reason}",
+    }
   }
 
   check_names("wheels", entry.wheels.map(wheel => wheel.name))

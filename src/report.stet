@@ -1,0 +1,129 @@
+// Writes a study as text: a table for each flight, and then one of the pictures that survive.
+import unicode
+import ./exposure { Exposure, Verdict }
+import ./flight { Flight }
+import ./geometry { Vector }
+import ./mission { Mission }
+import ./study { Study }
+
+pub fn report(mission: Mission, study: Study) -> Text {
+  var sections: List<Text> = [flight_section(mission, study.nominal)]
+  for flight in study.failures { sections.push(flight_section(mission, flight)) }
+  if not study.failures.is_empty() { sections.push(survival_section(mission, study)) }
+  sections.join("\n")
+}
+
+fn flight_section(mission: Mission, flight: Flight) -> Text {
+  title = match flight.failed {
+    some(wheel) => "Wheel {mission.wheels[wheel].name} failed"
+    none => "All wheels working"
+  }
+
+  captured = flight.exposures.count(exposure => exposure.verdict() is :captured)
+  var text = "{title}: {captured} of {flight.exposures.size} captured\n"
+  if dead_axes_warning(flight.dead_axes) is some(warning) { text += "WARNING: {warning}\n" }
+  if flight.stopped_at is some(time) {
+    text += "WARNING: the run stopped at {seconds(time)} s, as the craft moves too fast to follow.\n"
+  }
+
+  text += exposure_table(flight.exposures)
+  text + momentum_line(mission, flight)
+}
+
+fn dead_axes_warning(dead_axes: [Vector]) -> Text? {
+  claim (result is none) == dead_axes.is_empty()
+
+  detail = match dead_axes {
+    [] => return none
+    [dead] => "They make no torque about {axis_text(dead)}."
+    [first, second] => "They make torque only about {axis_text(first.cross(second))}."
+    else => "They make no torque at all."
+  }
+
+  "the wheels can't turn the craft about all three axes. {detail}"
+}
+
+// An axis has no sign of its own, so its largest part is shown as positive.
+fn axis_text(axis: Vector) -> Text {
+  shown = axis * axis.component(axis.dominant_axis()).sign()
+  parts = [shown.x, shown.y, shown.z].map(part => "{part.round_to(3) + 0.0}")  // -0 + 0 is 0.
+  "body axis [{parts.join(", ")}]"
+}
+
+fn exposure_table(exposures: [Exposure]) -> Text {
+  var rows: List<List<Text>> = [
+    ["Target", "Start s", "End s", "Tolerance °", "Worst error °", "Verdict"],
+  ]
+  for exposure in exposures {
+    target = exposure.target
+    was_watched = exposure.watched_until == target.end
+    rows.push([
+      target.name,
+      seconds(target.start),
+      seconds(target.end),
+      degrees(target.tolerance),
+      if was_watched { degrees(exposure.worst_error) } else { "-" },
+      verdict_text(exposure.verdict()),
+    ])
+  }
+
+  unicode.format_table(rows, [:left, :right, :right, :right, :right, :left])
+}
+
+fn verdict_text(verdict: Verdict) -> Text {
+  match verdict {
+    :captured => "captured"
+    :late => "missed: off target at the start"
+    :drifted(time) => "missed: drifted off at {seconds(time)} s"
+    :not_flown => "missed: the run had stopped"
+  }
+}
+
+fn momentum_line(mission: Mission, flight: Flight) -> Text {
+  var peaks = List<Text>()
+  for index, wheel in mission.wheels {
+    if flight.failed == index { continue }
+    peaks.push("{wheel.name} {(flight.peak_fullness[index] * 100.0).to_fixed(0)}%")
+  }
+
+  if peaks.is_empty() { return "" }
+  "Peak wheel momentum: {peaks.join(", ")}. Stored at the end: {flight.final_stored.to_fixed(4)} N·m·s.\n"
+}
+
+fn survival_section(mission: Mission, study: Study) -> Text {
+  var header: List<Text> = ["Target", "All wheels"]
+  for wheel in mission.wheels { header.push("No {wheel.name}") }
+  header.push("Survives")
+
+  var rows: List<List<Text>> = [header], survivors = 0
+  for index, target in mission.targets {
+    var row: List<Text> = [target.name, mark(study.nominal, index)]
+    for flight in study.failures { row.push(mark(flight, index)) }
+    if study.survives(index) { survivors += 1 }
+    row.push(if study.survives(index) { "yes" } else { "no" })
+    rows.push(row)
+  }
+
+  var text =
+    "Pictures that survive the loss of any one wheel: {survivors} of {mission.targets.size}\n"
+  text += unicode.format_table(rows, [])
+  vital = study.failures.filter_map(flight => if flight.dead_axes.is_empty() {
+    none
+  } else {
+    flight.failed
+  })
+
+  if not vital.is_empty() {
+    names = vital.map(wheel => mission.wheels[wheel].name).join(", ")
+    text += "WARNING: the craft can't turn about all three axes without: {names}.\n"
+  }
+
+  text
+}
+
+fn mark(flight: Flight, target: Size) -> Text {
+  if flight.has_captured(target) { "captured" } else { "missed" }
+}
+
+fn seconds(time: Duration) -> Text { time.float_seconds().without_exponent() }
+fn degrees(radians: F64) -> Text { radians.to_degrees().to_fixed(4) }
