@@ -1,6 +1,6 @@
 import vectors { vec3 }
 import ./geometry { x_axis, y_axis }
-import ./samples { GridPoint, four_wheels, is_near, three_wheels }
+import ./samples { GridPoint, Small, four_wheels, is_near, three_wheels }
 
 // Drives the wheels for a second, and returns the torque that they made.
 fn WheelSet.made(edit self, torque: Vector) -> Vector {
@@ -63,5 +63,33 @@ test "whatever is asked, the limits hold and a failed wheel stays still" (
       expect wheel.torque.abs() <= 0.01 and wheel.momentum.abs() <= 0.2
       expect wheel.momentum.is_near(before[index].momentum + wheel.torque * 10.0, 1e-15)
     }
+  }
+}
+
+// `level` is in thirds of the wheel's greatest momentum, so it's often full.
+data SampleWheel { axis: GridPoint, strength: Strength, level: Small }
+type Strength = Int where 1 <= it <= 4
+
+// The torque is the nearest possible one exactly when every wheel that could bring it nearer is at
+// its limit.
+test "no torque is left unmade that some wheel had room for" (
+  wheels: [SampleWheel; 5],
+  torque: GridPoint,
+) {
+  designs = wheels.filter_map(wheel => WheelDesign {
+    name: "",
+    axis: try wheel.axis.vector().normalize(),
+    max_torque: F64(wheel.strength) * 0.25,
+    max_momentum: 3.0,
+    initial_momentum: F64(wheel.level),
+  })
+
+  var set = WheelSet.new(designs, none)
+  ranges = set.wheels.map(wheel => wheel.torque_range(1.0))
+  missing = torque.vector() * 0.4 - set.made(torque.vector() * 0.4)
+  for index, wheel in set.wheels {
+    pull = wheel.design.axis.dot(missing)
+    if pull > 1e-6 { expect wheel.torque.is_near(ranges[index].1, 1e-9) }
+    if pull < -1e-6 { expect wheel.torque.is_near(ranges[index].0, 1e-9) }
   }
 }
