@@ -15,11 +15,18 @@ pub data Flight {
 }
 
 pub fn fly(mission: Mission, failed: Int?) -> Flight {
-  claim result.failed == failed
+  fly_watched(mission, failed, (_, _) => {})
+}
+
+// Calls `watch` after each step.
+pub fn fly_watched<E>(mission: Mission, failed: Int?, watch: fn(Craft, Stretch) fails E) -> Flight {
+  claim if succeeds { result.failed == failed }
 
   // Each target has exactly one exposure, which gives its verdict.
-  claim result.exposures.size == mission.targets.size
-  claim every index, target in mission.targets { identical(result.exposures[index].target, target) }
+  claim if succeeds { result.exposures.size == mission.targets.size }
+  claim if succeeds {
+    every index, target in mission.targets { identical(result.exposures[index].target, target) }
+  }
 
   var craft = Craft.new(mission, failed)
   var exposures = mission.targets.map(target => Exposure.new(target))
@@ -33,6 +40,7 @@ pub fn fly(mission: Mission, failed: Int?) -> Flight {
       }
 
       fly_step(edit craft, edit exposures, stretch, to: min(craft.time + step, stretch.end))
+      watch(craft, stretch)
       for index, wheel in craft.wheel_set.wheels {
         peak_fullness[index] = max(peak_fullness[index], wheel.fullness())
       }

@@ -1,22 +1,38 @@
-// wheelday MISSION
+// wheelday MISSION [--trace INTERVAL [--failed WHEEL]]
 //
-// Reads a mission, flies it with all wheels and without each, and prints the report.
+// Reads a mission, flies it with all wheels and without each, and prints the report. With
+// --trace, it prints the history of one flight instead.
 import cli
 import io
 import system
+import ./mission { Mission }
 import ./mission_file { Invalid, read_mission }
 import ./report { report }
 import ./study { Study }
+import ./trace { write_trace }
 
 // Simulates a satellite's day on reaction wheels, and shows which pictures survive the loss of one.
 data Options {
   mission: cli.FileOrDash,  // the mission's JSON file, or - for standard input
-}
+  // print one run as CSV in place of the report, with a row this often, as in 10s
+  trace: Interval?,
+  failed: Text?,  // in that run, this wheel has failed
+} where failed is none or trace is not none, "--failed only goes with --trace"
 
-Options is cli.Cli { mission as "MISSION" }
+type Interval = Duration where it > 0s, "must be above 0s"
+
+Options is cli.Cli {
+  mission as "MISSION", trace as "--trace INTERVAL", failed as "--failed WHEEL"
+}
 
 // The ways that a run can fail. Each one holds the message for the user.
 type Failure = bad_input(Text) | write_failed(Text)
+
+fn find_failed_wheel(mission: Mission, name: Text?) -> Int? {
+  wanted = try name
+  mission.wheels.find_where(wheel => wheel.name == wanted)
+    else fail Failure.bad_input("no wheel is named {wanted}")
+}
 
 fn run(options: Options) {
   source = io.reader_or_stdin(options.mission.path()).read_all() catch e {
@@ -27,8 +43,11 @@ fn run(options: Options) {
     fail Failure.bad_input("{place} {reason}")
   }
 
-  text = report(mission, Study.of(mission))
-  io.with_stdout(add => add(text)) catch e {
+  failed = find_failed_wheel(mission, options.failed)
+  io.with_stdout(add => match options.trace {
+    some(interval) => write_trace(mission, failed, interval, add)
+    none => add(report(mission, Study.of(mission)))
+  }) catch e {
     fail Failure.write_failed("the output is incomplete: {e.text()}")
   }
 }

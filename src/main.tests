@@ -1,4 +1,5 @@
 // These tests run the real main on a simulated machine.
+import csv
 import server/scenarios { CommandResult, run_command, start_command }
 import ./samples { small_file }
 
@@ -44,6 +45,51 @@ test "a run that stops says so, and still lists every target" with scenarios {
   })
 }
 
+data TraceRow {
+  time_s: F64,
+  target: Text,
+  exposing: Int,
+  error_deg: F64,
+  x_dipole: F64,
+  y_dipole: F64,
+  z_dipole: F64,
+  x_torque: F64,
+  y_torque: F64,
+}
+
+TraceRow is csv.Csv {
+  x_dipole as "dipole_x_am2",
+  y_dipole as "dipole_y_am2",
+  z_dipole as "dipole_z_am2",
+  x_torque as "X_torque_nm",
+  y_torque as "Y_torque_nm"
+}
+
+test "a trace shows a failed wheel idle, and the coils off during each exposure" with scenarios {
+  with_tool(() => {
+    loaded = small_file.replace(`"name": "Z",`, `"name": "Z", "initial_momentum_nms": 0.01,`)
+    rows =
+      csv.decode<TraceRow>(run_command("- --trace 100ms --failed X", input: loaded).stdout, ',')
+    expect rows.size == 1105
+    for row in rows {
+      is_exposing = row.time_s <= 5.0 or row.time_s > 100.0
+      expect (row.exposing == 1) == is_exposing
+      expect ((row.x_dipole, row.y_dipole, row.z_dipole) == (0.0, 0.0, 0.0)) == is_exposing
+      expect row.x_torque == 0.0
+    }
+
+    expect rows.any(row => row.y_torque != 0.0)
+    expect rows[50].target == "Abeam" and rows[50].error_deg.is_near(90.0, 0.01)
+  })
+}
+
+test "a trace has a row for each interval" with scenarios {
+  with_tool(() => {
+    rows = csv.decode<TraceRow>(run_command("small.json --trace 50s").stdout, ',')
+    expect rows.map(row => row.time_s) == [0.1, 50.0, 100.0]
+  })
+}
+
 fn refusal(message: Str) -> CommandResult {
   CommandResult { exit_code: 2, stderr: "wheelday: {message}\n" }
 }
@@ -53,7 +99,10 @@ test "bad input exits with 2, and prints no report" with scenarios {
     expect run_command("x") == refusal(`"x": no such file or folder`)
     expect run_command("-", input: "[]") == refusal("the mission must be an object")
     expect run_command("-", input: "\{}") == refusal("inertia_kg_m2 is needed")
-    expect run_command("").exit_code == 2
+    expect run_command("small.json --trace 1s --failed Q") == refusal("no wheel is named Q")
+    for arguments in ["", "small.json --failed X", "small.json --trace 0s"] {
+      expect run_command(arguments).exit_code == 2
+    }
   })
 }
 
