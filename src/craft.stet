@@ -75,6 +75,7 @@ pub fn Craft.longest_step(self) -> Duration? {
 // Flies until this time, steering the camera toward a direction in the inertial frame.
 pub fn Craft.advance(edit self, to: Duration, aim: Vector, may_use_coils: Bool) {
   require to > @time
+  claim @time == to and @wheel_set.failed == old @wheel_set.failed
   claim may_use_coils or @dipole == zero
 
   momentum = @motion.to_body(@motion.momentum)

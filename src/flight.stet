@@ -1,7 +1,7 @@
 // One run through the day's targets, with all wheels working or with one failed.
 import ./craft { Craft }
-import ./exposure { Exposure, Reading }
-import ./geometry { Vector }
+import ./exposure { Exposure, Reading, Target }
+import ./geometry { Vector, zero }
 import ./mission { Mission }
 import ./schedule { Stretch, stretch_from }
 
@@ -14,6 +14,12 @@ pub data Flight {
   stopped_at: Duration?,      // When the craft became too fast to follow, if it did.
 }
 
+// Each target has exactly one exposure, which gives its verdict, and there are no others.
+pub spec fn Flight.judges_each(self, targets: [Target]) -> Bool {
+  @exposures.size == targets.size
+    and every index, target in targets { identical(@exposures[index].target, target) }
+}
+
 pub fn fly(mission: Mission, failed: Int?) -> Flight {
   fly_watched(mission, failed, (_, _) => {})
 }
@@ -21,12 +27,7 @@ pub fn fly(mission: Mission, failed: Int?) -> Flight {
 // Calls `watch` after each step.
 pub fn fly_watched<E>(mission: Mission, failed: Int?, watch: fn(Craft, Stretch) fails E) -> Flight {
   claim if succeeds { result.failed == failed }
-
-  // Each target has exactly one exposure, which gives its verdict.
-  claim if succeeds { result.exposures.size == mission.targets.size }
-  claim if succeeds {
-    every index, target in mission.targets { identical(result.exposures[index].target, target) }
-  }
+  claim if succeeds { result.judges_each(mission.targets) }
 
   var craft = Craft.new(mission, failed)
   var exposures = mission.targets.map(target => Exposure.new(target))
@@ -34,12 +35,15 @@ pub fn fly_watched<E>(mission: Mission, failed: Int?, watch: fn(Craft, Stretch) 
   var stopped_at: Duration? = none
   while stopped_at is none and stretch_from(mission.targets, craft.time) is some(stretch) {
     while craft.time < stretch.end {
+      invariant stretch.hides_no_exposure(mission.targets, craft.time)
+
       step = craft.longest_step() else {
         stopped_at = craft.time
         break
       }
 
-      fly_step(edit craft, edit exposures, stretch, to: min(craft.time + step, stretch.end))
+      to = min(craft.time + step, stretch.end)
+      fly_step(edit craft, edit exposures, mission.targets, stretch, to)
       watch(craft, stretch)
       for index, wheel in craft.wheel_set.wheels {
         peak_fullness[index] = max(peak_fullness[index], wheel.fullness())
@@ -49,19 +53,36 @@ pub fn fly_watched<E>(mission: Mission, failed: Int?, watch: fn(Craft, Stretch) 
 
   dead_axes = craft.wheel_set.span.dead_axes
   final_stored = craft.wheel_set.stored().length()
-  Flight { failed, dead_axes, exposures, peak_fullness, final_stored, stopped_at }
+  Flight {
+    failed: craft.wheel_set.failed,
+    dead_axes,
+    exposures,
+    peak_fullness,
+    final_stored,
+    stopped_at,
+  }
 }
 
-fn fly_step(edit craft: Craft, edit exposures: List<Exposure>, stretch: Stretch, to: Duration) {
+fn fly_step(
+  edit craft: Craft,
+  edit exposures: List<Exposure>,
+  targets: [Target],
+  stretch: Stretch,
+  to: Duration,
+) {
+  require craft.time < to <= stretch.end
+  proved require stretch.hides_no_exposure(targets, craft.time)
+
+  // The coils are off during any step that overlaps any exposure.
+  claim every target in targets {
+    if target.start < to and old craft.time < target.end { craft.dipole == zero }
+  }
+
   before = craft.view()
-  craft.advance(
-    to,
-    aim: exposures[stretch.aim].target.direction,
-    may_use_coils: stretch.exposing.is_empty(),
-  )
+  craft.advance(to, aim: targets[stretch.aim].direction, may_use_coils: stretch.exposing.is_empty())
   after = craft.view()
   for index in stretch.exposing {
-    error = before.worst_error_until(after, exposures[index].target.direction)
+    error = before.worst_error_until(after, targets[index].direction)
     exposures[index].record(Reading { from: before.time, to: after.time, error })
   }
 }

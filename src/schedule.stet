@@ -5,11 +5,19 @@ import ./exposure { Target }
 // the one that the camera should point at.
 pub data Stretch { end: Duration, exposing: List<Size>, aim: Size }
 
+// From this time on, the stretch only lacks exposures if no target has one during it.
+pub spec fn Stretch.hides_no_exposure(self, targets: [Target], from: Duration) -> Bool {
+  if @exposing.is_empty() {
+    every target in targets { target.end <= from or @end <= target.start }
+  }
+}
+
 // Returns the stretch that begins now, or none once every exposure is over. The camera goes to the
 // unfinished target that starts first, and in a tie, to the one that's listed first.
 pub fn stretch_from(targets: [Target], now: Duration) -> Stretch? {
   claim (result is none) == targets.all(target => target.end <= now)
   claim if result is some(stretch) { now < stretch.end and stretch.aim < targets.size }
+  claim if result is some(stretch) { stretch.hides_no_exposure(targets, now) }
   claim if result is some(stretch) {
     every index, target in targets {
       if stretch.exposing.has(index) {

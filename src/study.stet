@@ -10,7 +10,8 @@ pub type Study { pub readonly nominal: Flight, pub readonly failures: List<Fligh
 
 pub fn Study.of(mission: Mission) -> Study {
   claim result.failures.size == mission.wheels.size
-  claim result.nominal.exposures.size == mission.targets.size
+  claim result.nominal.judges_each(mission.targets)
+  claim every flight in result.failures { flight.judges_each(mission.targets) }
 
   nominal = fly(mission, none)
   var failures = List<Flight>()

@@ -4,14 +4,21 @@ import ./sharing { Share, settle }
 import ./span { Span }
 import ./wheel { Positive, Wheel, WheelDesign }
 
-// `span` is that of the wheels that work.
-pub type WheelSet { pub readonly wheels: List<Wheel>, pub readonly span: Span }
+// `failed` is the position of the wheel that has failed, if one has. `span` is that of the others.
+pub type WheelSet {
+  pub readonly wheels: List<Wheel>,
+  pub readonly failed: Int?,
+  pub readonly span: Span,
+}
+  claim every index, wheel in @wheels { wheel.has_failed == (@failed == index) }
 
-// `failed` is the position of the wheel that has failed, if one has.
 pub fn WheelSet.new(designs: [WheelDesign], failed: Int?) -> WheelSet {
+  claim result.failed == failed and result.wheels.size == designs.size
+  claim every index, design in designs { identical(result.wheels[index].design, design) }
+
   wheels = List.filled_by(designs.size, index => Wheel.new(designs[index], failed == index))
   axes = wheels.filter(wheel => not wheel.has_failed).map(wheel => wheel.design.axis)
-  WheelSet { wheels, span: Span.of(axes) }
+  WheelSet { wheels, failed, span: Span.of(axes) }
 }
 
 pub fn WheelSet.working(self) -> List<WheelDesign> {
@@ -32,6 +39,9 @@ const balancing_seconds = 60.0
 // Commands the working wheels for this long, so that their stored momentum changes at the rate
 // `torque`, or as near to it as their limits allow.
 pub fn WheelSet.drive(edit self, torque: Vector, seconds: Positive) {
+  claim @failed == old @failed and @wheels.size == old @wheels.size
+  claim every index, wheel in old @wheels { identical(@wheels[index].design, wheel.design) }
+
   stored = @stored()
   var shares = List<Share>()
   for wheel in @wheels {
