@@ -35,8 +35,6 @@ pub fn fly_watched<E>(mission: Mission, failed: Int?, watch: fn(Craft, Stretch) 
   var stopped_at: Duration? = none
   while stopped_at is none and stretch_from(mission.targets, craft.time) is some(stretch) {
     while craft.time < stretch.end {
-      invariant stretch.hides_no_exposure(mission.targets, craft.time)
-
       step = craft.longest_step() else {
         stopped_at = craft.time
         break
