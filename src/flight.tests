@@ -95,3 +95,21 @@ test "every target is watched from its start to its end, however they're timed" 
     expect (exposure.verdict() is :captured) == (exposure.worst_error <= exposure.target.tolerance)
   }
 }
+
+test "a step ten times shorter gives the same verdicts, and nearly the same errors" {
+  var mission = quiet_mission([target_at(20s, 30s, x_axis), target_at(120s, 180s, -y_axis)])
+  mission.wheels[1].initial_momentum = 0.05
+  mission.coils.max_dipole = vec3(5.0, 5.0, 5.0)
+  wave = Wave { period: 20s, phase: 0.0 }
+  mission.environment.disturbances = [Disturbance { torque: x_axis * 2e-4, frame: :body, wave }]
+  coarse = fly(mission, 0)
+  mission.max_step = 10ms
+  fine = fly(mission, 0)
+  expect coarse.verdicts() == [:late, :captured] and fine.verdicts() == [:late, :captured]
+  for index, exposure in fine.exposures {
+    expect coarse.exposures[index].worst_error.is_near(
+      exposure.worst_error,
+      exposure.worst_error * 0.03,
+    )
+  }
+}
