@@ -18,3 +18,26 @@
 5. A picture is said to survive the loss of a wheel only if it was captured without each of them.
 6. The coils are off while a picture is being taken.
 7. Momentum never comes from nowhere: only the disturbances and the coils change the total.
+
+## Other rules that a user would notice
+- Targets may be in any order and may overlap. The camera serves the unfinished one that starts
+  first, or in a tie the one listed first, even if it's already missed. Each is judged by where the
+  camera really points.
+- An error exactly at the tolerance is on target.
+- The worst error errs on the high side, by an allowance for what happens between two steps.
+- A miss is timed at the start of the step in which it happened. In an exposure's first step, it's
+  reported as off target at the start.
+- Wheels count as unable to turn the craft about an axis if together they lean toward it by less
+  than about a tenth of a degree, so rounded axes don't hide that they're in one plane.
+- A flight's step shortens to suit the controller, the disturbances and the spin. If it would have
+  to be under a millisecond (about 200 rad/s), the flight stops with a warning, and the unfinished
+  targets are missed.
+- So a bandwidth above 100 rad/s, a disturbance's period under 0.04 s and a `max_step_s` under 0.001
+  are refused. So are an `unload_time_s` under 1, any number beyond ±1e9 and a wheel's limit under
+  1e-9. Times are rounded to microseconds.
+- A file is refused if it has an unknown member, no targets, two wheels or two targets of one name,
+  or an inertia that no real body has. It may have no wheels.
+- Wheels that spin against each other are slowed with a time constant of a minute, with no torque on
+  the craft.
+- The coils shed the whole craft's momentum, and work during turns too.
+- A trace's row gives the state at the end of a step, and the commands during that step.
