@@ -115,7 +115,7 @@ fn survival_section(mission: Mission, study: Study) -> Text {
 
   if not vital.is_empty() {
     names = vital.map(wheel => mission.wheels[wheel].name).join(", ")
-    text += "WARNING: the craft can't turn about all three axes without: {names}.\n"
+    text += "WARNING: the craft can't turn about all three axes without any one of: {names}.\n"
   }
 
   text

@@ -29,4 +29,4 @@ Pictures that survive the loss of any one wheel: 1 of 2
 Target  All wheels  No X      No Y      No Z      Survives
 Ahead   captured    captured  captured  captured  yes
 Abeam   captured    captured  missed    captured  no
-WARNING: the craft can't turn about all three axes without: X, Y, Z.
+WARNING: the craft can't turn about all three axes without any one of: X, Y, Z.
