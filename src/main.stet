@@ -35,6 +35,12 @@ fn find_failed_wheel(mission: Mission, name: Text?) -> Int? {
 }
 
 fn run(options: Options) {
+  claim if succeeds and options.trace is none {
+    any read_mission(_) returned mission {
+      io.printed() == report(mission, Study.of(mission)).bytes
+    }
+  }
+
   source = io.reader_or_stdin(options.mission.path()).read_all() catch e {
     fail Failure.bad_input("{e}")
   }

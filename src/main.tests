@@ -16,6 +16,18 @@ test "the report has each flight, its dead axes and the pictures that survive" w
   })
 }
 
+const drift_file: Str = embed "../test/drift.json"
+const drift_report: Str = embed "../test/drift_report.txt"
+
+// The figures can be checked by hand. The camera is held off by 0.001 N·m / (2 kg·m² × 1 s⁻²),
+// which is 0.0286°. Without the spare, X is full at 200 s, and the camera then falls away at 0.0005
+// rad/s². So it passes 0.1° after 2.23 s, and has reached 1.4611° when the exposure ends.
+test "a picture that drifts off is printed as missed, and doesn't survive" with scenarios {
+  with_tool(() => {
+    expect run_command("-", input: drift_file) == CommandResult { stdout: drift_report }
+  })
+}
+
 test "wheels along one line are reported, and so is a craft with none left" with scenarios {
   with_tool(() => {
     parallel = small_file

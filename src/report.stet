@@ -5,15 +5,33 @@ import ./flight { Flight }
 import ./geometry { Vector }
 import ./mission { Mission }
 import ./study { Study }
+import ./text_lemmas { join_contains_each }
 
 pub fn report(mission: Mission, study: Study) -> Text {
+  // No flight is left out.
+  claim result.contains(flight_section(mission, study.nominal))
+  claim every flight in study.failures { result.contains(flight_section(mission, flight)) }
+  claim if not study.failures.is_empty() { result.contains(survival_section(mission, study)) }
+
   var sections: List<Text> = [flight_section(mission, study.nominal)]
-  for flight in study.failures { sections.push(flight_section(mission, flight)) }
+  for index, flight in study.failures {
+    invariant sections.size == index + 1 and sections[0] == flight_section(mission, study.nominal)
+    invariant every done in 0..index {
+      sections[done + 1] == flight_section(mission, study.failures[done])
+    }
+
+    sections.push(flight_section(mission, flight))
+  }
+
   if not study.failures.is_empty() { sections.push(survival_section(mission, study)) }
+  proof join_contains_each(sections, "\n")
   sections.join("\n")
 }
 
 fn flight_section(mission: Mission, flight: Flight) -> Text {
+  claim result.contains(exposure_table(flight.exposures))
+  claim if dead_axes_warning(flight.dead_axes) is some(warning) { result.contains(warning) }
+
   title = match flight.failed {
     some(wheel) => "Wheel {mission.wheels[wheel].name} failed"
     none => "All wheels working"
@@ -32,6 +50,9 @@ fn flight_section(mission: Mission, flight: Flight) -> Text {
 
 fn dead_axes_warning(dead_axes: [Vector]) -> Text? {
   claim (result is none) == dead_axes.is_empty()
+  claim if result is some(warning) {
+    warning.starts_with("the wheels can't turn the craft about all three axes.")
+  }
 
   detail = match dead_axes {
     [] => return none
@@ -51,10 +72,20 @@ fn axis_text(axis: Vector) -> Text {
 }
 
 fn exposure_table(exposures: [Exposure]) -> Text {
+  // Under the header, each target has one row.
+  claim any unicode.format_table(rows, _) returned text {
+    result == text
+      and rows.size == exposures.size + 1
+      and every index, exposure in exposures { shows_exposure(rows[index + 1], exposure) }
+  }
+
   var rows: List<List<Text>> = [
     ["Target", "Start s", "End s", "Tolerance °", "Worst error °", "Verdict"],
   ]
-  for exposure in exposures {
+  for done, exposure in exposures {
+    invariant rows.size == done + 1
+    invariant every index in 0..done { shows_exposure(rows[index + 1], exposures[index]) }
+
     target = exposure.target
     was_watched = exposure.watched_until == target.end
     rows.push([
@@ -68,6 +99,17 @@ fn exposure_table(exposures: [Exposure]) -> Text {
   }
 
   unicode.format_table(rows, [:left, :right, :right, :right, :right, :left])
+}
+
+// The row has the target's name, and says "captured" if it was, or else begins with "missed".
+spec fn shows_exposure(row: [Text], exposure: Exposure) -> Bool {
+  row is [name, _, _, _, _, verdict]
+    and name == exposure.target.name
+    and if exposure.verdict() is :captured {
+      verdict == "captured"
+    } else {
+      verdict.starts_with("missed")
+    }
 }
 
 fn verdict_text(verdict: Verdict) -> Text {
@@ -91,17 +133,27 @@ fn momentum_line(mission: Mission, flight: Flight) -> Text {
 }
 
 fn survival_section(mission: Mission, study: Study) -> Text {
+  claim any unicode.format_table(rows, _) returned text {
+    result.contains(text)
+      and rows.size == mission.targets.size + 1
+      and every index, target in mission.targets {
+        shows_survival(rows[index + 1], target.name, study, index)
+      }
+  }
+
   var header: List<Text> = ["Target", "All wheels"]
   for wheel in mission.wheels { header.push("No {wheel.name}") }
   header.push("Survives")
 
   var rows: List<List<Text>> = [header], survivors = 0
   for index, target in mission.targets {
-    var row: List<Text> = [target.name, mark(study.nominal, index)]
-    for flight in study.failures { row.push(mark(flight, index)) }
+    invariant rows.size == index + 1
+    invariant every done in 0..index {
+      shows_survival(rows[done + 1], mission.targets[done].name, study, done)
+    }
+
+    rows.push(survival_row(target.name, study, index))
     if study.survives(index) { survivors += 1 }
-    row.push(if study.survives(index) { "yes" } else { "no" })
-    rows.push(row)
   }
 
   var text =
@@ -119,6 +171,31 @@ fn survival_section(mission: Mission, study: Study) -> Text {
   }
 
   text
+}
+
+fn survival_row(name: Str, study: Study, target: Size) -> List<Text> {
+  claim shows_survival(result, name, study, target)
+
+  var row: List<Text> = [name, mark(study.nominal, target)]
+  for flight in study.failures { row.push(mark(flight, target)) }
+  row.push(if study.survives(target) { "yes" } else { "no" })
+  row
+}
+
+// The row has the target's name, its verdict in each flight, and "yes" only if none of those
+// missed.
+spec fn shows_survival(row: [Text], name: Str, study: Study, target: Size) -> Bool {
+  row.size == study.failures.size + 3
+    and row[0] == name
+    and shows_verdict(row[1], study.nominal, target)
+    and every wheel, flight in study.failures { shows_verdict(row[wheel + 2], flight, target) }
+    and row[row.size - 1]
+      == if every at in 1..row.size - 1 { row[at] == "captured" } { "yes" } else { "no" }
+}
+
+spec fn shows_verdict(cell: Str, flight: Flight, target: Size) -> Bool {
+  flight.exposures.get(target) is some(exposure)
+    and cell == if exposure.verdict() is :captured { "captured" } else { "missed" }
 }
 
 fn mark(flight: Flight, target: Size) -> Text {
