@@ -1,3 +1,4 @@
+import extra/space { Quat }
 import ./environment { Disturbance, Wave }
 import ./geometry { x_axis, y_axis, z_axis }
 import ./samples { GridPoint, is_near, quiet_mission }
@@ -32,6 +33,29 @@ test "the camera settles on any target, with any one wheel failed, and keeps its
   expect is_near(craft.motion.attitude.rotate(craft.wheel_set.stored()), momentum, 1e-6)
 }
 
+test "it's the camera that's turned and measured, wherever it's mounted" (
+  camera: GridPoint,
+  aim: GridPoint,
+  turned: GridPoint,
+) {
+  direction = aim.vector().normalize() else return
+  var mission = quiet_mission([])
+  mission.camera = camera.vector().normalize() else return
+  mission.initial_attitude = Quat.from_rotation_vector(turned.vector())
+  var craft = Craft.new(mission, none)
+  expect is_near(craft.view().direction, mission.initial_attitude.rotate(mission.camera), 1e-12)
+  craft.steer(direction, until: 200s)
+  expect is_near(craft.motion.to_body(direction), mission.camera, 1e-6)
+  expect craft.view().error(direction) < 1e-6
+}
+
+test "roll about the camera doesn't sweep it across the sky" {
+  var mission = quiet_mission([])
+  mission.camera = x_axis
+  mission.initial_rate = x_axis * 0.5 + y_axis * 0.03 + z_axis * 0.04
+  expect Craft.new(mission, none).view().speed.is_near(0.05, 1e-12)
+}
+
 test "a steady torque holds the camera off by the torque over the stiffness" {
   var mission = quiet_mission([])
   mission.environment.disturbances = [Disturbance { torque: x_axis * 1e-4, frame: :body }]
@@ -45,6 +69,14 @@ test "an error that peaks between two steps is seen" {
   // The camera leaves at 0.1 rad/s and comes back a second later, so it strays 0.025 rad.
   leaving = View { time: 0s, direction: z_axis, speed: 0.1 }
   expect leaving.worst_error_until(View { ..leaving, time: 1s }, z_axis) >= 0.025
+}
+
+test "the allowance between steps goes by the faster end, and stops at half a turn" {
+  (first_speed, last_speed) = each((0.1, 0.0), (0.0, 0.1))
+  first = View { time: 0s, direction: z_axis, speed: first_speed }
+  last = View { time: 1s, direction: z_axis, speed: last_speed }
+  expect first.worst_error_until(last, z_axis) == 0.05
+  expect first.worst_error_until(last, -z_axis) == math.pi
 }
 
 test "the step shortens for a fast controller, disturbance or spin" {

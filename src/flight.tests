@@ -25,6 +25,12 @@ test "overlapping targets are each judged by where the camera really points" {
   expect fly(mission, none).verdicts() == [:captured, :captured, :late]
 }
 
+test "a camera on the side captures what it faces, and not what body z faces" {
+  var mission = quiet_mission([target_at(0s, 5s, x_axis), target_at(1s, 4s, z_axis)])
+  mission.camera = x_axis
+  expect fly(mission, none).verdicts() == [:captured, :late]
+}
+
 test "a picture is lost when a wheel fills up during it" {
   var mission = quiet_mission([target_at(0s, 190s, z_axis), target_at(190s, 230s, z_axis)])
   mission.environment.disturbances = [Disturbance { torque: x_axis * 1e-3, frame: :body }]
