@@ -9,7 +9,7 @@ import ./mission { Mission }
 import ./wheel_set { WheelSet }
 
 pub type Craft {
-  mission: read Mission,
+  pub readonly mission: read Mission,
   controller: Controller,
   steady_step: Duration?,
   pub readonly time: Duration,
@@ -76,6 +76,7 @@ pub fn Craft.longest_step(self) -> Duration? {
 pub fn Craft.advance(edit self, to: Duration, aim: Vector, may_use_coils: Bool) {
   require to > @time
   claim @time == to and @wheel_set.failed == old @wheel_set.failed
+  claim identical(@mission, old @mission)
   claim may_use_coils or @dipole == zero
 
   momentum = @motion.to_body(@motion.momentum)

@@ -3,7 +3,7 @@ import ./geometry { Vector }
 
 // `direction` is a unit vector in the inertial frame. `tolerance` is in radians.
 pub data Target { name: Text, start: Duration, end: Duration, direction: Vector, tolerance: F64 }
-  where 0s <= start < end
+  where 0s <= start < end, tolerance >= 0.0
 
 // The greatest pointing error at any moment between two times, in radians.
 pub data Reading { from: Duration, to: Duration, error: F64 } where from < to
@@ -24,6 +24,7 @@ pub type Exposure {
 }
   claim @target.start <= @watched_until <= @target.end
   claim (@first_miss is none) == @has_held()
+  claim (@first_miss is none) == (@worst_error <= @target.tolerance)
   claim every time: Duration {
     if @target.start <= time < @watched_until {
       any reading in @readings { reading.from <= time < reading.to }
@@ -46,9 +47,10 @@ pub fn Exposure.new(target: Target) -> Exposure {
 
 // Each reading has to begin where the last one ended, so no moment can be skipped.
 pub fn Exposure.record(edit self, reading: Reading) {
-  require reading.from == @watched_until, reading.to <= @target.end
+  proved require reading.from == @watched_until, reading.to <= @target.end
   claim identical(@readings, old @readings + [reading])
   claim identical(@target, old @target) and @watched_until == reading.to
+  claim identical(@worst_error, max(old @worst_error, reading.error))
 
   @readings = proof_only(@readings + [reading])
   @watched_until = reading.to
@@ -59,6 +61,9 @@ pub fn Exposure.record(edit self, reading: Reading) {
 
 pub fn Exposure.verdict(self) -> Verdict {
   claim (result is :captured) == (@watched_until == @target.end and @has_held())
+  claim (result is :captured)
+    == (@watched_until == @target.end and @worst_error <= @target.tolerance)
+  claim if result is :not_flown { @watched_until < @target.end }
 
   // No picture is promised if there's a moment of it that nobody saw to be on target.
   claim if result is :captured {

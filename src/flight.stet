@@ -1,4 +1,6 @@
 // One run through the day's targets, with all wheels working or with one failed.
+import math
+import extra/space { angle_between }
 import ./craft { Craft }
 import ./exposure { Exposure, Reading, Target }
 import ./geometry { Vector, zero }
@@ -29,12 +31,26 @@ pub fn fly_watched<E>(mission: Mission, failed: Int?, watch: fn(Craft, Stretch) 
   claim if succeeds { result.failed == failed }
   claim if succeeds { result.judges_each(mission.targets) }
 
+  // Unless the flight stops, every exposure is watched to its end.
+  claim if succeeds and result.stopped_at is none {
+    every exposure in result.exposures { exposure.watched_until == exposure.target.end }
+  }
+
+  // The claims about a step cover all that the craft does, and all that's recorded.
+  claim never uses Craft.advance except [fly_step]
+  claim never uses Exposure.record except [fly_step]
+
   var craft = Craft.new(mission, failed)
   var exposures = mission.targets.map(target => Exposure.new(target))
   var peak_fullness = craft.wheel_set.wheels.map(wheel => wheel.fullness())
   var stopped_at: Duration? = none
   while stopped_at is none and stretch_from(mission.targets, craft.time) is some(stretch) {
+    invariant watched_up_to(exposures, mission.targets, craft.time)
+
     while craft.time < stretch.end {
+      invariant watched_up_to(exposures, mission.targets, craft.time)
+      invariant stretch.lists_exposures(mission.targets, craft.time)
+
       step = craft.longest_step() else {
         stopped_at = craft.time
         break
@@ -61,6 +77,21 @@ pub fn fly_watched<E>(mission: Mission, failed: Int?, watch: fn(Craft, Stretch) 
   }
 }
 
+// Each target has an exposure, which has been watched for just as much of it as has gone by.
+spec fn watched_up_to(exposures: [Exposure], targets: [Target], now: Duration) -> Bool {
+  exposures.size == targets.size and every index, target in targets {
+    identical(exposures[index].target, target)
+      and exposures[index].watched_until == max(target.start, min(now, target.end))
+  }
+}
+
+// This goes by the craft's attitude, and not by its view, so that a slip there can't hide. No angle
+// is above pi, but the prover doesn't know that.
+spec fn is_on_target(craft: Craft, target: Target) -> Bool {
+  camera = craft.motion.attitude.rotate(craft.mission.camera)
+  min(angle_between(camera, target.direction), math.pi) <= target.tolerance
+}
+
 fn fly_step(
   edit craft: Craft,
   edit exposures: List<Exposure>,
@@ -70,6 +101,19 @@ fn fly_step(
 ) {
   require craft.time < to <= stretch.end
   proved require stretch.hides_no_exposure(targets, craft.time)
+  proved require stretch.lists_exposures(targets, craft.time)
+  proved require watched_up_to(exposures, targets, craft.time)
+  claim craft.time == to and watched_up_to(exposures, targets, to)
+
+  // A picture is lost for good if the camera is off its target as a step of it begins or ends.
+  claim every index, target in targets {
+    if exposures[index].worst_error <= target.tolerance {
+      (old exposures)[index].worst_error <= target.tolerance
+        and if target.start < to and old craft.time < target.end {
+          is_on_target(old craft, target) and is_on_target(craft, target)
+        }
+    }
+  }
 
   // The coils are off during any step that overlaps any exposure.
   claim every target in targets {
@@ -79,7 +123,22 @@ fn fly_step(
   before = craft.view()
   craft.advance(to, aim: targets[stretch.aim].direction, may_use_coils: stretch.exposing.is_empty())
   after = craft.view()
-  for index in stretch.exposing {
+  for done, index in stretch.exposing {
+    invariant exposures.size == targets.size
+    invariant every at, target in targets {
+      if stretch.exposing[..done].has(at) {
+        identical(exposures[at].target, target)
+          and exposures[at].watched_until == to
+          and if exposures[at].worst_error <= target.tolerance {
+            (old exposures)[at].worst_error <= target.tolerance
+              and is_on_target(old craft, target)
+              and is_on_target(craft, target)
+          }
+      } else {
+        identical(exposures[at], (old exposures)[at])
+      }
+    }
+
     error = before.worst_error_until(after, targets[index].direction)
     exposures[index].record(Reading { from: before.time, to: after.time, error })
   }

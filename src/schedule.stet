@@ -12,18 +12,32 @@ pub spec fn Stretch.hides_no_exposure(self, targets: [Target], from: Duration) -
   }
 }
 
+// From this time on, each target is either listed once and exposed throughout, or not exposed at
+// all.
+pub spec fn Stretch.lists_exposures(self, targets: [Target], from: Duration) -> Bool {
+  (every at, index in @exposing {
+    index < targets.size and every earlier in 0..at { @exposing[earlier] < index }
+  })
+    and every index, target in targets {
+      if @exposing.has(index) {
+        target.start <= from and @end <= target.end
+      } else {
+        target.end <= from or @end <= target.start
+      }
+    }
+}
+
 // Returns the stretch that begins now, or none once every exposure is over. The camera goes to the
 // unfinished target that starts first, and in a tie, to the one that's listed first.
 pub fn stretch_from(targets: [Target], now: Duration) -> Stretch? {
   claim (result is none) == targets.all(target => target.end <= now)
   claim if result is some(stretch) { now < stretch.end and stretch.aim < targets.size }
   claim if result is some(stretch) { stretch.hides_no_exposure(targets, now) }
+  claim if result is some(stretch) { stretch.lists_exposures(targets, now) }
   claim if result is some(stretch) {
-    every index, target in targets {
-      if stretch.exposing.has(index) {
-        target.start <= now and stretch.end <= target.end
-      } else {
-        target.end <= now or stretch.end <= target.start
+    now < targets[stretch.aim].end and every index, target in targets {
+      if now < target.end {
+        (targets[stretch.aim].start, stretch.aim) <= (target.start, index)
       }
     }
   }
