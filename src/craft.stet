@@ -17,8 +17,24 @@ pub type Craft {
   pub readonly wheel_set: WheelSet,
   pub readonly dipole: Vector = zero,  // What the coils made during the latest step.
 }
+  // So the limits that each wheel keeps to are the mission's.
+  claim @wheel_set.wheels.size == @mission.wheels.size
+  claim every index, design in @mission.wheels {
+    identical(@wheel_set.wheels[index].design, design)
+  }
 
 pub fn Craft.new(mission: Mission, failed: Int?) -> Craft {
+  // The craft starts with no momentum but its body's and that of the wheels that it really has.
+  claim identical(
+    result.motion,
+    Motion.new(
+      mission.inertia,
+      mission.initial_attitude,
+      mission.initial_rate,
+      result.wheel_set.stored(),
+    ),
+  )
+
   wheel_set = WheelSet.new(mission.wheels, failed)
   controller = Controller {
     tuning: mission.tuning,
@@ -77,7 +93,21 @@ pub fn Craft.advance(edit self, to: Duration, aim: Vector, may_use_coils: Bool) 
   require to > @time
   claim @time == to and @wheel_set.failed == old @wheel_set.failed
   claim identical(@mission, old @mission)
+  claim identical(@wheel_set.span, old @wheel_set.span)
   claim may_use_coils or @dipole == zero
+
+  // The body is moved by just what the wheels and the coils are shown to have done.
+  claim any Motion.after(motion, step, inertia, environment) returned moved {
+    identical(motion, old @motion)
+      and identical(moved, @motion)
+      and step.from == old @time
+      and step.to == to
+      and identical(step.stored_before, (old @wheel_set).stored())
+      and identical(step.stored_after, @wheel_set.stored())
+      and identical(step.dipole, @dipole)
+      and identical(inertia, @mission.inertia)
+      and identical(environment, @mission.environment)
+  }
 
   momentum = @motion.to_body(@motion.momentum)
   field = @motion.to_body(@mission.environment.field.at(@time))

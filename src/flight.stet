@@ -6,6 +6,7 @@ import ./exposure { Exposure, Reading, Target }
 import ./geometry { Vector, zero }
 import ./mission { Mission }
 import ./schedule { Stretch, stretch_from }
+import ./wheel_set { WheelSet }
 
 pub data Flight {
   failed: Int?,               // The position of the wheel that has failed.
@@ -30,6 +31,15 @@ pub fn fly(mission: Mission, failed: Int?) -> Flight {
 pub fn fly_watched<E>(mission: Mission, failed: Int?, watch: fn(Craft, Stretch) fails E) -> Flight {
   claim if succeeds { result.failed == failed }
   claim if succeeds { result.judges_each(mission.targets) }
+  claim if succeeds {
+    identical(result.dead_axes, WheelSet.new(mission.wheels, failed).span.dead_axes)
+  }
+
+  claim before fly_step(craft, _, targets, _, _) {
+    identical(craft.mission, mission)
+      and identical(targets, mission.targets)
+      and craft.wheel_set.failed == failed
+  }
 
   // Unless the flight stops, every exposure is watched to its end.
   claim if succeeds and result.stopped_at is none {

@@ -12,6 +12,8 @@ pub fn Study.of(mission: Mission) -> Study {
   claim result.failures.size == mission.wheels.size
   claim result.nominal.judges_each(mission.targets)
   claim every flight in result.failures { flight.judges_each(mission.targets) }
+  claim identical(result.nominal, fly(mission, none))
+  claim every wheel, flight in result.failures { identical(flight, fly(mission, wheel)) }
 
   nominal = fly(mission, none)
   var failures = List<Flight>()

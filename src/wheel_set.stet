@@ -40,6 +40,7 @@ const balancing_seconds = 60.0
 // `torque`, or as near to it as their limits allow.
 pub fn WheelSet.drive(edit self, torque: Vector, seconds: Positive) {
   claim @failed == old @failed and @wheels.size == old @wheels.size
+  claim identical(@span, old @span)
   claim every index, wheel in old @wheels { identical(@wheels[index].design, wheel.design) }
 
   stored = @stored()
