@@ -1,7 +1,7 @@
 // The motion of a rigid body that carries spinning wheels.
 import extra/space { Quat }
 import ./environment { Environment }
-import ./geometry { Matrix, Rotation, Vector, principal_axes }
+import ./geometry { Matrix, Rotation, Vector, is_exactly, principal_axes, zero }
 
 // The inertia of the whole craft, in its body frame.
 pub type Inertia { pub readonly matrix: Matrix, inverse: Matrix, pub readonly least: F64 }
@@ -61,6 +61,11 @@ Slope is vector
 
 // Returns the motion at the end of the step, by the classic fourth-order Runge-Kutta method.
 pub fn Motion.after(self, step: Step, inertia: Inertia, environment: Environment) -> Motion {
+  // Whatever the wheels do, they don't change the total, even by rounding.
+  claim if environment.disturbances.is_empty() and step.dipole == zero {
+    is_exactly(result.momentum, @momentum)
+  }
+
   seconds = (step.to - step.from).float_seconds()
   middle = step.from + (step.to - step.from) / 2
   stored_middle = step.stored_before.mix(step.stored_after, 0.5)
@@ -83,6 +88,10 @@ fn Motion.slope(
   inertia: Inertia,
   environment: Environment,
 ) -> Slope {
+  claim if environment.disturbances.is_empty() and dipole == zero {
+    is_exactly(result.momentum, zero)
+  }
+
   half_rate = @rate(inertia, stored) / 2.0
   Slope {
     attitude: @attitude.times(Quat { parts: [half_rate.x, half_rate.y, half_rate.z, 0.0] }).parts,
@@ -91,6 +100,8 @@ fn Motion.slope(
 }
 
 fn Motion.plus(self, change: Slope) -> Motion {
+  claim if is_exactly(change.momentum, zero) { is_exactly(result.momentum, @momentum) }
+
   sum = Slope { attitude: @attitude.parts, momentum: @momentum } + change
   Motion { attitude: Quat { parts: sum.attitude }, momentum: sum.momentum }
 }

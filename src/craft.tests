@@ -33,6 +33,23 @@ test "the camera settles on any target, with any one wheel failed, and keeps its
   expect is_near(craft.motion.attitude.rotate(craft.wheel_set.stored()), momentum, 1e-6)
 }
 
+test "the craft starts at the mission's rate, with no momentum from a failed wheel" (
+  rate: GridPoint,
+  failed: FailedWheel?,
+) {
+  var mission = quiet_mission([])
+  mission.initial_rate = rate.vector() * 0.01
+  var momentum = mission.inertia.matrix.apply(mission.initial_rate)
+  for index, edit wheel in mission.wheels {
+    wheel.initial_momentum = 0.1
+    if failed != index { momentum += wheel.axis * 0.1 }
+  }
+
+  craft = Craft.new(mission, failed)
+  expect is_near(craft.rate(), mission.initial_rate, 1e-15)
+  expect is_near(craft.motion.momentum, momentum, 1e-15)
+}
+
 test "it's the camera that's turned and measured, wherever it's mounted" (
   camera: GridPoint,
   aim: GridPoint,

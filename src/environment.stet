@@ -1,6 +1,6 @@
 // What the craft meets in orbit: the magnetic field, and torques that nobody asked for.
 import math { tau }
-import ./geometry { Rotation, Vector }
+import ./geometry { Rotation, Vector, is_exactly, zero }
 
 // The field at one time, in the inertial frame.
 pub data FieldSample { time: Duration, tesla: Vector }
@@ -52,7 +52,11 @@ pub data Environment { field: Field, disturbances: List<Disturbance> }
 // Returns all the torque from outside, in the inertial frame. `dipole` is the craft's own magnetic
 // moment, in its body frame.
 pub fn Environment.torque(self, time: Duration, attitude: Rotation, dipole: Vector) -> Vector {
+  claim if @disturbances.is_empty() and dipole == zero { is_exactly(result, zero) }
+
+  prove if dipole == zero { is_exactly(attitude.rotate(dipole), zero) }
   var total = attitude.rotate(dipole).cross(@field.at(time))
+  prove if dipole == zero { is_exactly(total, zero) }
   for disturbance in @disturbances { total += disturbance.at(time, attitude) }
   total
 }

@@ -11,6 +11,14 @@ pub const x_axis: Vector = vec3(1.0, 0.0, 0.0)
 pub const y_axis: Vector = vec3(0.0, 1.0, 0.0)
 pub const z_axis: Vector = vec3(0.0, 0.0, 1.0)
 
+// Whether each part of `value` is that of `expected`, unless the arithmetic broke down and left
+// NaN.
+pub spec fn is_exactly(value: Vector, expected: Vector) -> Bool {
+  (value.x == expected.x or value.x.is_nan())
+    and (value.y == expected.y or value.y.is_nan())
+    and (value.z == expected.z or value.z.is_nan())
+}
+
 // An eigenvalue of a symmetric matrix, and its unit eigenvector.
 pub data Principal { value: F64, axis: Vector }
 

@@ -50,9 +50,38 @@ pub fn Wheel.command(edit self, torque: F64, seconds: Positive) {
   proved require not @has_failed
   require torque.is_finite()
 
+  // Apart from rounding, the momentum changes by just what the torque gives it.
+  claim (@momentum - (old @momentum + @torque * seconds)).abs() <= 1e-14 * @design.max_momentum
+
   (low, high) = @torque_range(seconds)
   @torque = torque.clamp(low, high)
+  proof stays_in_range(@momentum, @design.max_momentum, @torque, seconds)
+  proof clamp_is_slight(@momentum + @torque * seconds, @design.max_momentum)
 
   // This clamp only takes up rounding.
   @momentum = (@momentum + @torque * seconds).clamp(-@design.max_momentum, @design.max_momentum)
+}
+
+// A torque from the wheel's range can only take it past its greatest momentum by rounding.
+proof fn stays_in_range(momentum: F64, limit: Positive, torque: F64, seconds: Positive) {
+  require -limit <= momentum <= limit, -1e12 <= torque <= 1e12
+  require torque <= (limit - momentum) / seconds or torque <= 0.0
+  require torque >= (-limit - momentum) / seconds or torque >= 0.0
+  claim momentum + torque * seconds <= limit * (1.0 + 4e-15)
+  claim momentum + torque * seconds >= -limit * (1.0 + 4e-15)
+
+  prove (limit - momentum) / seconds * seconds <= (limit - momentum) + limit * 1e-15
+  prove (-limit - momentum) / seconds * seconds >= (-limit - momentum) - limit * 1e-15
+  prove if torque <= (limit - momentum) / seconds {
+    torque * seconds <= (limit - momentum) + limit * 2e-15
+  }
+
+  prove if torque >= (-limit - momentum) / seconds {
+    torque * seconds >= (-limit - momentum) - limit * 2e-15
+  }
+}
+
+proof fn clamp_is_slight(momentum: F64, limit: Positive) {
+  require -limit * (1.0 + 4e-15) <= momentum <= limit * (1.0 + 4e-15)
+  claim (momentum.clamp(-limit, limit) - momentum).abs() <= 1e-14 * limit
 }
