@@ -1,0 +1,196 @@
+// Replays the commands of a whole flight in a separate model of the craft, which is what the
+// report's promises are about. The model takes Euler's equations in the body frame, with the
+// attitude as a matrix, by the midpoint method in much shorter steps. It reads the mission's
+// figures, and calls none of the program's code.
+import math { tau }
+import vectors { vec3 }
+import extra/space { Mat3, Quat }
+import ./body { Inertia }
+import ./environment { Disturbance, Field, FieldSample, Wave }
+import ./exposure { Target }
+import ./flight { fly_watched }
+import ./geometry { Matrix, Vector, x_axis, y_axis, z_axis, zero }
+import ./mission { Mission }
+import ./samples { GridPoint, Small, is_near, quiet_mission, target_at }
+
+// `frame` has the body's axes in the inertial frame. `wheels` has each wheel's momentum.
+data Model { seconds: F64, frame: Matrix, rate: Vector, wheels: List<F64> }
+
+// What the actuators were told to do during one step.
+data Commands { torques: List<F64>, dipole: Vector }
+
+fn Model.start(mission: Mission, failed: Int?) -> Model {
+  Model {
+    seconds: 0.0,
+    frame: Mat3.from_quat(mission.initial_attitude),
+    rate: mission.initial_rate,
+    wheels: List.filled_by(mission.wheels.size, index => if failed == index {
+      0.0
+    } else {
+      mission.wheels[index].initial_momentum
+    }),
+  }
+}
+
+fn along_axes(mission: Mission, amounts: [F64]) -> Vector {
+  var total = zero
+  for index, amount in amounts { total += mission.wheels[index].axis * amount }
+  total
+}
+
+// In the body frame.
+fn Model.momentum(self, mission: Mission) -> Vector {
+  mission.inertia.matrix.apply(@rate) + along_axes(mission, @wheels)
+}
+
+// In the body frame. The missions here have two field samples.
+fn Model.outside_torque(self, mission: Mission, dipole: Vector) -> Vector {
+  to_body = @frame.transpose()
+  [first, last] = mission.environment.field.samples else panic("there are two")
+  field = first.tesla + (last.tesla - first.tesla) * (@seconds / last.time.float_seconds())
+  var total = dipole.cross(to_body.apply(field))
+  for push in mission.environment.disturbances {
+    scale = push.wave.map(wave => (tau * @seconds / wave.period.float_seconds() + wave.phase).sin())
+      else 1.0
+    total += (if push.frame is :body { push.torque } else { to_body.apply(push.torque) }) * scale
+  }
+
+  total
+}
+
+// Moves on by `dt` seconds, at the rates of change that hold in the state `at`.
+fn Model.moved(self, at: Model, dt: F64, mission: Mission, commands: Commands) -> Model {
+  torque = at.outside_torque(mission, commands.dipole)
+    - along_axes(mission, commands.torques)
+    - at.rate.cross(at.momentum(mission))
+  inverse = mission.inertia.matrix.inverse() else panic("it has one")
+  spin = Mat3 { x: at.rate.cross(x_axis), y: at.rate.cross(y_axis), z: at.rate.cross(z_axis) }
+  Model {
+    seconds: @seconds + dt,
+    frame: @frame + at.frame.times(spin) * dt,
+    rate: @rate + inverse.apply(torque) * dt,
+    wheels: List.filled_by(@wheels.size, index => @wheels[index] + commands.torques[index] * dt),
+  }
+}
+
+fn Model.error(self, mission: Mission, target: Vector) -> F64 {
+  camera = @frame.apply(mission.camera)
+  camera.cross(target).length().atan2(camera.dot(target))
+}
+
+type FailedWheel = Int where 0 <= it <= 3
+type Tenths = Int where 0 <= it <= 50
+
+// `toward` is how far the target is from where the camera starts, in hundredths of a radian.
+data Shot { start: Tenths, length: Tenths, toward: GridPoint }
+
+// `levels` are in thirds of each wheel's greatest momentum, so wheels are often full.
+data Day {
+  camera: GridPoint,
+  turned: GridPoint,
+  rate: GridPoint,
+  levels: [Small; 4],
+  steady_push: GridPoint,
+  wavy_push: GridPoint,
+  field: [GridPoint; 2],
+  shots: [Shot; 3],
+}
+
+fn Day.mission(self) -> Mission {
+  var mission = quiet_mission([])
+  mission.inertia =
+    Inertia.new(Mat3 { x: vec3(2.0, 0.2, -0.1), y: vec3(0.2, 2.5, 0.3), z: vec3(-0.1, 0.3, 1.5) })
+  mission.camera = @camera.vector().normalize() else x_axis
+  mission.initial_attitude = Quat.from_rotation_vector(@turned.vector())
+  mission.initial_rate = @rate.vector() * 0.003
+  for index, edit wheel in mission.wheels {
+    wheel.initial_momentum = F64(@levels[index]) / 3.0 * wheel.max_momentum
+  }
+
+  mission.coils.max_dipole = vec3(10.0, 20.0, 30.0)
+  mission.environment.field = Field {
+    samples: [
+      FieldSample { time: 0s, tesla: @field[0].vector() * 1e-5 },
+      FieldSample { time: 20s, tesla: @field[1].vector() * 1e-5 },
+    ],
+    repeats: false,
+  }
+
+  wave = Wave { period: 4s, phase: 1.0 }
+  mission.environment.disturbances = [
+    Disturbance { torque: @steady_push.vector() * 3e-4, frame: :inertial },
+    Disturbance { torque: @wavy_push.vector() * 1e-3, frame: :body, wave },
+  ]
+
+  ahead = mission.initial_attitude.rotate(mission.camera)
+  mission.targets = @shots.map(shot => {
+    start = 101ms * shot.start
+    direction = (ahead + shot.toward.vector() * 0.01).normalize() else panic("it's near 1")
+    Target { ..target_at(start, start + 97ms * shot.length + 1us, direction), tolerance: 0.03 }
+  })
+
+  mission
+}
+
+const substeps = 20
+
+// The model's own error is well under this, in radians and in N·m·s.
+const slack = 1e-6
+
+test "a flight's commands, replayed in a separate model, keep every promise" (
+  day: Day,
+  failed: FailedWheel?,
+) {
+  mission = day.mission()
+  var model = Model.start(mission, failed), from = 0s
+  var true_worst = mission.targets.map(_ => 0.0)
+  var true_peaks = model.wheels.map(momentum => momentum.abs())
+  flight = fly_watched(mission, failed, (craft, _) => {
+    commands = Commands {
+      torques: craft.wheel_set.wheels.map(wheel => wheel.torque),
+      dipole: craft.dipole,
+    }
+
+    dt = (craft.time - from).float_seconds() / F64(substeps)
+    for _ in 0..substeps {
+      next = model.moved(model.moved(model, dt / 2.0, mission, commands), dt, mission, commands)
+      for index, target in mission.targets {
+        if craft.time <= target.start or target.end <= from { continue }
+        expect commands.dipole == zero
+        error = max(model.error(mission, target.direction), next.error(mission, target.direction))
+        true_worst[index] = max(true_worst[index], error)
+      }
+
+      model = next
+    }
+
+    for index, wheel in mission.wheels {
+      if failed == index { expect commands.torques[index] == 0.0 }
+      expect commands.torques[index].abs() <= wheel.max_torque
+      expect model.wheels[index].abs() <= wheel.max_momentum + 1e-12
+      true_peaks[index] = max(true_peaks[index], model.wheels[index].abs())
+    }
+
+    expect is_near(craft.motion.momentum, model.frame.apply(model.momentum(mission)), slack)
+    expect is_near(craft.rate(), model.rate, slack)
+    for axis in [x_axis, y_axis] {
+      expect is_near(craft.motion.attitude.rotate(axis), model.frame.apply(axis), slack)
+    }
+
+    from = craft.time
+  })
+
+  // The allowance between steps is at most half of a step's path, at under 0.05 rad/s.
+  for index, exposure in flight.exposures {
+    expect true_worst[index] - slack <= exposure.worst_error <= true_worst[index] + 0.0025
+    if flight.has_captured(index) {
+      expect true_worst[index] <= exposure.target.tolerance + slack
+    }
+  }
+
+  for index, wheel in mission.wheels {
+    expect flight.peak_fullness[index].is_near(true_peaks[index] / wheel.max_momentum, 1e-9)
+  }
+
+  expect flight.final_stored.is_near(along_axes(mission, model.wheels).length(), 1e-9)
+}
