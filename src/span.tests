@@ -1,4 +1,5 @@
 import vectors { vec3 }
+import extra/space { Quat }
 import ./geometry { x_axis, y_axis, z_axis }
 import ./samples { GridPoint, is_near }
 
@@ -51,4 +52,20 @@ test "axes in one plane are noticed even when they were rounded" {
 
 test "a wheel that leans a degree out of the plane is enough" {
   expect Span.of(units([x_axis, y_axis, x_axis + z_axis * 0.0175])).dead_axes.is_empty()
+}
+
+// Four wheels that are spread evenly round a plane, and all lean out of it. Each leans by half of
+// the angle, so that the root sum of squares is the whole.
+fn leaning(degrees: F64) -> List<Vector> {
+  lean = z_axis * (degrees.to_radians() / 2.0)
+  units([x_axis + lean, y_axis + lean, -x_axis + lean, -y_axis + lean])
+}
+
+test "an axis is dead up to about a tenth of a degree, however the wheels are mounted" (
+  turned: GridPoint,
+) {
+  mounting = Quat.from_rotation_vector(turned.vector())
+  too_flat = Span.of(leaning(0.11).map(axis => mounting.rotate(axis)))
+  expect too_flat.dead_axes is [dead] and dead.cross(mounting.rotate(z_axis)).length() < 1e-9
+  expect Span.of(leaning(0.12).map(axis => mounting.rotate(axis))).dead_axes.is_empty()
 }
