@@ -27,3 +27,22 @@ test "far from the target, it asks for all the torque that there is, and no more
 test "it coasts at the greatest slew rate" {
   expect is_near(controller(0.02).torque(x_axis, y_axis * 0.02, zero), zero, 1e-12)
 }
+
+test "at a steady rate, it asks for just the torque that swings the momentum round" {
+  (rate, momentum) = (y_axis * 0.02, z_axis * 0.1)
+  expect is_near(controller(0.02).torque(x_axis, rate, momentum), x_axis * 0.002, 1e-12)
+}
+
+test "a turn is held to the speed at which that takes 30% of the wheels' torque" {
+  expect is_near(controller().wanted_rate(x_axis, z_axis * 0.1), y_axis * 0.03, 1e-12)
+
+  // Momentum along the turn's axis isn't swung round.
+  expect controller().wanted_rate(x_axis, y_axis * 0.1) == controller().wanted_rate(x_axis, zero)
+}
+
+test "a long turn is planned to brake with half of the wheels' torque" {
+  // With steady braking, the square of the speed falls by twice the deceleration for each radian.
+  speeds =
+    [1.0, 2.0].map(angle => controller().wanted_rate(vec3(angle.sin(), 0.0, angle.cos()), zero))
+  expect (speeds[1].length_squared() - speeds[0].length_squared()).is_near(2.0 * 0.005 / 2.0, 1e-12)
+}

@@ -1,7 +1,7 @@
 import extra/space { Quat }
 import ./environment { Disturbance, Wave }
 import ./geometry { x_axis, y_axis, z_axis }
-import ./samples { GridPoint, is_near, quiet_mission }
+import ./samples { GridPoint, is_near, quiet_mission, three_wheels }
 
 fn Craft.steer(edit self, aim: Vector, until: Duration) {
   while @time < until {
@@ -71,6 +71,27 @@ test "roll about the camera doesn't sweep it across the sky" {
   mission.camera = x_axis
   mission.initial_rate = x_axis * 0.5 + y_axis * 0.03 + z_axis * 0.04
   expect Craft.new(mission, none).view().speed.is_near(0.05, 1e-12)
+}
+
+type Level = Int where -8 <= it <= 8
+
+// The turn is about y, and momentum on z has to be swung round to x by the wheels as it goes. Each
+// command is held for a step, so the camera strays in proportion to the step: 1.5e-4 rad at 0.1 s.
+test "the camera takes the shortest way and doesn't overshoot, whatever the wheels store" (
+  level: Level,
+) {
+  var mission = quiet_mission([])
+  mission.wheels = three_wheels()
+  for edit wheel in mission.wheels { wheel.max_momentum = 1.0 }
+  mission.wheels[2].initial_momentum = F64(level) * 0.1
+  var craft = Craft.new(mission, none)
+  while craft.time < 600s {
+    craft.steer(x_axis, until: craft.time + 1s)
+    camera = craft.view().direction
+    expect camera.y.abs() < 2e-4 and camera.z > -1e-4
+  }
+
+  expect craft.view().error(x_axis) < 1e-6
 }
 
 test "a steady torque holds the camera off by the torque over the stiffness" {
