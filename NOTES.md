@@ -41,3 +41,4 @@
   the craft.
 - The coils shed the whole craft's momentum, and work during turns too.
 - A trace's row gives the state at the end of a step, and the commands during that step.
+- With `--trace`, the warnings of a dead axis and of a flight that stops go to standard error.

@@ -7,7 +7,7 @@ import io
 import system
 import ./mission { Mission }
 import ./mission_file { Invalid, read_mission }
-import ./report { report }
+import ./report { report, warnings }
 import ./study { Study }
 import ./trace { write_trace }
 
@@ -51,7 +51,11 @@ fn run(options: Options) {
 
   failed = find_failed_wheel(mission, options.failed)
   io.with_stdout(add => match options.trace {
-    some(interval) => write_trace(mission, failed, interval, add)
+    some(interval) => {
+      // The warnings go to standard error, so that the output is only CSV.
+      flight = write_trace(mission, failed, interval, add)
+      for warning in warnings(flight).lines() { io.print_error("wheelday: {warning}") }
+    }
     none => add(report(mission, Study.of(mission)))
   }) catch e {
     fail Failure.write_failed("the output is incomplete: {e.text()}")

@@ -102,6 +102,22 @@ test "a trace has a row for each interval" with scenarios {
   })
 }
 
+test "a trace warns of a dead axis and of a run that stops, on standard error" with scenarios {
+  with_tool(() => {
+    expect run_command("small.json --trace 50s").stderr == ""
+
+    dead = "wheelday: WARNING: the wheels can't turn the craft about all three axes. They make no torque about body axis [0, 1, 0].\n"
+    expect run_command("small.json --trace 50s --failed Y").stderr == dead
+
+    spinning = small_file.replace(`"coils"`, `"initial_rate_deg_s": [0, 0, 20000], "coils"`)
+    stopped = run_command("- --trace 50s --failed Y", input: spinning)
+    expect stopped.exit_code == 0 and stopped.stdout.lines().size == 1
+    expect stopped.stderr
+      == dead
+        + "wheelday: WARNING: the run stopped at 0 s, as the craft moves too fast to follow.\n"
+  })
+}
+
 fn refusal(message: Str) -> CommandResult {
   CommandResult { exit_code: 2, stderr: "wheelday: {message}\n" }
 }

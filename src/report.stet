@@ -30,7 +30,7 @@ pub fn report(mission: Mission, study: Study) -> Text {
 
 fn flight_section(mission: Mission, flight: Flight) -> Text {
   claim result.contains(exposure_table(flight.exposures))
-  claim if dead_axes_warning(flight.dead_axes) is some(warning) { result.contains(warning) }
+  claim result.contains(warnings(flight))
 
   title = match flight.failed {
     some(wheel) => "Wheel {mission.wheels[wheel].name} failed"
@@ -39,13 +39,25 @@ fn flight_section(mission: Mission, flight: Flight) -> Text {
 
   captured = flight.exposures.count(exposure => exposure.verdict() is :captured)
   var text = "{title}: {captured} of {flight.exposures.size} captured\n"
+  text += warnings(flight)
+  text += exposure_table(flight.exposures)
+  text + momentum_line(mission, flight)
+}
+
+// Returns a line for each thing that the user has to be told of a flight, in a report or a trace.
+pub fn warnings(flight: Flight) -> Text {
+  claim result.is_empty() == (flight.dead_axes.is_empty() and flight.stopped_at is none)
+  claim if not flight.dead_axes.is_empty() {
+    result.starts_with("WARNING: the wheels can't turn the craft about all three axes.")
+  }
+
+  var text = ""
   if dead_axes_warning(flight.dead_axes) is some(warning) { text += "WARNING: {warning}\n" }
   if flight.stopped_at is some(time) {
     text += "WARNING: the run stopped at {seconds(time)} s, as the craft moves too fast to follow.\n"
   }
 
-  text += exposure_table(flight.exposures)
-  text + momentum_line(mission, flight)
+  text
 }
 
 fn dead_axes_warning(dead_axes: [Vector]) -> Text? {

@@ -2,17 +2,22 @@
 import csv
 import ./craft { Craft }
 import ./exposure { Target }
-import ./flight { fly_watched }
+import ./flight { Flight, fly_watched }
 import ./mission { Mission }
 
 // Passes `add` a header, and then a row for the first step that ends in each interval.
-pub fn write_trace<E>(mission: Mission, failed: Int?, interval: Duration, add: fn([u8]) fails E) {
+pub fn write_trace<E>(
+  mission: Mission,
+  failed: Int?,
+  interval: Duration,
+  add: fn([u8]) fails E,
+) -> Flight {
   require interval > 0s
 
   var writer = csv.Writer.for_programs(',', line_ending: :lf), next_row = 0s
   writer.write_row(header(mission))
   add(writer.take_text())
-  _ = fly_watched(mission, failed, (craft, stretch) => {
+  fly_watched(mission, failed, (craft, stretch) => {
     if craft.time >= next_row {
       writer.write_row(
         row(craft, mission.targets[stretch.aim], is_exposing: not stretch.exposing.is_empty())
