@@ -122,8 +122,9 @@ pub fn read_mission(source: [u8]) -> Mission {
 
 fn vector(parts: Triple) -> Vector { vec3(parts[0], parts[1], parts[2]) }
 
+// The squares of tiny figures lose their digits, so the first pass may leave a length far from 1.
 fn unit(direction: Direction) -> Vector {
-  vector(direction).normalize() else panic("it's not zero")
+  vector(direction).normalize()?.normalize() else panic("it's not zero")
 }
 
 fn check_names(list: Str, names: [Text]) {
@@ -160,7 +161,7 @@ fn CoilsEntry.convert(self) -> Coils {
 
 fn QuaternionEntry.convert(self) -> Rotation {
   parts: [F64; 4] = [@x, @y, @z, @w]
-  Quat { parts }.normalize()
+  Quat { parts }.normalize()?.normalize()  // It takes two passes, as in `unit`.
     else fail Invalid { place: "initial_attitude", reason: "can't be zero" }
 }
 

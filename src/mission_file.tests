@@ -38,6 +38,20 @@ test "the optional members are read" {
     == [Disturbance { torque: x_axis, frame: :body, wave: Wave { period: 60s, phase: pi / 2.0 } }]
 }
 
+test "a direction or an attitude has length 1, however tiny its figures" {
+  size = each("1", "1e-100", "1e-160", "3e-162")
+  mission = read_mission(
+    with_extra(
+      `"camera_axis": [S, S, 0], "initial_attitude": {"w": S, "x": S, "y": 0, "z": 0}`.replace(
+        "S",
+        size,
+      )
+    )
+  )
+  expect is_near(mission.camera, (x_axis + y_axis) / F64(2.0).sqrt(), 1e-15)
+  expect is_near(mission.initial_attitude.rotate(y_axis), z_axis, 1e-15)
+}
+
 fn complaint(source: Str) -> Text {
   _ = read_mission(source) catch e { return "{e.place} {e.reason}" }
   "none"
