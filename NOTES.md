@@ -34,7 +34,7 @@
   targets are missed.
 - So a bandwidth above 100 rad/s, a disturbance's period under 0.04 s and a `max_step_s` under 0.001
   are refused. So are an `unload_time_s` under 1, any number beyond ±1e9 and a wheel's limit under
-  1e-9. Times are rounded to microseconds.
+  1e-9. Times are rounded down to microseconds.
 - A file is refused if it has an unknown member, no targets, two wheels or two targets of one name,
   or an inertia that no real body has. It may have no wheels.
 - Wheels that spin against each other are slowed with a time constant of a minute, with no torque on

@@ -38,6 +38,29 @@ test "the optional members are read" {
     == [Disturbance { torque: x_axis, frame: :body, wave: Wave { period: 60s, phase: pi / 2.0 } }]
 }
 
+test "a wheel's momentum, a table that repeats and the coils' time are read" {
+  mission = read_mission(
+    small_file
+      .replace(`"name": "Y"`, `"name": "Y", "initial_momentum_nms": -0.1`)
+      .replace(`"samples"`, `"repeats": true, "samples"`)
+      .replace(`"time_s": 110.5`, `"time_s": 10`)
+      .replace("[1, 2, 3]", `[1, 2, 3], "unload_time_s": 40`)
+  )
+  expect mission.wheels.map(wheel => wheel.initial_momentum) == [0.0, -0.1, 0.0]
+  expect is_near(mission.environment.field.at(105s), vec3(0.0, 3e-5, 5e-7), 1e-18)
+  expect mission.coils.unload_time == 40s
+}
+
+test "what's left out has the default that README.md gives" {
+  mission = read_mission(
+    with_extra(`"disturbances": [{"torque_nm": [1, 0, 0], "frame": "inertial", "period_s": 60}]`)
+  )
+  expect mission.tuning == Tuning { bandwidth: 0.5, max_slew_rate: none }
+  expect mission.initial_attitude == Quat.identity() and not mission.environment.field.repeats
+  expect mission.environment.disturbances
+    == [Disturbance { torque: x_axis, frame: :inertial, wave: Wave { period: 60s, phase: 0.0 } }]
+}
+
 test "a direction or an attitude has length 1, however tiny its figures" {
   size = each("1", "1e-100", "1e-160", "3e-162")
   mission = read_mission(
@@ -85,6 +108,72 @@ test "a mistake is refused, with its place" {
   expect complaint(with_extra(`"disturbance": []`)).starts_with("disturbance ")
   expect complaint(small_file.cut_text(`"targets"`).0 + `"targets": []}`)
     == "targets can't be empty"
+}
+
+// Puts each value in place of the # in `source`, and expects the first to be read and not the
+// second.
+fn expect_limit(source: Str, last_allowed: Str, first_refused: Str, message: Str) {
+  expect complaint(source.replace("#", last_allowed)) == "none"
+  expect complaint(source.replace("#", first_refused)) == message
+}
+
+test "each limit in NOTES.md is where it's said to be" {
+  expect_limit(
+    with_extra(`"control": {"bandwidth_rad_s": #}`),
+    "100",
+    "100.001",
+    "control.bandwidth_rad_s must be from 1e-9 to 100",
+  )
+  expect_limit(
+    with_extra(`"control": {"max_step_s": #}`),
+    "0.001",
+    "0.000999",
+    "control.max_step_s must be at least 0.001",
+  )
+  expect_limit(
+    with_extra(`"disturbances": [{"torque_nm": [1, 0, 0], "frame": "body", "period_s": #}]`),
+    "0.04",
+    "0.039999",
+    "disturbances[0].period_s must be at least 0.04",
+  )
+  expect_limit(
+    small_file.replace("[1, 2, 3]", `[1, 2, 3], "unload_time_s": #`),
+    "1",
+    "0.999999",
+    "coils.unload_time_s must be at least 1",
+  )
+  expect_limit(
+    small_file.replace("0.02", "#"),
+    "1e-9",
+    "0.99e-9",
+    "wheels[1].max_torque_nm must be from 1e-9 to 1e9",
+  )
+  for sign in ["", "-"] {
+    expect_limit(
+      small_file.replace("1000]", "{sign}#]"),
+      "1e9",
+      "1.001e9",
+      "field.samples[1].nanotesla[2] must be from -1e9 to 1e9",
+    )
+  }
+}
+
+test "a tolerance and a coil's limit have to make sense" {
+  tolerance = small_file.replace(`"tolerance_deg": 0.5`, `"tolerance_deg": #`)
+  message = "targets[1].tolerance_deg must be above 0 and at most 180"
+  expect_limit(tolerance, "1e-320", "0", message)
+  expect_limit(tolerance, "180", "180.001", message)
+  expect_limit(
+    small_file.replace("[1, 2, 3]", "[#, 2, 3]"),
+    "0",
+    "-0.001",
+    "coils.max_dipole_am2[0] must be from 0 to 1e9",
+  )
+}
+
+test "times are rounded down to microseconds" {
+  target = read_mission(small_file.replace(`"start_s": 100`, `"start_s": 99.0000016`)).targets[1]
+  expect target.start == 99s + 1us and target.end == 109.5s + 1us
 }
 
 test "a damaged file is read or refused, and never panics" (position: u16, new_byte: u8?) {
