@@ -44,6 +44,20 @@ test "wheels along one line are reported, and so is a craft with none left" with
   })
 }
 
+test "a craft with no wheels gets a warning and a verdict, and no table of survivors"
+    with scenarios {
+  with_tool(() => {
+    no_wheels = small_file.lines().filter(line => not line.contains("max_torque_nm")).join("\n")
+    expect run_command("-", input: no_wheels).stdout.lines() == [
+      "All wheels working: 1 of 2 captured",
+      "WARNING: the wheels can't turn the craft about all three axes. They make no torque at all.",
+      "Target  Start s  End s  Tolerance °  Worst error °  Verdict",
+      "Ahead         0      5       0.1000         0.0000  captured",
+      "Abeam       100  110.5       0.5000        90.0000  missed: off target at the start",
+    ]
+  })
+}
+
 test "a run that stops says so, and still lists every target" with scenarios {
   with_tool(() => {
     spinning = small_file.replace(`"coils"`, `"initial_rate_deg_s": [0, 0, 20000], "coils"`)
@@ -92,6 +106,42 @@ test "a trace shows a failed wheel idle, and the coils off during each exposure"
 
     expect rows.any(row => row.y_torque != 0.0)
     expect rows[50].target == "Abeam" and rows[50].error_deg.is_near(90.0, 0.01)
+  })
+}
+
+// In the drift file without the spare, X takes up 0.001 N·m until it's full at 200 s.
+test "each of a trace's columns holds what its header says" with scenarios {
+  with_tool(() => {
+    [header, _, holding, falling] = run_command(
+      "- --trace 105s --failed Spare",
+      input: drift_file,
+    ).stdout.lines() else panic("it has three rows")
+    expect header
+      == "time_s,target,exposing,error_deg,rate_deg_s,dipole_x_am2,dipole_y_am2,dipole_z_am2,"
+        + "X_torque_nm,X_momentum_nms,Y_torque_nm,Y_momentum_nms,Z_torque_nm,Z_momentum_nms,"
+        + "Spare_torque_nm,Spare_momentum_nms"
+    expect rounded(holding) == "105,Long,1,0.0286,0,0,0,0,0.001,0.105,0,0,0,0,0,0"
+    expect rounded(falling) == "210,Long,1,1.461,0.2865,0,0,0,0,0.2,0,0,0,0,0,0"
+  })
+}
+
+fn rounded(row: Str) -> Text {
+  row.split(',')
+    .map(cell => match cell.to_float() {
+      some(number) => "{number.round_to(4) + 0.0}"
+      none => "{cell}"
+    })
+    .join(",")
+}
+
+test "a trace's dipole is in the coil that makes it" with scenarios {
+  with_tool(() => {
+    // To shed 0.0045 N·m·s on z in 300 s takes 0.5 A·m² on x, across a field of 30 µT on y.
+    loaded = small_file
+      .replace(`"name": "Z",`, `"name": "Z", "initial_momentum_nms": 0.0045,`)
+      .replace(`"start_s": 0`, `"start_s": 1`)
+    row = csv.decode<TraceRow>(run_command("- --trace 1h", input: loaded).stdout, ',')[0]
+    expect row.x_dipole.is_near(-0.5, 1e-12) and row.y_dipole == 0.0 and row.z_dipole == 0.0
   })
 }
 
