@@ -89,10 +89,16 @@ fn cross_matrix(v: Vector) -> Matrix {
   Mat3 { x: v.cross(x_axis), y: v.cross(y_axis), z: v.cross(z_axis) }
 }
 
+test "the attitude stays a rotation through a fast spin" {
+  motion = after_ten_seconds(diagonal(3.0, 4.0, 5.0), z_axis * 20.0, zero, calm)
+  expect motion.attitude.rotate(x_axis).length().is_near(1.0, 1e-14)
+}
+
 test "an inertia that no body has is refused" {
   expect Inertia.new(Mat3 { ..lopsided, x: vec3(3.0, 0.0, 0.0) }) fails :not_symmetric
   expect diagonal(1.0, 1.0, 0.0) fails :not_positive
   expect diagonal(1.0, -1.0, -1.0) fails :not_positive
   expect diagonal(1.0, 1.0, 2.1) fails :not_physical
+  expect diagonal(1.0, 1.0, 2.03) fails :not_physical
   expect diagonal(0.333, 0.333, 0.667).least == 0.333
 }

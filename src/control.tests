@@ -46,3 +46,10 @@ test "a long turn is planned to brake with half of the wheels' torque" {
     [1.0, 2.0].map(angle => controller().wanted_rate(vec3(angle.sin(), 0.0, angle.cos()), zero))
   expect (speeds[1].length_squared() - speeds[0].length_squared()).is_near(2.0 * 0.005 / 2.0, 1e-12)
 }
+
+test "the speed of approach has no jump where braking gives way to settling" {
+  // With this braking and gain, that's at 0.04 rad.
+  for angle in [0.04 - 1e-9, 0.04 + 1e-9] {
+    expect approach_speed(angle, 0.0025, gain: 0.25).is_near(0.01, 1e-9)
+  }
+}

@@ -1,5 +1,6 @@
+import vectors { vec3 }
 import extra/space { Quat }
-import ./environment { Disturbance, Wave }
+import ./environment { Disturbance, FieldSample, Wave }
 import ./geometry { x_axis, y_axis, z_axis }
 import ./samples { GridPoint, is_near, quiet_mission, three_wheels }
 
@@ -94,6 +95,36 @@ test "the camera takes the shortest way and doesn't overshoot, whatever the whee
   expect craft.view().error(x_axis) < 1e-6
 }
 
+test "a turn is planned for the wheels that work" {
+  mission = quiet_mission([])
+  expect Craft.new(mission, 3).controller.envelope.multiple(x_axis).is_near(0.01, 1e-12)
+}
+
+test "the coils push against the field as it is now, whichever way the craft faces" (
+  turned: GridPoint,
+) {
+  var mission = quiet_mission([])
+  mission.initial_attitude = Quat.from_rotation_vector(turned.vector())
+  mission.wheels[0].initial_momentum = 0.01
+  mission.coils.max_dipole = vec3(100.0, 100.0, 100.0)
+
+  // The field swings from y to z in the first step.
+  mission.environment.field.samples += [100ms, 1h].map(time => FieldSample {
+    time,
+    tesla: z_axis * 3e-5,
+  })
+
+  var craft = Craft.new(mission, none)
+  ahead = craft.view().direction
+  craft.steer(ahead, until: 100ms)
+  before = craft.motion.momentum
+  craft.steer(ahead, until: 100.1s)
+
+  // In one time constant, the part across the field falls by a factor of e.
+  expected = vec3(before.x, before.y, 0.0) * F64(-1.0).exp() + z_axis * before.z
+  expect is_near(craft.motion.momentum, expected, 1e-5)
+}
+
 test "a steady torque holds the camera off by the torque over the stiffness" {
   var mission = quiet_mission([])
   mission.environment.disturbances = [Disturbance { torque: x_axis * 1e-4, frame: :body }]
@@ -117,6 +148,14 @@ test "the allowance between steps goes by the faster end, and stops at half a tu
   expect first.worst_error_until(last, -z_axis) == math.pi
 }
 
+test "the worst error is never under either end's, even if the camera is still at both" {
+  (on, off) = (
+    View { time: 0s, direction: z_axis, speed: 0.0 },
+    View { time: 1s, direction: x_axis, speed: 0.0 },
+  )
+  expect on.worst_error_until(off, each(z_axis, x_axis)).is_near(math.pi / 2.0, 1e-15)
+}
+
 test "the step shortens for a fast controller, disturbance or spin" {
   var mission = quiet_mission([])
   expect Craft.new(mission, none).longest_step() == 100ms
@@ -129,4 +168,24 @@ test "the step shortens for a fast controller, disturbance or spin" {
   expect Craft.new(mission, none).longest_step() == 2ms
   mission.initial_rate = z_axis * 201.0
   expect Craft.new(mission, none).longest_step() is none
+}
+
+// The lightest axis has 1.5 kg·m², so 150 N·m turns it at 100 rad/s², and 15 N·m·s at 10 rad/s.
+test "the step shortens for a great torque, much stored momentum or quick coils" {
+  var strong = quiet_mission([])
+  for edit wheel in strong.wheels { wheel.max_torque = 25.0 }
+  strong.environment.disturbances = [Disturbance { torque: y_axis * 50.0, frame: :body }]
+  expect Craft.new(strong, none).longest_step() == 20ms
+
+  // The total and the wheels' own momentum each count, since they could come to oppose each other.
+  var loaded = quiet_mission([])
+  loaded.wheels[0].max_momentum = 7.5
+  loaded.wheels[0].initial_momentum = 7.5
+  expect Craft.new(loaded, none).longest_step() == 20ms
+
+  var shedding = quiet_mission([])
+  shedding.max_step = 1m
+  shedding.tuning.bandwidth = 0.01
+  shedding.coils.unload_time = 2s
+  expect Craft.new(shedding, none).longest_step() == 400ms
 }

@@ -46,6 +46,17 @@ test "wheels that spin against each other slow down, without turning the craft" 
   expect set.wheels.all(wheel => wheel.fullness() < 0.001)
 }
 
+test "opposed wheels slow with a time constant of a minute, and a long step doesn't overshoot" {
+  var designs = three_wheels() + three_wheels()
+  designs[0].initial_momentum = 0.1
+  designs[3].initial_momentum = -0.1
+  var set = WheelSet.new(designs, none)
+  for _ in 0..600 { set.drive(zero, 0.1) }
+  expect set.wheels[0].momentum.is_near(0.1 * F64(-1.0).exp(), 1e-4)
+  set.drive(zero, 600.0)
+  expect set.wheels[0].momentum.is_near(0.0, 1e-15)
+}
+
 type FailedWheel = Int where 0 <= it <= 3
 
 test "whatever is asked, the limits hold and a failed wheel stays still" (
