@@ -149,6 +149,10 @@ test "a trace has a row for each interval" with scenarios {
   with_tool(() => {
     rows = csv.decode<TraceRow>(run_command("small.json --trace 50s").stdout, ',')
     expect rows.map(row => row.time_s) == [0.1, 50.0, 100.0]
+
+    // The steps are 0.1 s long, so they don't end on every multiple of this interval.
+    uneven = csv.decode<TraceRow>(run_command("small.json --trace 250ms").stdout, ',')
+    expect uneven[..5].map(row => row.time_s) == [0.1, 0.3, 0.5, 0.8, 1.0]
   })
 }
 

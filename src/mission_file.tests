@@ -88,6 +88,10 @@ test "a mistake is refused, with its place" {
   expect after_replacing(`"Y"`, `"X"`) == "wheels[1].name is already taken"
   expect after_replacing(`"Y"`, `"Y", "initial_momentum_nms": -0.11`)
     == "wheels[1] has an initial momentum beyond its limit"
+  expect after_replacing(`"Y"`, `"Y", "initial_momentum_nms": 0.11`)
+    == "wheels[1] has an initial momentum beyond its limit"
+  expect after_replacing("Abeam", " ")
+    == "targets[1].name can't be blank or hold control characters"
   expect after_replacing("Abeam", "Ahead") == "targets[1].name is already taken"
   expect after_replacing("Abeam", `A\nB`)
     == "targets[1].name can't be blank or hold control characters"
@@ -100,6 +104,10 @@ test "a mistake is refused, with its place" {
   expect after_replacing("110.5", "0") == "field.samples[1].time_s must be after the one before"
   expect after_replacing("110.5", "110")
     == "field.samples must repeat, or reach the end of the last exposure at 110.5s"
+  expect after_replacing(`"start_s": 0`, `"start_s": 200`)
+    == "field.samples must repeat, or reach the end of the last exposure at {205s}"
+  expect complaint(small_file.lines().filter(line => not line.contains("time_s")).join("\n"))
+    == "field.samples must begin at time 0"
   expect complaint(with_extra(`"initial_attitude": {"w": 0, "x": 0, "y": 0, "z": 0}`))
     == "initial_attitude can't be zero"
   expect complaint(
