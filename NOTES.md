@@ -24,7 +24,8 @@
   first, or in a tie the one listed first, even if it's already missed. Each is judged by where the
   camera really points.
 - An error exactly at the tolerance is on target.
-- The worst error errs on the high side, by an allowance for what happens between two steps.
+- The worst error errs on the high side, by an allowance for what happens between two steps. That
+  takes the camera's velocity to follow a parabola during a step.
 - A miss is timed at the start of the step in which it happened. In an exposure's first step, it's
   reported as off target at the start.
 - Wheels count as unable to turn the craft about an axis if together they lean toward it by less

@@ -122,14 +122,14 @@ pub fn Craft.advance(edit self, to: Duration, aim: Vector, may_use_coils: Bool) 
   @time = to
 }
 
-// Where the camera points in the inertial frame, and how fast it's sweeping across the sky.
-pub data View { time: Duration, direction: Vector, speed: F64 }
+// Where the camera points, and how it's sweeping across the sky. Both are in the inertial frame.
+pub data View { time: Duration, direction: Vector, velocity: Vector }
 
 pub fn Craft.view(self) -> View {
   View {
     time: @time,
     direction: @motion.attitude.rotate(@mission.camera),
-    speed: @rate().cross(@mission.camera).length(),
+    velocity: @motion.attitude.rotate(@rate().cross(@mission.camera)),
   }
 }
 
@@ -137,9 +137,18 @@ pub fn View.error(self, target: Vector) -> F64 { angle_between(@direction, targe
 
 // Returns the greatest error at any moment of a step, and not just at its ends. The camera has to
 // get from the first error out to the greatest and back to the last, within the path that it
-// travels. Its velocity changes almost linearly during a step, so it's fastest at one end.
+// travels.
 pub fn View.worst_error_until(self, later: View, target: Vector) -> F64 {
   (first, last) = (@error(target), later.error(target))
-  path = max(@speed, later.speed) * (later.time - @time).float_seconds()
-  min(max(max(first, last), (first + last + path) / 2.0), math.pi)
+  min(max(max(first, last), (first + last + @longest_path_to(later)) / 2.0), math.pi)
+}
+
+// If the velocity changed linearly, the camera would be fastest at one end of the step. But a
+// torque that changes bends it into a parabola, which adds at most as much to the path as it moved
+// the end.
+fn View.longest_path_to(self, later: View) -> F64 {
+  seconds = (later.time - @time).float_seconds()
+  linear_end = @direction + (@velocity + later.velocity) * (seconds / 2.0)
+  max(@velocity.length(), later.velocity.length()) * seconds
+    + (later.direction - linear_end).length()
 }

@@ -83,6 +83,25 @@ test "the worst error is never under the true peak, wherever the steps fall" (pe
   expect peak <= fly(mission, none).exposures[0].worst_error <= peak * 1.02
 }
 
+// With no wheels, the craft starts from rest under a torque that reverses during its first step. So
+// the camera is fastest in the middle of the step, and may turn back just before the end.
+test "a peak isn't missed when the torque reverses during a step" {
+  (torque, frequency) = (3.0, tau / 3.2)
+  phase = tau / 2.0 - frequency * F64(each(0..=100)) / 1000.0
+  var peak = 0.0
+  for tick in 0..=1000 {
+    time = F64(tick) / 10_000.0
+    swing = time * phase.cos() - ((frequency * time + phase).sin() - phase.sin()) / frequency
+    peak = max(peak, swing.abs() * torque / (2.0 * frequency))
+  }
+
+  var mission = quiet_mission([Target { ..target_at(0s, 100ms, z_axis), tolerance: peak * 0.999 }])
+  mission.wheels = []
+  wave = Wave { period: 3.2s, phase }
+  mission.environment.disturbances = [Disturbance { torque: x_axis * torque, frame: :body, wave }]
+  expect fly(mission, none).verdicts() == [:late]
+}
+
 type Tenths = Int where 0 <= it <= 600
 data Shot { start: Tenths, length: Tenths, toward: GridPoint }
 
