@@ -58,9 +58,6 @@ pub fn fly_watched<E>(mission: Mission, failed: Int?, watch: fn(Craft, Stretch) 
     invariant watched_up_to(exposures, mission.targets, craft.time)
 
     while craft.time < stretch.end {
-      invariant watched_up_to(exposures, mission.targets, craft.time)
-      invariant stretch.lists_exposures(mission.targets, craft.time)
-
       step = craft.longest_step() else {
         stopped_at = craft.time
         break
@@ -134,7 +131,6 @@ fn fly_step(
   craft.advance(to, aim: targets[stretch.aim].direction, may_use_coils: stretch.exposing.is_empty())
   after = craft.view()
   for done, index in stretch.exposing {
-    invariant exposures.size == targets.size
     invariant every at, target in targets {
       if stretch.exposing[..done].has(at) {
         identical(exposures[at].target, target)
