@@ -24,7 +24,8 @@ The first run takes a few seconds. It prints a table for each flight, and ends w
 
 There's no time to turn to Sendai. Pleiades is a long exposure with the coils off, and the trace
 shows why it needs the fourth wheel: without A, wheel C fills up. A trace is one flight as CSV, with
-the pointing error, the coils' dipole and each wheel's torque and momentum.
+the pointing error, the coils' dipole and each wheel's torque and momentum. Its warnings go to
+standard error.
 
 The exit code is 0 if the output was printed, whatever was missed, 2 for bad input or options, and 3
 if output was lost.
@@ -54,19 +55,37 @@ proportional-derivative controller holds it there. The wheels make the torque th
 it asks, within their limits. The attitude is integrated by fourth-order Runge-Kutta.
 
 ## What's proved, and what's tested
-Proved, for every mission:
-- A target is captured exactly when error readings cover its whole exposure with no gap, and all are
-  within its tolerance. Working out each reading, which allows for a peak between two steps, is
-  only tested.
-- Each flight has exactly one verdict for each target, and there's a flight without each wheel.
-- A failed wheel is never commanded, and has no torque or momentum. No wheel's torque or momentum
-  goes past its limit.
-- The coils' dipole is zero in any step that overlaps an exposure.
-- A picture survives exactly when it's captured with all wheels and without each one.
+Proved, for every mission that's flown to a result:
+- **Capture.** A target is captured exactly when error readings cover its whole exposure with no
+  gap, and all are within its tolerance. If it's captured, the camera's own axis was within that
+  tolerance at the start and the end of every step of the exposure. The allowance for a peak between
+  those is only tested, and so is that a camera that's on target gets its picture.
+- **One verdict.** Each flight has exactly one verdict for each target, and there's a flight without
+  each wheel. Unless a flight stops, every exposure is watched to its end.
+- **Wheels.** A failed wheel is never commanded, and has no torque or momentum. No wheel's torque or
+  momentum goes past the mission's limit for it. Apart from rounding, a command changes a wheel's
+  momentum by just its torque times its duration. That this is the step's duration is only tested.
+- **Coils.** Their dipole is zero in any step that overlaps an exposure.
+- **Momentum.** The craft starts with its body's momentum and that of its working wheels, and each
+  step moves it by the wheels and the dipole that it really has. With no disturbances and the coils
+  off, a step doesn't change the total at all, unless the arithmetic breaks down into NaN. The
+  formula for the starting total, and how much the disturbances and coils add, are only tested.
+- **Survival.** A picture survives exactly when it's captured with all wheels and without each one.
+- **The printed report.** It has a table for every flight, with one row for each target. The row says
+  "captured" if the target was, and otherwise "missed". The table of survivors says the same, and
+  "yes" just where every flight captured it. If a flight was found to have a dead axis, the report
+  warns of it. Finding dead axes is only tested. So are the report's headings, counts and figures,
+  the reason for a miss, and the layout of the rows.
 
-Only tested:
-- Finding that the wheels can't turn the craft about all three axes, against exact arithmetic.
-- The motion and the conservation of momentum, against textbook solutions and a separate model of
-  Euler's equations.
-- The controller, the sharing of torque and the coils' shedding.
-- Reading the file, and writing the report and the trace.
+Only tested, besides those:
+- Whole flights, whose commands are replayed in a separate model of Euler's equations with shorter
+  steps. It checks the attitude, the momentum and the wheels' limits, and that no worst error is
+  under the model's by more than 1e-6 rad.
+- The motion and the peaks between steps, against exact solutions.
+- Dead axes, against exact arithmetic and on both sides of the limit of a tenth of a degree.
+- The controller, the choice of a step, the sharing of torque and the coils' shedding.
+- Reading the file, the exit codes, and the trace with its warnings.
+
+Nothing proves that a flight ends, or that it can't panic. It's checked at run time that each wheel's
+command and the attitude are finite, that each step moves time forward, and that the field's table
+covers it.
