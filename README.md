@@ -68,8 +68,9 @@ Proved, for every mission that's flown to a result:
 - **Coils.** Their dipole is zero in any step that overlaps an exposure.
 - **Momentum.** The craft starts with its body's momentum and that of its working wheels, and each
   step moves it by the wheels and the dipole that it really has. With no disturbances and the coils
-  off, a step doesn't change the total at all, unless the arithmetic breaks down into NaN. The
-  formula for the starting total, and how much the disturbances and coils add, are only tested.
+  off, a step doesn't change the total at all, unless the arithmetic breaks down into NaN. Adding
+  up the body's and the wheels' momentum, and how much the disturbances and coils add, are only
+  tested.
 - **Survival.** A picture survives exactly when it's captured with all wheels and without each one.
 - **The printed report.** It has a table for every flight, with one row for each target. The row says
   "captured" if the target was, and otherwise "missed". The table of survivors says the same, and
