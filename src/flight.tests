@@ -102,6 +102,21 @@ test "a peak isn't missed when the torque reverses during a step" {
   expect fly(mission, none).verdicts() == [:late]
 }
 
+// The steady torque cancels the wave's mean, so the camera ends the step at rest, where it began.
+// In the middle it's 4e-5° off.
+test "a peak isn't missed when the camera goes out and comes back within a step" {
+  half_step = tau / 3.2 * 0.05
+  tolerance = F64(1e-5).to_radians()
+  var mission = quiet_mission([Target { ..target_at(0s, 100ms, z_axis), tolerance }])
+  mission.wheels = []
+  wave = Wave { period: 3.2s, phase: tau / 4.0 - half_step }
+  mission.environment.disturbances = [
+    Disturbance { torque: x_axis * 1.4, frame: :body, wave },
+    Disturbance { torque: x_axis * (-1.4 * half_step.sin() / half_step), frame: :body },
+  ]
+  expect fly(mission, none).verdicts() == [:late]
+}
+
 type Tenths = Int where 0 <= it <= 600
 data Shot { start: Tenths, length: Tenths, toward: GridPoint }
 
