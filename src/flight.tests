@@ -3,7 +3,7 @@ import vectors { vec3 }
 import ./environment { Disturbance, Wave }
 import ./exposure { Verdict }
 import ./geometry { x_axis, y_axis, z_axis }
-import ./samples { GridPoint, is_near, quiet_mission, target_at, three_wheels }
+import ./samples { GridPoint, Small, is_near, quiet_mission, target_at, three_wheels }
 
 fn Flight.verdicts(self) -> List<Verdict> { @exposures.map(exposure => exposure.verdict()) }
 
@@ -115,6 +115,41 @@ test "a peak isn't missed when the camera goes out and comes back within a step"
     Disturbance { torque: x_axis * (-1.4 * half_step.sin() / half_step), frame: :body },
   ]
   expect fly(mission, none).verdicts() == [:late]
+}
+
+// `offset` is how far the wave's crest is from the middle of the step, in hundredths of a radian.
+data Swing { period_ms: PeriodMs, strength: Small, offset: Small }
+
+// A steady torque brings the camera back to rest as the step ends, so that the ends show as little
+// as they can. With no wheels, the angle is the torque's second integral over the inertia.
+test "no mix of disturbances hides a peak inside a step" (swings: [Swing; 3]) {
+  length = 20us * (swings.map(swing => swing.period_ms).min() else panic("there are three"))
+  seconds = length.float_seconds()
+  var mission = quiet_mission([target_at(0s, length, z_axis)])
+  mission.wheels = []
+  var angles = List.filled(101, F64(0.0)), steady = 0.0
+  for swing in swings {
+    (torque, frequency) = (F64(swing.strength) * 0.1, tau * 1000.0 / F64(swing.period_ms))
+    phase = tau / 4.0 - frequency * seconds / 2.0 + F64(swing.offset) * 0.01
+    wave = Wave { period: 1ms * swing.period_ms, phase }
+    mission.environment.disturbances.push(Disturbance {
+      torque: x_axis * torque,
+      frame: :body,
+      wave,
+    })
+
+    mean = (phase.cos() - (frequency * seconds + phase).cos()) / (frequency * seconds)
+    steady -= torque * mean
+    for tick, edit angle in angles {
+      time = seconds * F64(tick) / 100.0
+      swept = time * phase.cos() - ((frequency * time + phase).sin() - phase.sin()) / frequency
+      angle += torque * (swept / frequency - mean * time * time / 2.0) / 2.0
+    }
+  }
+
+  mission.environment.disturbances.push(Disturbance { torque: x_axis * steady, frame: :body })
+  worst_error = fly(mission, none).exposures[0].worst_error
+  for angle in angles { expect angle.abs() <= worst_error + 1e-15 }
 }
 
 type Tenths = Int where 0 <= it <= 600
