@@ -25,7 +25,8 @@
   camera really points.
 - An error exactly at the tolerance is on target.
 - The worst error errs on the high side, by an allowance for what happens between two steps. That
-  takes the camera's velocity to follow a parabola during a step.
+  takes the camera's velocity to follow a parabola during a step, and adds the most that the
+  disturbances could bend it from one.
 - A miss is timed at the start of the step in which it happened. In an exposure's first step, it's
   reported as off target at the start.
 - Wheels count as unable to turn the craft about an axis if together they lean toward it by less

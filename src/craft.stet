@@ -73,19 +73,16 @@ fn steady_step(mission: Mission) -> Duration? {
     + math.sum_of(disturbances, disturbance => disturbance.torque.length())
   var frequency = max(2.0 * mission.tuning.bandwidth, (torque / mission.inertia.least).sqrt())
   frequency = max(frequency, 1.0 / mission.coils.unload_time.float_seconds())
-  for disturbance in disturbances {
-    wave = disturbance.wave else continue
-    frequency = max(frequency, math.tau / wave.period.float_seconds())
-  }
-
+  for disturbance in disturbances { frequency = max(frequency, disturbance.frequency()) }
   step_for(frequency, mission.max_step)
 }
 
 // Returns how long the next step may be, or none if the craft moves too fast to follow.
-pub fn Craft.longest_step(self) -> Duration? {
-  // The body can't spin or wobble faster than it would with all this momentum on its lightest axis.
-  momentum = @motion.momentum.length() + @wheel_set.stored().length()
-  step_for(momentum / @mission.inertia.least, try @steady_step)
+pub fn Craft.longest_step(self) -> Duration? { step_for(@fastest_spin(), try @steady_step) }
+
+// The body can't spin or wobble faster than it would with all this momentum on its lightest axis.
+fn Craft.fastest_spin(self) -> F64 {
+  (@motion.momentum.length() + @wheel_set.stored().length()) / @mission.inertia.least
 }
 
 // Flies until this time, steering the camera toward a direction in the inertial frame.
@@ -123,14 +120,26 @@ pub fn Craft.advance(edit self, to: Duration, aim: Vector, may_use_coils: Bool) 
 }
 
 // Where the camera points, and how it's sweeping across the sky. Both are in the inertial frame.
-pub data View { time: Duration, direction: Vector, velocity: Vector }
+// `snap` is the most that the disturbances can add to the direction's fourth derivative.
+pub data View { time: Duration, direction: Vector, velocity: Vector, snap: F64 = 0.0 }
 
 pub fn Craft.view(self) -> View {
   View {
     time: @time,
     direction: @motion.attitude.rotate(@mission.camera),
     velocity: @motion.attitude.rotate(@rate().cross(@mission.camera)),
+    snap: @disturbances_snap(),
   }
+}
+
+// A torque swings at its own frequency. A spin adds up to twice its rate to that, since it turns
+// both the torque and the body that the torque acts on.
+fn Craft.disturbances_snap(self) -> F64 {
+  spin = @fastest_spin()
+  math.sum_of(
+    @mission.environment.disturbances,
+    disturbance => disturbance.torque.length() * (disturbance.frequency() + 2.0 * spin).powi(2),
+  ) / @mission.inertia.least
 }
 
 pub fn View.error(self, target: Vector) -> F64 { angle_between(@direction, target) }
@@ -140,7 +149,14 @@ pub fn View.error(self, target: Vector) -> F64 { angle_between(@direction, targe
 // travels.
 pub fn View.worst_error_until(self, later: View, target: Vector) -> F64 {
   (first, last) = (@error(target), later.error(target))
-  min(max(max(first, last), (first + last + @longest_path_to(later)) / 2.0), math.pi)
+  peak = (first + last + @longest_path_to(later)) / 2.0 + @unseen_stray_until(later)
+  min(max(max(first, last), peak), math.pi)
+}
+
+// The two ends only show the cubic that joins them. This is Hermite's bound on how far the camera
+// can be from that, as when it goes out and comes back to rest within the step.
+fn View.unseen_stray_until(self, later: View) -> F64 {
+  max(@snap, later.snap) * (later.time - @time).float_seconds().powi(4) / 384.0
 }
 
 // If the velocity changed linearly, the camera would be fastest at one end of the step. But a

@@ -36,6 +36,12 @@ pub data Wave { period: Duration, phase: F64 } where period > 0s
 // A torque that's fixed in one frame. Without a wave, it's steady.
 pub data Disturbance { torque: Vector, frame: Frame, wave: Wave? = none }
 
+// In radians a second, and 0 if it's steady.
+pub fn Disturbance.frequency(self) -> F64 {
+  wave = @wave else return 0.0
+  tau / wave.period.float_seconds()
+}
+
 // Returns the torque in the inertial frame.
 pub fn Disturbance.at(self, time: Duration, attitude: Rotation) -> Vector {
   peak = match @frame {
