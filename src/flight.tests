@@ -3,7 +3,7 @@ import vectors { vec3 }
 import ./environment { Disturbance, Wave }
 import ./exposure { Verdict }
 import ./geometry { x_axis, y_axis, z_axis }
-import ./samples { GridPoint, Small, is_near, quiet_mission, target_at, three_wheels }
+import ./samples { GridPoint, Small, is_near, quiet_mission, target_at, three_wheels, wheel_on }
 
 fn Flight.verdicts(self) -> List<Verdict> { @exposures.map(exposure => exposure.verdict()) }
 
@@ -61,6 +61,20 @@ test "a craft with a dead axis says which, and is still flown" {
   expect fly(mission, none).dead_axes.is_empty()
   expect fly(mission, 1).dead_axes == [y_axis] and fly(mission, 1).verdicts() == [:late]
   expect fly(mission, 2).dead_axes == [z_axis] and fly(mission, 2).verdicts() == [:captured]
+}
+
+// The wheels are in one plane, but for a slip in the third decimal. The craft rolls about the dead
+// axis, which the controller would like to stop.
+test "a dead axis doesn't slow a turn when the wheels are only nearly in one plane" {
+  var mission = quiet_mission([target_at(100s, 110s, (x_axis + z_axis) / F64(2.0).sqrt())])
+  mission.initial_rate = z_axis * 0.0035
+  mission.wheels = [
+    wheel_on("A", x_axis),
+    wheel_on("B", vec3(-0.5, 0.866, 0.0)),
+    wheel_on("C", vec3(-0.5, -0.866, each(0.0, 0.002))),
+  ]
+  flight = fly(mission, none)
+  expect flight.dead_axes.size == 1 and flight.verdicts() == [:captured]
 }
 
 test "a craft that spins up too far to follow stops, and its targets still get verdicts" {
