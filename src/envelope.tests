@@ -1,6 +1,7 @@
 import vectors { vec3 }
+import extra/space { Quat }
 import ./geometry { x_axis, y_axis, z_axis, zero }
-import ./samples { four_wheels, three_wheels }
+import ./samples { GridPoint, Small, four_wheels, three_wheels, wheel_on }
 
 test "three perpendicular wheels make a cube" {
   envelope = Envelope.of(WheelSet.new(three_wheels(), none))
@@ -25,4 +26,34 @@ test "each wheel adds its own torque" {
 
 test "a dead axis doesn't limit the others" {
   expect Envelope.of(WheelSet.new(three_wheels(), 2)).multiple(x_axis + z_axis).is_near(0.01, 1e-12)
+}
+
+// `lean` is out of the wheels' plane, in thousandths of a radian.
+data FlatWheel { x: Small, y: Small, lean: Small }
+
+test "torque about a dead axis never changes what the wheels can make of the rest" (
+  wheels: List<FlatWheel>,
+  turned: GridPoint,
+  torque: GridPoint,
+) {
+  mounting = Quat.from_rotation_vector(turned.vector())
+  designs = wheels.filter_map(wheel => {
+    flat = try vec3(F64(wheel.x), F64(wheel.y), 0.0).normalize()
+    wheel_on("", mounting.rotate(flat + z_axis * (F64(wheel.lean) * 0.001)))
+  })
+
+  set = WheelSet.new(designs, none)
+  envelope = Envelope.of(set)
+
+  // One over the multiple is how much of the wheels' strength a torque takes.
+  load = 1.0 / envelope.multiple(torque.vector())
+  for dead in set.span.dead_axes {
+    expect (1.0 / envelope.multiple(torque.vector() + dead * 10.0)).is_near(load, 1e-6)
+  }
+
+  // That isn't because the envelope is open all round: no torque takes less than if they all pulled
+  // its way.
+  var live = torque.vector()
+  for dead in set.span.dead_axes { live -= dead * dead.dot(live) }
+  expect live.length() <= load * 0.01 * F64(designs.size) + 1e-9
 }
