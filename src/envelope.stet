@@ -2,7 +2,6 @@
 // parallel to two of the wheels' axes.
 import math
 import ./geometry { Vector }
-import ./span { has_leverage }
 import ./wheel_set { WheelSet }
 
 // Two opposite faces, and their distance from the center.
@@ -14,19 +13,31 @@ pub type Envelope { faces: List<Faces> }
 // what they can.
 pub fn Envelope.of(set: WheelSet) -> Envelope {
   wheels = set.working()
-  axes = wheels.map(wheel => wheel.axis)
-  edges = axes + set.span.dead_axes
-  var faces = List<Faces>()
-  for index, first in edges {
-    for second in edges[..index] {
-      normal = first.cross(second).normalize() else continue
-      if not has_leverage(axes, normal) { continue }
-      torque = math.sum_of(wheels, wheel => wheel.axis.dot(normal).abs() * wheel.max_torque)
-      faces.push(Faces { normal, torque })
-    }
-  }
+  normals = face_normals(wheels.map(wheel => wheel.axis), set.span.dead_axes)
+  faces = normals.filter_map(across => {
+    normal = try across.normalize()
+    torque = math.sum_of(wheels, wheel => wheel.axis.dot(normal).abs() * wheel.max_torque)
+    Faces { normal, torque }
+  })
 
   Envelope { faces }
+}
+
+// Every face is parallel to every dead axis, which takes the place of one of its two wheels.
+fn face_normals(axes: [Vector], dead_axes: [Vector]) -> List<Vector> {
+  match dead_axes {
+    [] => {
+      var normals = List<Vector>()
+      for index, first in axes {
+        for second in axes[..index] { normals.push(first.cross(second)) }
+      }
+
+      normals
+    }
+    [dead] => axes.map(axis => dead.cross(axis))
+    [first, second] => [first.cross(second)]
+    else => []
+  }
 }
 
 // Returns how many times over the wheels could make this torque, which is infinite for no torque.

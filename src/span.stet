@@ -8,7 +8,7 @@ import ./geometry { Matrix, Vector, outer_square, principal_axes, zero }
 const least_leverage = 0.002
 
 // Whether wheels on these axes can turn the craft about this direction. All are unit vectors.
-pub fn has_leverage(axes: [Vector], direction: Vector) -> Bool {
+fn has_leverage(axes: [Vector], direction: Vector) -> Bool {
   math.sum_of(axes, axis => axis.dot(direction).powi(2)).sqrt() >= least_leverage
 }
 
