@@ -4,6 +4,7 @@ import ./environment { Disturbance, Wave }
 import ./exposure { Verdict }
 import ./geometry { x_axis, y_axis, z_axis }
 import ./samples { GridPoint, Small, is_near, quiet_mission, target_at, three_wheels, wheel_on }
+import ./wheel { WheelDesign }
 
 fn Flight.verdicts(self) -> List<Verdict> { @exposures.map(exposure => exposure.verdict()) }
 
@@ -75,6 +76,18 @@ test "a dead axis doesn't slow a turn when the wheels are only nearly in one pla
   ]
   flight = fly(mission, none)
   expect flight.dead_axes.size == 1 and flight.verdicts() == [:captured]
+}
+
+// The two wheels are a tenth of a degree from parallel, so y counts as dead. But they store
+// 0.0004 N·m·s about it, which would pass to the craft if they were slowed.
+test "a craft at rest stays on target when nearly parallel wheels spin against each other" {
+  var mission = quiet_mission([target_at(0s, 300s, z_axis)])
+  mission.wheels = [
+    WheelDesign { ..wheel_on("X", x_axis), initial_momentum: 0.19 },
+    WheelDesign { ..wheel_on("Spare", vec3(1.0, 0.002, 0.0)), initial_momentum: -0.19 },
+    wheel_on("Z", z_axis),
+  ]
+  expect fly(mission, none).verdicts() == [:captured]
 }
 
 test "a craft that spins up too far to follow stops, and its targets still get verdicts" {
