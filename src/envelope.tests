@@ -1,7 +1,6 @@
 import vectors { vec3 }
-import extra/space { Quat }
 import ./geometry { x_axis, y_axis, z_axis, zero }
-import ./samples { GridPoint, Small, four_wheels, three_wheels, wheel_on }
+import ./samples { FlatWheel, GridPoint, four_wheels, three_wheels }
 
 test "three perpendicular wheels make a cube" {
   envelope = Envelope.of(WheelSet.new(three_wheels(), none))
@@ -28,20 +27,12 @@ test "a dead axis doesn't limit the others" {
   expect Envelope.of(WheelSet.new(three_wheels(), 2)).multiple(x_axis + z_axis).is_near(0.01, 1e-12)
 }
 
-// `lean` is out of the wheels' plane, in thousandths of a radian.
-data FlatWheel { x: Small, y: Small, lean: Small }
-
 test "torque about a dead axis never changes what the wheels can make of the rest" (
   wheels: List<FlatWheel>,
   turned: GridPoint,
   torque: GridPoint,
 ) {
-  mounting = Quat.from_rotation_vector(turned.vector())
-  designs = wheels.filter_map(wheel => {
-    flat = try vec3(F64(wheel.x), F64(wheel.y), 0.0).normalize()
-    wheel_on("", mounting.rotate(flat + z_axis * (F64(wheel.lean) * 0.001)))
-  })
-
+  designs = wheels.filter_map(wheel => wheel.design(turned))
   set = WheelSet.new(designs, none)
   envelope = Envelope.of(set)
 

@@ -29,6 +29,17 @@ pub fn wheel_on(name: Str, axis: Vector) -> WheelDesign {
   }
 }
 
+// A wheel that's nearly in the plane of x and y. `lean` is out of it, in thousandths of a radian,
+// and `level` is in thirds of the wheel's greatest momentum.
+pub data FlatWheel { x: Small, y: Small, lean: Small, level: Small }
+
+// `turned` is the rotation vector by which the plane is mounted.
+pub fn FlatWheel.design(self, turned: GridPoint) -> WheelDesign? {
+  axis = (try vec3(F64(@x), F64(@y), 0.0).normalize()) + z_axis * (F64(@lean) * 0.001)
+  wheel = wheel_on("", Quat.from_rotation_vector(turned.vector()).rotate(axis))
+  WheelDesign { ..wheel, initial_momentum: F64(@level) / 3.0 * wheel.max_momentum }
+}
+
 pub fn three_wheels() -> List<WheelDesign> {
   [wheel_on("X", x_axis), wheel_on("Y", y_axis), wheel_on("Z", z_axis)]
 }

@@ -1,6 +1,6 @@
 import vectors { vec3 }
 import ./geometry { x_axis, y_axis }
-import ./samples { GridPoint, Small, four_wheels, is_near, three_wheels }
+import ./samples { FlatWheel, GridPoint, Small, four_wheels, is_near, three_wheels }
 
 // Drives the wheels for a second, and returns the torque that they made.
 fn WheelSet.made(edit self, torque: Vector) -> Vector {
@@ -55,6 +55,28 @@ test "opposed wheels slow with a time constant of a minute, and a long step does
   expect set.wheels[0].momentum.is_near(0.1 * F64(-1.0).exp(), 1e-4)
   set.drive(zero, 600.0)
   expect set.wheels[0].momentum.is_near(0.0, 1e-15)
+}
+
+test "wheels that are asked for no torque make none, about a dead axis either" (
+  wheels: List<FlatWheel>,
+  turned: GridPoint,
+) {
+  var set = WheelSet.new(wheels.filter_map(wheel => wheel.design(turned)), none)
+  for _ in 0..3 { expect is_near(set.made(zero), zero, 1e-12) }
+}
+
+test "wheels that store nothing between them are slowed, even if they have a dead axis" (
+  wheels: List<FlatWheel>,
+  turned: GridPoint,
+) {
+  forward = wheels.filter_map(wheel => wheel.design(turned))
+  backward =
+    forward.map(wheel => WheelDesign { ..wheel, initial_momentum: -wheel.initial_momentum })
+  var set = WheelSet.new(forward + backward, none)
+  set.drive(zero, 30.0)
+  for wheel in set.wheels {
+    expect wheel.momentum.is_near(wheel.design.initial_momentum / 2.0, 1e-9)
+  }
 }
 
 type FailedWheel = Int where 0 <= it <= 3
