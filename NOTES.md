@@ -40,7 +40,7 @@
 - A file is refused if it has an unknown member, no targets, two wheels or two targets of one name,
   or an inertia that no real body has. It may have no wheels.
 - Wheels that spin against each other are slowed with a time constant of a minute, with no torque on
-  the craft.
+  the craft. That goes only as fast as every wheel's limits allow.
 - The coils shed the whole craft's momentum, and work during turns too.
 - A trace's row gives the state at the end of a step, and the commands during that step.
 - With `--trace`, the warnings of a dead axis and of a flight that stops go to standard error.

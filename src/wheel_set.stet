@@ -1,14 +1,17 @@
 // Shares torque among the wheels that work.
+import ./balance { Balance }
 import ./geometry { Vector, zero }
 import ./sharing { Share, settle }
 import ./span { Span }
 import ./wheel { Positive, Wheel, WheelDesign }
 
-// `failed` is the position of the wheel that has failed, if one has. `span` is that of the others.
+// `failed` is the position of the wheel that has failed, if one has. `span` and `balance` are those
+// of the others.
 pub type WheelSet {
   pub readonly wheels: List<Wheel>,
   pub readonly failed: Int?,
   pub readonly span: Span,
+  balance: Balance,
 }
   claim every index, wheel in @wheels { wheel.has_failed == (@failed == index) }
 
@@ -18,7 +21,7 @@ pub fn WheelSet.new(designs: [WheelDesign], failed: Int?) -> WheelSet {
 
   wheels = List.filled_by(designs.size, index => Wheel.new(designs[index], failed == index))
   axes = wheels.filter(wheel => not wheel.has_failed).map(wheel => wheel.design.axis)
-  WheelSet { wheels, failed, span: Span.of(axes) }
+  WheelSet { wheels, failed, span: Span.of(axes), balance: Balance.of(axes) }
 }
 
 pub fn WheelSet.working(self) -> List<WheelDesign> {
@@ -32,8 +35,7 @@ pub fn WheelSet.stored(self) -> Vector {
   total
 }
 
-// Four or more wheels can spin against each other, which stores nothing and uses up their room.
-// This is the time constant with which they stop doing so.
+// The time constant with which wheels stop spinning against each other.
 const balancing_seconds = 60.0
 
 // Commands the working wheels for this long, so that their stored momentum changes at the rate
@@ -43,14 +45,18 @@ pub fn WheelSet.drive(edit self, torque: Vector, seconds: Positive) {
   claim identical(@span, old @span)
   claim every index, wheel in old @wheels { identical(@wheels[index].design, wheel.design) }
 
-  stored = @stored()
+  opposed = @balance.opposed(@wheels.filter_map(wheel => if wheel.has_failed {
+    none
+  } else {
+    wheel.momentum
+  }))
+
   var shares = List<Share>()
   for wheel in @wheels {
     if wheel.has_failed { continue }
     axis = wheel.design.axis
     (low, high) = wheel.torque_range(seconds)
-    imbalance = wheel.momentum - @span.share(axis, stored)
-    change = @span.share(axis, torque) - imbalance / max(balancing_seconds, seconds)
+    change = @span.share(axis, torque) - opposed[shares.size] / max(balancing_seconds, seconds)
     shares.push(Share { axis, low, high, change })
   }
 
