@@ -90,6 +90,13 @@ test "a craft at rest stays on target when nearly parallel wheels spin against e
   expect fly(mission, none).verdicts() == [:captured]
 }
 
+test "a wheel that has failed doesn't stop the flight, however strong it was" {
+  var mission = quiet_mission([target_at(100s, 110s, x_axis)])
+  mission.wheels[3].max_torque = 1e5
+  flight = fly(mission, 3)
+  expect flight.stopped_at is none and flight.verdicts() == [:captured]
+}
+
 test "a craft that spins up too far to follow stops, and its targets still get verdicts" {
   var mission = quiet_mission([target_at(0s, 1s, z_axis), target_at(100s, 101s, z_axis)])
   mission.environment.disturbances = [Disturbance { torque: z_axis * 100.0, frame: :body }]
