@@ -97,6 +97,34 @@ test "a wheel that has failed doesn't stop the flight, however strong it was" {
   expect flight.stopped_at is none and flight.verdicts() == [:captured]
 }
 
+type Exponent = Int where -9 <= it <= 9
+type Position = Int where 0 <= it <= 3
+
+test "a flight with a failed wheel is that of a craft that never had it" (
+  position: Position,
+  axis: GridPoint,
+  torque: Exponent,
+  momentum: Exponent,
+  toward: GridPoint,
+) {
+  var without = quiet_mission([target_at(2s, 5s, toward.vector().normalize() else return)])
+  without.wheels[0].initial_momentum = 0.1
+  without.coils.max_dipole = vec3(5.0, 5.0, 5.0)
+  var broken = copy without
+  broken.wheels.insert(position, WheelDesign {
+    name: "Failed",
+    axis: axis.vector().normalize() else return,
+    max_torque: F64(10.0).powi(torque),
+    max_momentum: F64(10.0).powi(momentum),
+    initial_momentum: F64(10.0).powi(momentum),
+  })
+
+  (flight, expected) = (fly(broken, position), fly(without, none))
+  expect flight.stopped_at == expected.stopped_at and flight.dead_axes == expected.dead_axes
+  expect flight.exposures[0].worst_error == expected.exposures[0].worst_error
+  expect flight.final_stored == expected.final_stored
+}
+
 test "a craft that spins up too far to follow stops, and its targets still get verdicts" {
   var mission = quiet_mission([target_at(0s, 1s, z_axis), target_at(100s, 101s, z_axis)])
   mission.environment.disturbances = [Disturbance { torque: z_axis * 100.0, frame: :body }]
