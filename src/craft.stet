@@ -45,7 +45,14 @@ pub fn Craft.new(mission: Mission, failed: Int?) -> Craft {
 
   motion =
     Motion.new(mission.inertia, mission.initial_attitude, mission.initial_rate, wheel_set.stored())
-  Craft { mission, controller, steady_step: steady_step(mission), time: 0s, motion, wheel_set }
+  Craft {
+    mission,
+    controller,
+    steady_step: steady_step(mission, wheel_set),
+    time: 0s,
+    motion,
+    wheel_set,
+  }
 }
 
 // In the body frame.
@@ -67,9 +74,9 @@ fn step_for(frequency: F64, longest: Duration) -> Duration? {
 
 // The longest step that suits the controller, the coils, the disturbances and the greatest
 // acceleration.
-fn steady_step(mission: Mission) -> Duration? {
+fn steady_step(mission: Mission, wheel_set: WheelSet) -> Duration? {
   disturbances = mission.environment.disturbances
-  torque = math.sum_of(mission.wheels, wheel => wheel.max_torque)
+  torque = math.sum_of(wheel_set.working(), wheel => wheel.max_torque)
     + math.sum_of(disturbances, disturbance => disturbance.torque.length())
   var frequency = max(2.0 * mission.tuning.bandwidth, (torque / mission.inertia.least).sqrt())
   frequency = max(frequency, 1.0 / mission.coils.unload_time.float_seconds())
