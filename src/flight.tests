@@ -1,6 +1,8 @@
 import math { tau }
 import vectors { vec3 }
-import ./environment { Disturbance, Wave }
+import extra/space { Mat3 }
+import ./body { Inertia }
+import ./environment { Disturbance, FieldSample, Wave }
 import ./exposure { Verdict }
 import ./geometry { x_axis, y_axis, z_axis }
 import ./samples { GridPoint, Small, is_near, quiet_mission, target_at, three_wheels, wheel_on }
@@ -131,6 +133,33 @@ test "a craft that spins up too far to follow stops, and its targets still get v
   flight = fly(mission, none)
   expect flight.stopped_at is some(time) and 2.9s < time < 3.1s
   expect flight.verdicts() == [:captured, :not_flown]
+}
+
+// The coils ask for a great dipole while the field is faint, and hold it as the field grows.
+fn with_rising_field(take mission: Mission, from: F64) -> Mission {
+  var rising = mission
+  rising.coils.max_dipole = vec3(1e9, 1e9, 1e9)
+  rising.environment.field.samples = [
+    FieldSample { time: 0s, tesla: y_axis * from },
+    FieldSample { time: 100ms, tesla: y_axis * 3e-5 },
+    FieldSample { time: 1h, tesla: y_axis * 3e-5 },
+  ]
+  rising
+}
+
+test "coils don't spin the craft up when the field grows during a step" {
+  var mission = quiet_mission([target_at(100s, 101s, z_axis)])
+  mission.wheels[0].initial_momentum = 0.1
+  flight = fly(with_rising_field(mission, from: 1e-12), none)
+  expect flight.stopped_at is none and flight.verdicts() == [:captured]
+}
+
+test "coils that are too strong to follow stop the flight, and don't crash it" {
+  var mission = quiet_mission([target_at(1s, 2s, z_axis)])
+  mission.inertia = Inertia.new(Mat3.from_scale(vec3(1e-100, 1e-100, 1e-100)))
+  mission.wheels = []
+  mission.initial_rate = x_axis * 0.01
+  expect fly(with_rising_field(mission, from: 1e-118), none).stopped_at == 0s
 }
 
 // With no wheels, a torque of T cos(ωt) swings the craft out to 2T / Iω² and back.
