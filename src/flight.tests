@@ -2,7 +2,7 @@ import math { tau }
 import vectors { vec3 }
 import extra/space { Mat3 }
 import ./body { Inertia }
-import ./environment { Disturbance, FieldSample, Wave }
+import ./environment { Disturbance, Field, FieldSample, Wave }
 import ./exposure { Verdict }
 import ./geometry { x_axis, y_axis, z_axis }
 import ./samples { GridPoint, Small, is_near, quiet_mission, target_at, three_wheels, wheel_on }
@@ -102,6 +102,8 @@ test "a wheel that has failed doesn't stop the flight, however strong it was" {
 type Exponent = Int where -9 <= it <= 9
 type Position = Int where 0 <= it <= 3
 
+fn ten_to(power: Int) -> F64 { F64(10.0).powi(power) }
+
 test "a flight with a failed wheel is that of a craft that never had it" (
   position: Position,
   axis: GridPoint,
@@ -116,9 +118,9 @@ test "a flight with a failed wheel is that of a craft that never had it" (
   broken.wheels.insert(position, WheelDesign {
     name: "Failed",
     axis: axis.vector().normalize() else return,
-    max_torque: F64(10.0).powi(torque),
-    max_momentum: F64(10.0).powi(momentum),
-    initial_momentum: F64(10.0).powi(momentum),
+    max_torque: ten_to(torque),
+    max_momentum: ten_to(momentum),
+    initial_momentum: ten_to(momentum),
   })
 
   (flight, expected) = (fly(broken, position), fly(without, none))
@@ -160,6 +162,58 @@ test "coils that are too strong to follow stop the flight, and don't crash it" {
   mission.wheels = []
   mission.initial_rate = x_axis * 0.01
   expect fly(with_rising_field(mission, from: 1e-118), none).stopped_at == 0s
+}
+
+// These are powers of ten, from all over what a file may hold.
+type Tiny = Int where -100 <= it <= 9
+
+data Extremes {
+  inertia: Tiny,
+  wheel: (Exponent, Exponent)?,
+  push: Tiny?,
+  dipole: Tiny,
+  nanotesla: [Tiny; 2],
+  rate: GridPoint,
+}
+
+fn Extremes.mission(self) -> Mission {
+  var mission = quiet_mission([target_at(200ms, 250ms, x_axis)])
+  mission.inertia = Inertia.new(Mat3.from_scale(vec3(0.8, 1.0, 0.6) * ten_to(@inertia)))
+  mission.initial_rate = @rate.vector() * 0.1
+  mission.wheels = []
+  if @wheel is some((torque, momentum)) {
+    (max_torque, max_momentum) = (ten_to(torque), ten_to(momentum))
+    mission.wheels.push(WheelDesign { name: "Y", axis: y_axis, max_torque, max_momentum })
+  }
+
+  if @push is some(push) {
+    mission.environment.disturbances = [Disturbance { torque: z_axis * ten_to(push), frame: :body }]
+  }
+
+  mission.coils.max_dipole = vec3(1.0, 1.0, 1.0) * ten_to(@dipole)
+  mission.environment.field = Field {
+    samples: [
+      FieldSample { time: 0s, tesla: y_axis * ten_to(@nanotesla[0] - 9) },
+      FieldSample { time: 70ms, tesla: z_axis * ten_to(@nanotesla[1] - 9) },
+    ],
+    repeats: true,
+  }
+
+  mission
+}
+
+// A step allows 0.2 rad for the spin that it starts with, and 0.04 rad each for what the coils and
+// the other torques add.
+test "whatever the figures, a flight ends, and takes no step that's too long to follow" (
+  extremes: Extremes,
+) {
+  var from = 0s
+  flight = fly_watched(extremes.mission(), none, (craft, _) => {
+    expect craft.rate().length() * (craft.time - from).float_seconds() <= 0.28
+    from = craft.time
+  })
+
+  expect flight.exposures[0].worst_error <= math.pi
 }
 
 // With no wheels, a torque of T cos(ωt) swings the craft out to 2T / Iω² and back.
