@@ -31,9 +31,10 @@
   reported as off target at the start.
 - Wheels count as unable to turn the craft about an axis if together they lean toward it by less
   than about a tenth of a degree, so rounded axes don't hide that they're in one plane.
-- A flight's step shortens to suit the controller, the disturbances and the spin. If it would have
-  to be under a millisecond (about 200 rad/s), the flight stops with a warning, and the unfinished
-  targets are missed.
+- A flight's step shortens to suit the controller, the disturbances, the spin, and the torque that
+  the working wheels and the coils could make. If it would have to be under a millisecond, the
+  flight stops with a warning, and the unfinished targets are missed. That's at about 200 rad/s or
+  40,000 rad/s², so wheels that are given a huge torque to mean "no limit" stop it at once.
 - So a bandwidth above 100 rad/s, a disturbance's period under 0.04 s and a `max_step_s` under 0.001
   are refused. So are an `unload_time_s` under 1, any number beyond ±1e9 and a wheel's limit under
   1e-9. Times are rounded down to microseconds.

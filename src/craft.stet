@@ -12,6 +12,7 @@ pub type Craft {
   pub readonly mission: read Mission,
   controller: Controller,
   steady_step: Duration?,
+  strongest_field: F64,
   pub readonly time: Duration,
   pub readonly motion: Motion,
   pub readonly wheel_set: WheelSet,
@@ -49,14 +50,17 @@ pub fn Craft.new(mission: Mission, failed: Int?) -> Craft {
     mission,
     controller,
     steady_step: steady_step(mission, wheel_set),
+    strongest_field: mission.environment.field.strongest(),
     time: 0s,
     motion,
     wheel_set,
   }
 }
 
-// In the body frame.
+// These are in the body frame.
 pub fn Craft.rate(self) -> Vector { @motion.rate(@mission.inertia, @wheel_set.stored()) }
+fn Craft.momentum(self) -> Vector { @motion.to_body(@motion.momentum) }
+fn Craft.field(self) -> Vector { @motion.to_body(@mission.environment.field.at(@time)) }
 
 // No turn, wobble or oscillation may get further than this in one step, in radians.
 const most_phase = 0.2
@@ -85,7 +89,12 @@ fn steady_step(mission: Mission, wheel_set: WheelSet) -> Duration? {
 }
 
 // Returns how long the next step may be, or none if the craft moves too fast to follow.
-pub fn Craft.longest_step(self) -> Duration? { step_for(@fastest_spin(), try @steady_step) }
+pub fn Craft.longest_step(self, may_use_coils: Bool = true) -> Duration? {
+  // The dipole is held for the whole step, however the field grows meanwhile.
+  dipole = if may_use_coils { @mission.coils.dipole(@momentum(), @field()) } else { zero }
+  coil_torque = dipole.length() * @strongest_field
+  step_for(max(@fastest_spin(), (coil_torque / @mission.inertia.least).sqrt()), try @steady_step)
+}
 
 // The body can't spin or wobble faster than it would with all this momentum on its lightest axis.
 fn Craft.fastest_spin(self) -> F64 {
@@ -113,8 +122,7 @@ pub fn Craft.advance(edit self, to: Duration, aim: Vector, may_use_coils: Bool) 
       and identical(environment, @mission.environment)
   }
 
-  momentum = @motion.to_body(@motion.momentum)
-  field = @motion.to_body(@mission.environment.field.at(@time))
+  (momentum, field) = (@momentum(), @field())
   @dipole = if may_use_coils { @mission.coils.dipole(momentum, field) } else { zero }
 
   // The wheels cancel the coils' torque, which is how they slow down while the craft holds still.

@@ -175,6 +175,19 @@ test "the step shortens for a fast controller, disturbance or spin" {
   expect Craft.new(mission, none).longest_step() is none
 }
 
+// The coils make 1e5 A·m², which in the table's strongest field would be 150 N·m.
+test "the step shortens for what the coils could do as the field grows, unless they're off" {
+  var mission = quiet_mission([])
+  mission.wheels[0].initial_momentum = 0.1
+  mission.coils.max_dipole = z_axis * 1e5
+  mission.environment.field.samples = [
+    FieldSample { time: 0s, tesla: y_axis * 1e-9 },
+    FieldSample { time: 1s, tesla: y_axis * 1.5e-3 },
+  ]
+  craft = Craft.new(mission, none)
+  expect craft.longest_step() == 20ms and craft.longest_step(may_use_coils: false) == 100ms
+}
+
 // The lightest axis has 1.5 kg·m², so 150 N·m turns it at 100 rad/s², and 15 N·m·s at 10 rad/s.
 test "the step shortens for a great torque, much stored momentum or quick coils" {
   var strong = quiet_mission([])

@@ -15,6 +15,11 @@ pub fn Field.covers(self, time: Duration) -> Bool {
   @repeats or @samples.size == 1 or time <= @last().time
 }
 
+// In tesla. Between two samples, the field is never stronger than at the stronger one.
+pub fn Field.strongest(self) -> F64 {
+  @samples.map(sample => sample.tesla.length()).max() else panic("there's a sample")
+}
+
 fn Field.last(self) -> FieldSample { @samples[@samples.size - 1] }
 
 pub fn Field.at(self, time: Duration) -> Vector {

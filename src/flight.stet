@@ -58,7 +58,7 @@ pub fn fly_watched<E>(mission: Mission, failed: Int?, watch: fn(Craft, Stretch) 
     invariant watched_up_to(exposures, mission.targets, craft.time)
 
     while craft.time < stretch.end {
-      step = craft.longest_step() else {
+      step = craft.longest_step(may_use_coils: stretch.exposing.is_empty()) else {
         stopped_at = craft.time
         break
       }
