@@ -66,6 +66,12 @@ test "a craft with a dead axis says which, and is still flown" {
   expect fly(mission, 2).dead_axes == [z_axis] and fly(mission, 2).verdicts() == [:captured]
 }
 
+test "a target that's straight behind is reached by either wheel that can turn the camera" {
+  var mission = quiet_mission([target_at(200s, 210s, -z_axis)])
+  mission.wheels = three_wheels()
+  expect fly(mission, each(0, 1)).verdicts() == [:captured]
+}
+
 // The wheels are in one plane, but for a slip in the third decimal. The craft rolls about the dead
 // axis, which the controller would like to stop.
 test "a dead axis doesn't slow a turn when the wheels are only nearly in one plane" {
