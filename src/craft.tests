@@ -1,8 +1,9 @@
 import vectors { vec3 }
-import extra/space { Quat }
+import extra/space { Mat3, Quat }
+import ./body { Inertia }
 import ./environment { Disturbance, FieldSample, Wave }
 import ./geometry { x_axis, y_axis, z_axis }
-import ./samples { GridPoint, is_near, quiet_mission, three_wheels }
+import ./samples { GridPoint, is_near, quiet_mission, three_wheels, wheel_on }
 
 fn Craft.steer(edit self, aim: Vector, until: Duration) {
   while @time < until {
@@ -15,6 +16,7 @@ fn Craft.steer(edit self, aim: Vector, until: Duration) {
 }
 
 type FailedWheel = Int where 0 <= it <= 3
+type QuarterTurns = Int where -1 <= it <= 2
 
 test "the camera settles on any target, with any one wheel failed, and keeps its momentum" (
   aim: GridPoint,
@@ -32,6 +34,31 @@ test "the camera settles on any target, with any one wheel failed, and keeps its
   craft.steer(direction, until: 200s)
   expect craft.view().error(direction) < 1e-6
   expect is_near(craft.motion.attitude.rotate(craft.wheel_set.stored()), momentum, 1e-6)
+}
+
+// The body is a sphere, so a turn about one axis needs no torque about another. The wheels have
+// room for the whole turn, since one that's full leaves the other to push the craft off its way.
+test "with a dead axis, the camera reaches any target to which the wheels have a shortest way" (
+  camera: GridPoint,
+  first: GridPoint,
+  second: GridPoint?,
+  quarter_turns: QuarterTurns,
+) {
+  var mission = quiet_mission([])
+  mission.inertia = Inertia.new(Mat3.from_scale(vec3(2.0, 2.0, 2.0)))
+  mission.camera = camera.vector().normalize() else return
+  axis = first.vector().cross(camera.vector()).normalize() else return
+  mission.wheels = [wheel_on("A", axis)]
+  if second is some(point) and point.vector() != zero {
+    mission.wheels.push(wheel_on("B", point.vector()))
+  }
+
+  for edit wheel in mission.wheels { wheel.max_momentum = 1.0 }
+  direction =
+    Quat.from_rotation_vector(axis * (F64(quarter_turns) * math.pi / 2.0)).rotate(mission.camera)
+  var craft = Craft.new(mission, none)
+  craft.steer(direction, until: 200s)
+  expect craft.view().error(direction) < 1e-6
 }
 
 test "the craft starts at the mission's rate, with no momentum from a failed wheel" (
