@@ -1,4 +1,5 @@
 // Chooses the torque that turns the camera to a target and holds it there.
+import math { pi }
 import extra/space { Quat }
 import ./body { Inertia }
 import ./envelope { Envelope }
@@ -7,8 +8,14 @@ import ./geometry { Vector, zero }
 // `bandwidth` is the natural frequency with which the camera settles. Both are in radians a second.
 pub data Tuning { bandwidth: F64, max_slew_rate: F64? = none }
 
-// `camera` is a unit vector in the body frame.
-pub data Controller { tuning: Tuning, inertia: Inertia, camera: Vector, envelope: Envelope }
+// `camera` and `dead_axes` are unit vectors in the body frame.
+pub data Controller {
+  tuning: Tuning,
+  inertia: Inertia,
+  camera: Vector,
+  envelope: Envelope,
+  dead_axes: List<Vector> = [],
+}
 
 // A turn is planned so that braking, and swinging the stored momentum round, each take at most this
 // much of the wheels' torque. The rest is left for corrections.
@@ -27,13 +34,32 @@ pub fn Controller.torque(self, target: Vector, rate: Vector, momentum: Vector) -
 
 // The camera takes the shortest way, as fast as it can and still stop at the target.
 fn Controller.wanted_rate(self, target: Vector, momentum: Vector) -> Vector {
-  turn = Quat.rotation_between(@camera, target) else panic("both are unit vectors")
-  error = turn.to_rotation_vector()
+  error = @shortest_turn(target)
   axis = error.normalize() else return zero
   braking = braking_share * @envelope.multiple(@inertia.matrix.apply(axis))
   approach = approach_speed(error.length(), braking, gain: @tuning.bandwidth / 2.0)
   speed = min(approach, gyroscopic_share * @envelope.multiple(axis.cross(momentum)))
   axis * if @tuning.max_slew_rate is some(limit) { min(speed, limit) } else { speed }
+}
+
+// An angle under this, in radians, is only rounding.
+const negligible = 1e-9
+
+// Returns a rotation vector. To a target that's straight behind, every way is as short, so this
+// takes one that the wheels can make.
+fn Controller.shortest_turn(self, target: Vector) -> Vector {
+  if (target + @camera).length() < negligible {
+    live = match @dead_axes {
+      [dead] => @camera.cross(dead)
+      [first, second] => first.cross(second)
+      else => zero
+    }
+
+    if live.length() > negligible { return live * (pi / live.length()) }
+  }
+
+  turn = Quat.rotation_between(@camera, target) else panic("both are unit vectors")
+  turn.to_rotation_vector()
 }
 
 // The speed is in proportion to the angle for as long as that needs no more than this deceleration.

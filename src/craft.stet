@@ -42,6 +42,7 @@ pub fn Craft.new(mission: Mission, failed: Int?) -> Craft {
     inertia: mission.inertia,
     camera: mission.camera,
     envelope: Envelope.of(wheel_set),
+    dead_axes: wheel_set.span.dead_axes,
   }
 
   motion =
