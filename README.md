@@ -61,10 +61,11 @@ Proved, for every mission that's flown to a result:
   tolerance at the start and the end of every step of the exposure. The allowance for a peak between
   those is only tested, and so is that a camera that's on target gets its picture.
 - **One verdict.** Each flight has exactly one verdict for each target, and there's a flight without
-  each wheel. Unless a flight stops, every exposure is watched to its end.
+  each wheel. Unless a flight stops, every exposure is watched to its end. It only stops if no step
+  was found for the craft, and finding one is only tested.
 - **Wheels.** A failed wheel is never commanded, and has no torque or momentum. No wheel's torque or
-  momentum goes past the mission's limit for it. Apart from rounding, a command changes a wheel's
-  momentum by just its torque times its duration. That this is the step's duration is only tested.
+  momentum goes past the mission's limit for it. Apart from rounding, a step changes a wheel's
+  momentum by just its torque times the step's duration.
 - **Coils.** Their dipole is zero in any step that overlaps an exposure.
 - **Momentum.** The craft starts with its body's momentum and that of its working wheels, and each
   step moves it by the wheels and the dipole that it really has. With no disturbances and the coils

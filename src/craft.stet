@@ -110,6 +110,11 @@ pub fn Craft.advance(edit self, to: Duration, aim: Vector, may_use_coils: Bool) 
   claim identical(@wheel_set.span, old @wheel_set.span)
   claim may_use_coils or @dipole == zero
 
+  // No wheel gains or loses momentum but by its torque, for as long as the step lasts.
+  claim every index, wheel in (old @wheel_set).wheels {
+    @wheel_set.wheels[index].follows(wheel, (to - old @time).float_seconds())
+  }
+
   // The body is moved by just what the wheels and the coils are shown to have done.
   claim any Motion.after(motion, step, inertia, environment) returned moved {
     identical(motion, old @motion)

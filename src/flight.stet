@@ -46,6 +46,9 @@ pub fn fly_watched<E>(mission: Mission, failed: Int?, watch: fn(Craft, Stretch) 
     every exposure in result.exposures { exposure.watched_until == exposure.target.end }
   }
 
+  // It only stops for want of a step that can follow the craft.
+  claim if succeeds and result.stopped_at is not none { Craft.longest_step returned none }
+
   // The claims about a step cover all that the craft does, and all that's recorded.
   claim never uses Craft.advance except [fly_step]
   claim never uses Exposure.record except [fly_step]

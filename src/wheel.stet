@@ -45,13 +45,16 @@ pub fn Wheel.torque_range(self, seconds: Positive) -> (F64, F64) {
   )
 }
 
+// Apart from rounding, the momentum has changed by just what the torque gives it in this time.
+pub spec fn Wheel.follows(self, earlier: Wheel, seconds: F64) -> Bool {
+  (@momentum - (earlier.momentum + @torque * seconds)).abs() <= 1e-14 * @design.max_momentum
+}
+
 // Applies as much of the torque as the wheel's limits allow.
 pub fn Wheel.command(edit self, torque: F64, seconds: Positive) {
   proved require not @has_failed
   require torque.is_finite()
-
-  // Apart from rounding, the momentum changes by just what the torque gives it.
-  claim (@momentum - (old @momentum + @torque * seconds)).abs() <= 1e-14 * @design.max_momentum
+  claim @follows(old self, seconds)
 
   (low, high) = @torque_range(seconds)
   @torque = torque.clamp(low, high)

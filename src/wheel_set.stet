@@ -44,6 +44,7 @@ pub fn WheelSet.drive(edit self, torque: Vector, seconds: Positive) {
   claim @failed == old @failed and @wheels.size == old @wheels.size
   claim identical(@span, old @span)
   claim every index, wheel in old @wheels { identical(@wheels[index].design, wheel.design) }
+  claim every index, wheel in old @wheels { @wheels[index].follows(wheel, seconds) }
 
   opposed = @balance.opposed(@wheels.filter_map(wheel => if wheel.has_failed {
     none
@@ -62,7 +63,15 @@ pub fn WheelSet.drive(edit self, torque: Vector, seconds: Positive) {
 
   settle(edit shares, torque)
   var next = 0
-  for edit wheel in @wheels {
+  for done, edit wheel in @wheels {
+    invariant every index, earlier in old @wheels {
+      if index < done {
+        @wheels[index].follows(earlier, seconds)
+      } else {
+        identical(@wheels[index], earlier)
+      }
+    }
+
     if wheel.has_failed { continue }
     wheel.command(shares[next].command, seconds)
     next += 1
