@@ -156,6 +156,26 @@ test "a trace has a row for each interval" with scenarios {
   })
 }
 
+test "a trace's rows are the first steps to end in each interval, even one shorter than a step"
+    with scenarios {
+  with_tool(() => {
+    // The first exposure's end cuts one step to 30 ms, and the second's start cuts one to 70 ms.
+    uneven = small_file.replace(`"exposure_s": 5`, `"exposure_s": 5.03`)
+    steps = trace_times_ms(uneven, "1us")
+    expect steps.size == 1106
+    for interval in [20, 40, 80, 130] {
+      var expected = copy steps
+      expected.dedup_by(time => time / interval)
+      expect trace_times_ms(uneven, "{interval}ms") == expected
+    }
+  })
+}
+
+fn trace_times_ms(file: Str, interval: Str) -> List<Int> {
+  csv.decode<TraceRow>(run_command("- --trace {interval}", input: file).stdout, ',')
+    .map(row => (row.time_s * 1000.0).round().to_int() else panic("it's a small number"))
+}
+
 test "a trace warns of a dead axis and of a run that stops, on standard error" with scenarios {
   with_tool(() => {
     expect run_command("small.json --trace 50s").stderr == ""
