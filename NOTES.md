@@ -5,10 +5,25 @@
   frame. Following a spot on the ground through an exposure isn't simulated.
 - **Does roll count as pointing?** Here it doesn't. The pointing error is the angle between the
   camera's axis and the target. The controller stops any roll that it can, but aims for no angle.
+  So a picture is captured even if the craft rolls once a second through it. The alternative is a
+  limit on roll for each target.
+- **Should pointing come before stopping a roll?** Here it doesn't: if the wheels can't make all of
+  the torque, all of it is scaled down. So a craft that rolls, and whose roll wheel is full or very
+  weak, can miss a picture that it captures once that wheel has failed.
 - **When does a wheel fail?** Here it has failed and stopped before the day begins. The jolt of a
   wheel that runs down during the day isn't simulated.
 - **Is a craft flown if its wheels can't turn it about all three axes?** Here it is, with whatever
-  torque they can make, and the report warns of it. So it may still capture a target.
+  torque they can make, and the report warns of it. So it may still capture a target. It only
+  tries the shortest way, though, and may miss one that it could reach by rolling first.
+- **How nearly flat may the wheels be before that's reported?** Here, about a tenth of a degree.
+  Axes in one plane that are typed to two decimals can lean more than that, such as
+  [0.71, -0.71, 0], [0.41, 0.41, -0.82] and [0.8, -0.27, -0.54]. They get no warning, and barely
+  turn the craft. A limit of a degree would catch them, and call some weak but real axes dead.
+- **How fast may the field change?** Here it's taken to change little in a step, as in any orbit.
+  The step doesn't shorten for the table's samples, so a table that swings within one gives the
+  wrong shedding, with no warning. The alternative is to refuse it, or end a step at each sample.
+- **How many targets may a day have?** There's no limit, but the time grows with their square. With
+  three wheels, 5,000 take a few seconds, and 80,000 take over a minute.
 
 ## Rules that must always hold
 1. A picture counts as captured only if the camera stayed on target for its whole exposure.
@@ -23,14 +38,17 @@
 - Targets may be in any order and may overlap. The camera serves the unfinished one that starts
   first, or in a tie the one listed first, even if it's already missed. Each is judged by where the
   camera really points.
-- An error exactly at the tolerance is on target.
+- An error exactly at the tolerance is on target. The verdict goes by the full figures, and the
+  report rounds them to 0.0001°, so a miss can show an error that looks equal to its tolerance.
+- A target that's straight behind the camera is reached about an axis that the wheels can turn.
 - The worst error errs on the high side, by an allowance for what happens between two steps. That
   takes the camera's velocity to follow a parabola during a step, and adds the most that the
   disturbances could bend it from one.
 - A miss is timed at the start of the step in which it happened. In an exposure's first step, it's
   reported as off target at the start.
 - Wheels count as unable to turn the craft about an axis if together they lean toward it by less
-  than about a tenth of a degree, so rounded axes don't hide that they're in one plane.
+  than about a tenth of a degree, so rounding to three decimals doesn't hide that they're in one
+  plane.
 - A flight's step shortens to suit the controller, the disturbances, the spin, and the torque that
   the working wheels and the coils could make. If it would have to be under a millisecond, the
   flight stops with a warning, and the unfinished targets are missed. That's at about 200 rad/s or

@@ -84,8 +84,11 @@ Only tested, besides those:
   steps. It checks the attitude, the momentum and the wheels' limits, and that no worst error is
   under the model's by more than 1e-6 rad.
 - The motion and the peaks between steps, against exact solutions.
+- That a flight with a failed wheel is that of a craft that never had it.
+- That figures from all over the file's ranges don't crash a flight, or outrun its step.
 - Dead axes, against exact arithmetic and on both sides of the limit of a tenth of a degree.
-- The controller, the choice of a step, the sharing of torque and the coils' shedding.
+- The controller, the choice of a step, the sharing of torque, the slowing of opposed wheels and the
+  coils' shedding.
 - Reading the file, the exit codes, and the trace with its warnings.
 
 Nothing proves that a flight ends, or that it can't panic. It's checked at run time that each wheel's
