@@ -40,7 +40,7 @@
   camera really points.
 - An error exactly at the tolerance is on target. The verdict goes by the full figures, and the
   report rounds them to 0.0001°, so a miss can show an error that looks equal to its tolerance.
-- A target that's straight behind the camera is reached about an axis that the wheels can turn.
+- To a target that's straight behind the camera, the craft takes a way that avoids its dead axes.
 - The worst error errs on the high side, by an allowance for what happens between two steps. That
   takes the camera's velocity to follow a parabola during a step, and adds the most that the
   disturbances could bend it from one.
