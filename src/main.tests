@@ -28,6 +28,15 @@ test "a picture that drifts off is printed as missed, and doesn't survive" with 
   })
 }
 
+const flat_file: Str = embed "../test/flat.json"
+const flat_report: Str = embed "../test/flat_report.txt"
+
+test "wheels in one plane are reported when they're typed to two decimals" with scenarios {
+  with_tool(() => {
+    expect run_command("-", input: flat_file) == CommandResult { stdout: flat_report }
+  })
+}
+
 test "wheels along one line are reported, and so is a craft with none left" with scenarios {
   with_tool(() => {
     parallel = small_file
