@@ -50,6 +50,70 @@ test "axes in one plane are noticed even when they were rounded" {
   expect dead.cross(vec3(1.0, 1.0, 1.0)).length() < 0.01
 }
 
+type Degrees = Int where 0 <= it < 360
+
+// Rounding moves an axis out of its plane by at most 0.005 × √3, so four can't reach the limit.
+test "four wheels in any plane have a dead axis when they're typed to two decimals" (
+  turned: GridPoint,
+  bearings: [Degrees; 4],
+) {
+  mounting = Quat.from_rotation_vector(turned.vector())
+  typed = bearings.map(bearing => {
+    angle = F64(bearing).to_radians()
+    mounting.rotate(vec3(angle.cos(), angle.sin(), 0.0)).map(part => part.round_to(2))
+  })
+
+  expect not Span.of(units(typed)).dead_axes.is_empty()
+}
+
+// The limit that README.md gives.
+const dead_below = 0.0175
+
+fn squares_along(axes: [Vector], direction: Vector) -> F64 {
+  math.sum_of(axes, axis => axis.dot(direction).powi(2))
+}
+
+// Counts the perpendicular directions that are under the limit, without finding any. By the
+// Cauchy-Binet formula, these sums are the coefficients of the polynomial whose roots are the sums
+// of squares along the principal axes. Descartes' rule of signs counts those under the limit's.
+fn count_under_limit(axes: [Vector]) -> Int {
+  var lengths = 0.0, areas = 0.0, volumes = 0.0
+  for i, a in axes {
+    lengths += a.length_squared()
+    for j, b in axes[..i] {
+      areas += a.cross(b).length_squared()
+      volumes += squares_along(axes[..j], a.cross(b))
+    }
+  }
+
+  x: F64 = dead_below * dead_below
+  signs = [
+    true,
+    3.0 * x - lengths > 0.0,
+    (3.0 * x - 2.0 * lengths) * x + areas > 0.0,
+    ((x - lengths) * x + areas) * x - volumes > 0.0,
+  ]
+  var under = 3
+  for index in 1..4 {
+    if signs[index] != signs[index - 1] { under -= 1 }
+  }
+
+  under
+}
+
+// The axes are squashed toward a plane or a line, so that they often lean by about the limit.
+test "just the axes along which the wheels lean by under 0.0175 are dead" (
+  points: List<GridPoint>,
+  turned: GridPoint,
+) {
+  squash = vec3(1.0, each(1.0, 0.013), each(0.004, 0.011))
+  mounting = Quat.from_rotation_vector(turned.vector())
+  axes = units(points.map(point => mounting.rotate(point.vector() * squash)))
+  dead_axes = Span.of(axes).dead_axes
+  expect dead_axes.size == count_under_limit(axes)
+  for dead in dead_axes { expect squares_along(axes, dead).sqrt() < dead_below }
+}
+
 test "a wheel that leans a degree out of the plane is enough" {
   expect Span.of(units([x_axis, y_axis, x_axis + z_axis * 0.0175])).dead_axes.is_empty()
 }
