@@ -15,10 +15,6 @@
 - **Is a craft flown if its wheels can't turn it about all three axes?** Here it is, with whatever
   torque they can make, and the report warns of it. So it may still capture a target. It only
   tries the shortest way, though, and may miss one that it could reach by rolling first.
-- **How nearly flat may the wheels be before that's reported?** Here, about a tenth of a degree.
-  Axes in one plane that are typed to two decimals can lean more than that, such as
-  [0.71, -0.71, 0], [0.41, 0.41, -0.82] and [0.8, -0.27, -0.54]. They get no warning, and barely
-  turn the craft. A limit of a degree would catch them, and call some weak but real axes dead.
 - **How fast may the field change?** Here it's taken to change little in a step, as in any orbit.
   The step doesn't shorten for the table's samples, so a table that swings within one gives the
   wrong shedding, with no warning. The alternative is to refuse it, or end a step at each sample.
@@ -29,7 +25,7 @@
 1. A picture counts as captured only if the camera stayed on target for its whole exposure.
 2. Every target gets exactly one verdict in every run.
 3. A failed wheel is never commanded, and no wheel is driven past its limits.
-4. If my wheels can't turn the craft about all three axes, I'm told so.
+4. If my wheels can't turn the craft about all three axes, by the limit in README.md, I'm told so.
 5. A picture is said to survive the loss of a wheel only if it was captured without each of them.
 6. The coils are off while a picture is being taken.
 7. Momentum never comes from nowhere: only the disturbances and the coils change the total.
@@ -46,9 +42,8 @@
   disturbances could bend it from one.
 - A miss is timed at the start of the step in which it happened. In an exposure's first step, it's
   reported as off target at the start.
-- Wheels count as unable to turn the craft about an axis if together they lean toward it by less
-  than about a tenth of a degree, so rounding to three decimals doesn't hide that they're in one
-  plane.
+- While some wheels are at their limits, the rest stand in for them about any axis that isn't dead,
+  if together they lean toward it by about a tenth of a degree or more.
 - A flight's step shortens to suit the controller, the disturbances, the spin, and the torque that
   the working wheels and the coils could make. If it would have to be under a millisecond, the
   flight stops with a warning, and the unfinished targets are missed. That's at about 200 rad/s or

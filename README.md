@@ -54,6 +54,11 @@ next target as soon as it's free, by the shortest way, and a critically damped
 proportional-derivative controller holds it there. The wheels make the torque that's nearest to what
 it asks, within their limits. The attitude is integrated by fourth-order Runge-Kutta.
 
+An axis is **dead** if the root sum of squares of the working wheels' unit axes along it is under
+0.0175, which is about a degree. The report warns of it, and the craft is flown without trying to
+turn about it. A weak but real axis under that limit is dead too. Up to four wheels in one plane are
+always under it when their unit axes are typed to two decimals, but more may need a third decimal.
+
 ## What's proved, and what's tested
 Proved, for every mission that's flown to a result:
 - **Capture.** A target is captured exactly when error readings cover its whole exposure with no
@@ -86,7 +91,7 @@ Only tested, besides those:
 - The motion and the peaks between steps, against exact solutions.
 - That a flight with a failed wheel is that of a craft that never had it.
 - That figures from all over the file's ranges don't crash a flight, or outrun its step.
-- Dead axes, against exact arithmetic and on both sides of the limit of a tenth of a degree.
+- Dead axes, against exact arithmetic, on both sides of the limit, and for rounded figures.
 - The controller, the choice of a step, the sharing of torque, the slowing of opposed wheels and the
   coils' shedding.
 - Reading the file, the exit codes, and the trace with its warnings.

@@ -72,7 +72,7 @@ test "a target that's straight behind is reached by either wheel that can turn t
   expect fly(mission, each(0, 1)).verdicts() == [:captured]
 }
 
-// The wheels are in one plane, but for a slip in the third decimal. The craft rolls about the dead
+// The wheels are in one plane, but for a slip in a late decimal. The craft rolls about the dead
 // axis, which the controller would like to stop.
 test "a dead axis doesn't slow a turn when the wheels are only nearly in one plane" {
   var mission = quiet_mission([target_at(100s, 110s, (x_axis + z_axis) / F64(2.0).sqrt())])
@@ -80,7 +80,7 @@ test "a dead axis doesn't slow a turn when the wheels are only nearly in one pla
   mission.wheels = [
     wheel_on("A", x_axis),
     wheel_on("B", vec3(-0.5, 0.866, 0.0)),
-    wheel_on("C", vec3(-0.5, -0.866, each(0.0, 0.002))),
+    wheel_on("C", vec3(-0.5, -0.866, each(0.0, 0.002, 0.02))),
   ]
   flight = fly(mission, none)
   expect flight.dead_axes.size == 1 and flight.verdicts() == [:captured]

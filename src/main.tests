@@ -37,6 +37,20 @@ test "wheels in one plane are reported when they're typed to two decimals" with 
   })
 }
 
+const leaning_file: Str = embed "../test/leaning.json"
+const leaning_report: Str = embed "../test/leaning_report.txt"
+const leaning_more_report: Str = embed "../test/leaning_more_report.txt"
+
+// The root sum of squares of four leans is 0.0172 in the first file, and 0.018 in the second.
+test "a weak axis is reported if it's just under the limit, and not if it's just over"
+    with scenarios {
+  with_tool(() => {
+    expect run_command("-", input: leaning_file) == CommandResult { stdout: leaning_report }
+    expect run_command("-", input: leaning_file.replace("0.0086", "0.009"))
+      == CommandResult { stdout: leaning_more_report }
+  })
+}
+
 test "wheels along one line are reported, and so is a craft with none left" with scenarios {
   with_tool(() => {
     parallel = small_file

@@ -31,7 +31,8 @@ pub fn wheel_on(name: Str, axis: Vector) -> WheelDesign {
 
 // A wheel that's nearly in the plane of x and y. `lean` is out of it, in thousandths of a radian,
 // and `level` is in thirds of the wheel's greatest momentum.
-pub data FlatWheel { x: Small, y: Small, lean: Small, level: Small }
+pub data FlatWheel { x: Small, y: Small, lean: Lean, level: Small }
+pub type Lean = Int where -20 <= it <= 20
 
 // `turned` is the rotation vector by which the plane is mounted.
 pub fn FlatWheel.design(self, turned: GridPoint) -> WheelDesign? {

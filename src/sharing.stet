@@ -15,16 +15,17 @@ pub data Share {
 }
 
 // The commands start at zero, and their changes add up to the best total if there were no limits.
-pub fn settle(edit shares: [Share], torque: Vector) {
+// `span` is that of all the shares' axes.
+pub fn settle(edit shares: [Share], span: Span, torque: Vector) {
   var missing = torque
 
   // Each round gets nearer, and a few are enough. The limit keeps rounding from causing a cycle.
   for _ in 0..3 * shares.size {
-    apply_changes(edit shares, edit missing)
+    apply_changes(edit shares, span, edit missing)
     best = shares.find_max_by(share => share.gain_if_freed(missing)) else return
     if shares[best].gain_if_freed(missing) <= torque.length() * negligible { return }
     shares[best].is_pinned = false
-    share_out(edit shares, missing)
+    share_out(edit shares, span, missing)
   }
 }
 
@@ -33,7 +34,7 @@ const negligible = 1e-9
 
 // Moves all the commands together. When one reaches a limit it's pinned there, and what's still
 // missing is shared among the others.
-fn apply_changes(edit shares: [Share], edit missing: Vector) {
+fn apply_changes(edit shares: [Share], span: Span, edit missing: Vector) {
   while shares.find_min_by(share => share.fraction_that_fits()) is some(tightest) {
     fraction = shares[tightest].fraction_that_fits()
     for edit share in shares {
@@ -45,14 +46,14 @@ fn apply_changes(edit shares: [Share], edit missing: Vector) {
     edit pinned = shares[tightest]
     pinned.command = if pinned.change > 0.0 { pinned.high } else { pinned.low }
     pinned.is_pinned = true
-    share_out(edit shares, missing)
+    share_out(edit shares, span, missing)
   }
 }
 
-fn share_out(edit shares: [Share], missing: Vector) {
-  span = Span.of(shares.filter(share => not share.is_pinned).map(share => share.axis))
+fn share_out(edit shares: [Share], span: Span, missing: Vector) {
+  free = span.of_stand_ins(shares.filter(share => not share.is_pinned).map(share => share.axis))
   for edit share in shares {
-    share.change = if share.is_pinned { 0.0 } else { span.share(share.axis, missing) }
+    share.change = if share.is_pinned { 0.0 } else { free.share(share.axis, missing) }
   }
 }
 

@@ -20,11 +20,14 @@ fn exact_rank(points: [GridPoint]) -> Int {
   rank
 }
 
-test "the dead axes are just those that exact arithmetic finds" (points: List<GridPoint>) {
+test "the dead axes are those that exact arithmetic finds, and any that are too weak" (
+  points: List<GridPoint>,
+) {
   axes = units(points.map(point => point.vector()))
   span = Span.of(axes)
-  expect span.dead_axes.size == 3 - exact_rank(points)
-  for dead in span.dead_axes { expect axes.all(axis => axis.dot(dead).abs() < 1e-9) }
+  exactly_dead = span.dead_axes.count(dead => axes.all(axis => axis.dot(dead).abs() < 1e-9))
+  expect exactly_dead == 3 - exact_rank(points)
+  expect span.dead_axes.size == count_under_limit(axes)
 }
 
 test "the shares add up to all of the total that isn't about a dead axis" (
@@ -114,8 +117,10 @@ test "just the axes along which the wheels lean by under 0.0175 are dead" (
   for dead in dead_axes { expect squares_along(axes, dead).sqrt() < dead_below }
 }
 
-test "a wheel that leans a degree out of the plane is enough" {
-  expect Span.of(units([x_axis, y_axis, x_axis + z_axis * 0.0175])).dead_axes.is_empty()
+// Two wheels each lean half as far from the plane that lies between them.
+test "one wheel that leans a degree out of the plane isn't enough, but a degree and a half is" {
+  expect Span.of(units([x_axis, y_axis, x_axis + z_axis * 0.0175])).dead_axes.size == 1
+  expect Span.of(units([x_axis, y_axis, x_axis + z_axis * 0.0262])).dead_axes.is_empty()
 }
 
 // Four wheels that are spread evenly round a plane, and all lean out of it. Each leans by half of
@@ -125,11 +130,9 @@ fn leaning(degrees: F64) -> List<Vector> {
   units([x_axis + lean, y_axis + lean, -x_axis + lean, -y_axis + lean])
 }
 
-test "an axis is dead up to about a tenth of a degree, however the wheels are mounted" (
-  turned: GridPoint,
-) {
+test "an axis is dead up to about a degree, however the wheels are mounted" (turned: GridPoint) {
   mounting = Quat.from_rotation_vector(turned.vector())
-  too_flat = Span.of(leaning(0.11).map(axis => mounting.rotate(axis)))
+  too_flat = Span.of(leaning(1.002).map(axis => mounting.rotate(axis)))
   expect too_flat.dead_axes is [dead] and dead.cross(mounting.rotate(z_axis)).length() < 1e-9
-  expect Span.of(leaning(0.12).map(axis => mounting.rotate(axis))).dead_axes.is_empty()
+  expect Span.of(leaning(1.003).map(axis => mounting.rotate(axis))).dead_axes.is_empty()
 }

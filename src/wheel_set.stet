@@ -61,7 +61,7 @@ pub fn WheelSet.drive(edit self, torque: Vector, seconds: Positive) {
     shares.push(Share { axis, low, high, change })
   }
 
-  settle(edit shares, torque)
+  settle(edit shares, @span, torque)
   var next = 0
   for done, edit wheel in @wheels {
     invariant every index, earlier in old @wheels {

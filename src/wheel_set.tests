@@ -1,6 +1,7 @@
+import math
 import vectors { vec3 }
-import ./geometry { x_axis, y_axis }
-import ./samples { FlatWheel, GridPoint, Small, four_wheels, is_near, three_wheels }
+import ./geometry { x_axis, y_axis, z_axis }
+import ./samples { FlatWheel, GridPoint, Small, four_wheels, is_near, three_wheels, wheel_on }
 
 // Drives the wheels for a second, and returns the torque that they made.
 fn WheelSet.made(edit self, torque: Vector) -> Vector {
@@ -29,6 +30,23 @@ test "the others take over from a wheel that's full" {
   var set = WheelSet.new(designs, none)
   expect is_near(set.made(x_axis * 0.004), x_axis * 0.004, 1e-15)
   expect set.wheels[0].torque == 0.0
+}
+
+test "the others take over even if they lean toward the torque by under a degree" {
+  var designs = three_wheels() + [wheel_on("S", vec3(1.0, 1.0, 0.01))]
+  designs[2].initial_momentum = 0.2
+  var set = WheelSet.new(designs, none)
+  expect is_near(set.made(z_axis * 1e-5), z_axis * 1e-5, 1e-15)
+}
+
+test "the wheels that take over aren't spent on an axis that's weak enough to be dead" {
+  axes = [x_axis, y_axis, -x_axis, -y_axis]
+  var designs = axes.map(axis => wheel_on("", axis + z_axis * 0.0086))
+  designs[0].initial_momentum = 0.2
+  var set = WheelSet.new(designs, none)
+  made = set.made(x_axis * 0.004 + z_axis * 0.001)
+  expect is_near(made, x_axis * 0.004, 1e-4)
+  expect set.wheels[1].torque.abs() < 1e-3 and set.wheels[3].torque.abs() < 1e-3
 }
 
 test "two wheels make the part of a torque that they can" {
@@ -120,9 +138,13 @@ test "no torque is left unmade that some wheel had room for" (
   var set = WheelSet.new(designs, none)
   ranges = set.wheels.map(wheel => wheel.torque_range(1.0))
   missing = torque.vector() * 0.4 - set.made(torque.vector() * 0.4)
+
+  // The wheels don't chase torque about a dead axis, even one that they lean toward a little.
+  leans = set.span.dead_axes.flat_map(dead => designs.map(design => design.axis.dot(dead)))
+  ignored = 1e-6 + 2.0 * math.sum_of(leans, lean => lean * lean).sqrt() * missing.length()
   for index, wheel in set.wheels {
     pull = wheel.design.axis.dot(missing)
-    if pull > 1e-6 { expect wheel.torque.is_near(ranges[index].1, 1e-9) }
-    if pull < -1e-6 { expect wheel.torque.is_near(ranges[index].0, 1e-9) }
+    if pull > ignored { expect wheel.torque.is_near(ranges[index].1, 1e-9) }
+    if pull < -ignored { expect wheel.torque.is_near(ranges[index].0, 1e-9) }
   }
 }
