@@ -57,8 +57,23 @@ test "with a dead axis, the camera reaches any target to which the wheels have a
   direction =
     Quat.from_rotation_vector(axis * (F64(quarter_turns) * math.pi / 2.0)).rotate(mission.camera)
   var craft = Craft.new(mission, none)
-  craft.steer(direction, until: 200s)
+
+  // Wheels that are a few degrees apart are weak across their line, and a half turn may go that
+  // way.
+  are_close = mission.wheels is [a, b] and 1e-9 < a.axis.cross(b.axis).length() < 0.17
+  craft.steer(direction, until: if are_close { 400s } else { 200s })
   expect craft.view().error(direction) < 1e-6
+}
+
+test "two wheels that are three degrees apart make a half turn, slowly" {
+  var mission = quiet_mission([])
+  mission.inertia = Inertia.new(Mat3.from_scale(vec3(2.0, 2.0, 2.0)))
+  mission.camera = vec3(1.0, 3.0, -2.0) / F64(14.0).sqrt()
+  mission.wheels = [wheel_on("A", vec3(11.0, 3.0, 10.0)), wheel_on("B", vec3(3.0, 1.0, 3.0))]
+  for edit wheel in mission.wheels { wheel.max_momentum = 1.0 }
+  var craft = Craft.new(mission, none)
+  craft.steer(-mission.camera, until: 240s)
+  expect craft.view().error(-mission.camera) < 1e-6
 }
 
 test "the craft starts at the mission's rate, with no momentum from a failed wheel" (
