@@ -1,28 +1,8 @@
 # Notes
 
-## Open questions about the spec
-- **What is a target?** The spec gives no orbit, so a target is a fixed direction in the inertial
-  frame. Following a spot on the ground through an exposure isn't simulated.
-- **Does roll count as pointing?** Here it doesn't. The pointing error is the angle between the
-  camera's axis and the target. The controller stops any roll that it can, but aims for no angle.
-  So a picture is captured even if the craft rolls once a second through it. The alternative is a
-  limit on roll for each target.
-- **Should pointing come before stopping a roll?** Here it doesn't: if the wheels can't make all of
-  the torque, all of it is scaled down. So a craft that rolls, and whose roll wheel is full or very
-  weak, can miss a picture that it captures once that wheel has failed.
-- **When does a wheel fail?** Here it has failed and stopped before the day begins. The jolt of a
-  wheel that runs down during the day isn't simulated.
-- **Is a craft flown if its wheels can't turn it about all three axes?** Here it is, with whatever
-  torque they can make, and the report warns of it. So it may still capture a target. It only
-  tries the shortest way, though, and may miss one that it could reach by rolling first.
-- **How fast may the field change?** Here it's taken to change little in a step, as in any orbit.
-  The step doesn't shorten for the table's samples, so a table that swings within one gives the
-  wrong shedding, with no warning. The alternative is to refuse it, or end a step at each sample.
-- **How many targets may a day have?** There's no limit, but the time grows with their square. With
-  three wheels, 5,000 take a few seconds, and 80,000 take over a minute.
-
 ## Rules that must always hold
-1. A picture counts as captured only if the camera stayed on target for its whole exposure.
+1. A picture counts as captured only if the camera stayed on target, and within any roll limit that
+   I gave it, for its whole exposure.
 2. Every target gets exactly one verdict in every run.
 3. A failed wheel is never commanded, and no wheel is driven past its limits.
 4. If my wheels can't turn the craft about all three axes, by the limit in README.md, I'm told so.
@@ -31,6 +11,10 @@
 7. Momentum never comes from nowhere: only the disturbances and the coils change the total.
 
 ## Other rules that a user would notice
+- A target is a fixed direction in the inertial frame. Following a spot on the ground through an
+  exposure isn't simulated.
+- There's no limit on the number of targets, but the time grows with their square. With three
+  wheels, 5,000 take a few seconds, and 80,000 take over a minute.
 - Targets may be in any order and may overlap. The camera serves the unfinished one that starts
   first, or in a tie the one listed first, even if it's already missed. Each is judged by where the
   camera really points.
@@ -40,8 +24,21 @@
 - The worst error errs on the high side, by an allowance for what happens between two steps. That
   takes the camera's velocity to follow a parabola during a step, and adds the most that the
   disturbances could bend it from one.
+- Roll isn't pointing error. The controller stops any roll that it can, and aims for no angle. A
+  target's roll limit changes verdicts, counts and survival, and nothing else.
+- A roll exactly at its limit is within it, and so is one that's over by rounding, up to a part in
+  1e12. Any allowance for a peak of roll between two steps errs toward a miss, and is small.
 - A miss is timed at the start of the step in which it happened. In an exposure's first step, it's
-  reported as off target at the start.
+  reported as off target, or rolling, at the start. The first step that breaks either limit gives
+  the reason, and if it breaks both, the reason is the pointing.
+- A wheel that fails has stopped before the day begins. The jolt of one that runs down during the
+  day isn't simulated.
+- When the wheels can't make all of the torque, all of it is scaled down, so stopping a roll may
+  cost a picture. A craft whose roll wheel is full or very weak can miss one that it captures once
+  that wheel has failed.
+- A craft with a dead axis is still flown, with whatever torque its wheels can make, so it may
+  capture a target. It tries only the shortest way, and may miss one that it could reach by rolling
+  first.
 - While some wheels are at their limits, the rest stand in for them about any axis that isn't dead,
   if together they lean toward it by about a tenth of a degree or more.
 - A flight's step shortens to suit the controller, the disturbances, the spin, and the torque that
@@ -55,6 +52,7 @@
   or an inertia that no real body has. It may have no wheels.
 - Wheels that spin against each other are slowed with a time constant of a minute, with no torque on
   the craft. That goes only as fast as every wheel's limits allow.
+- The field is taken to change little within a step, as in any orbit.
 - The coils shed the whole craft's momentum, and work during turns too.
 - A trace's row gives the state at the end of a step, and the commands during that step.
 - With `--trace`, the warnings of a dead axis and of a flight that stops go to standard error.

@@ -54,6 +54,10 @@ next target as soon as it's free, by the shortest way, and a critically damped
 proportional-derivative controller holds it there. The wheels make the torque that's nearest to what
 it asks, within their limits. The attitude is integrated by fourth-order Runge-Kutta.
 
+The field is taken to change little within a step, as it does in any orbit. The step doesn't shorten
+for the table's samples, so a table that swings within one gives the wrong shedding, with no
+warning. For such a table, set `max_step_s` well under the time between its samples.
+
 An axis is **dead** if the root sum of squares of the working wheels' unit axes along it is under
 0.0175, which is about a degree. The report warns of it, and the craft is flown without trying to
 turn about it. A weak but real axis under that limit is dead too. Up to four wheels in one plane are
