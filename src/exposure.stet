@@ -1,38 +1,62 @@
 // Decides whether a target was captured.
 import ./geometry { Vector }
 
-// `direction` is a unit vector in the inertial frame. `tolerance` is in radians.
-pub data Target { name: Text, start: Duration, end: Duration, direction: Vector, tolerance: F64 }
-  where 0s <= start < end, tolerance >= 0.0
+// `direction` is a unit vector in the inertial frame. `tolerance` is in radians, and `max_roll` in
+// radians a second.
+pub data Target {
+  name: Text,
+  start: Duration,
+  end: Duration,
+  direction: Vector,
+  tolerance: F64,
+  max_roll: F64? = none,
+} where 0s <= start < end, tolerance >= 0.0
 
-// The greatest pointing error at any moment between two times, in radians.
-pub data Reading { from: Duration, to: Duration, error: F64 } where from < to
+// A craft's rate is worked out from its momentum, so one that's exactly at a limit can come out
+// over it in the last digits.
+const rounding_allowance = 1.000_000_000_001
+
+pub fn Target.allows_roll(self, roll: F64) -> Bool {
+  limit = @max_roll else return true
+  roll <= limit * rounding_allowance
+}
+
+// The greatest pointing error and roll at any moment between two times, in radians and radians a
+// second. A roll that wasn't measured could be anything.
+pub data Reading { from: Duration, to: Duration, error: F64, roll: F64 = F64.infinity() }
+  where from < to
 
 pub type Verdict =
   | captured
   | late               // The camera wasn't on target as the exposure began.
   | drifted(Duration)  // It was, and left the target at this time.
+  | rolling            // It was on target as the exposure began, but over its limit on roll.
+  | rolled(Duration)   // It went over that limit at this time, and was still on target.
   | not_flown          // The flight stopped before the exposure ended.
 
-// All that's known of the pointing during one target's exposure.
+// All that's known of the pointing and the roll during one target's exposure.
 pub type Exposure {
   pub readonly target: Target,
   pub readonly watched_until: Duration,
   pub readonly worst_error: F64,
-  first_miss: Duration?,
+  pub readonly first_miss: Reading?,
   readings: ProofOnly<List<Reading>>,
 }
   claim @target.start <= @watched_until <= @target.end
-  claim (@first_miss is none) == @has_held()
-  claim (@first_miss is none) == (@worst_error <= @target.tolerance)
+  claim (@first_miss is none) == (@has_pointed() and @has_kept_roll())
+  claim @has_pointed() == (@worst_error <= @target.tolerance)
   claim every time: Duration {
     if @target.start <= time < @watched_until {
       any reading in @readings { reading.from <= time < reading.to }
     }
   }
 
-spec fn Exposure.has_held(self) -> Bool {
+spec fn Exposure.has_pointed(self) -> Bool {
   every reading in @readings { reading.error <= @target.tolerance }
+}
+
+spec fn Exposure.has_kept_roll(self) -> Bool {
+  every reading in @readings { @target.allows_roll(reading.roll) }
 }
 
 pub fn Exposure.new(target: Target) -> Exposure {
@@ -55,29 +79,36 @@ pub fn Exposure.record(edit self, reading: Reading) {
   @readings = proof_only(@readings + [reading])
   @watched_until = reading.to
   @worst_error = max(@worst_error, reading.error)
-  is_on_target = reading.error <= @target.tolerance
-  if not is_on_target and @first_miss is none { @first_miss = reading.from }
+  is_good = reading.error <= @target.tolerance and @target.allows_roll(reading.roll)
+  if not is_good and @first_miss is none { @first_miss = reading }
 }
 
 pub fn Exposure.verdict(self) -> Verdict {
-  claim (result is :captured) == (@watched_until == @target.end and @has_held())
   claim (result is :captured)
-    == (@watched_until == @target.end and @worst_error <= @target.tolerance)
+    == (@watched_until == @target.end and @has_pointed() and @has_kept_roll())
+  claim if @target.max_roll is none {
+    (result is :captured) == (@watched_until == @target.end and @worst_error <= @target.tolerance)
+  }
+
   claim if result is :not_flown { @watched_until < @target.end }
 
-  // No picture is promised if there's a moment of it that nobody saw to be on target.
+  // No picture is promised if there's a moment of it that nobody saw to be within its limits.
   claim if result is :captured {
     every time: Duration {
       if @target.start <= time < @target.end {
         any reading in @readings {
-          reading.from <= time < reading.to and reading.error <= @target.tolerance
+          reading.from <= time < reading.to
+            and reading.error <= @target.tolerance
+            and @target.allows_roll(reading.roll)
         }
       }
     }
   }
 
-  match @first_miss {
-    some(time) => if time == @target.start { :late } else { :drifted(time) }
-    none => if @watched_until == @target.end { :captured } else { :not_flown }
+  miss = @first_miss else return if @watched_until == @target.end { :captured } else { :not_flown }
+  if miss.error <= @target.tolerance {
+    if miss.from == @target.start { :rolling } else { :rolled(miss.from) }
+  } else {
+    if miss.from == @target.start { :late } else { :drifted(miss.from) }
   }
 }

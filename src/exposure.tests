@@ -20,3 +20,37 @@ expect judged([0.0, 1.1, 1.2]).verdict() == :drifted(11s)
 expect judged([0.0, F64.nan(), 0.0]).verdict() == :drifted(11s)
 expect judged([0.0, 0.0]).verdict() == :not_flown
 expect judged([]).verdict() == :not_flown
+
+// The same, with a limit on roll. Each reading is an error and a roll.
+fn with_roll(max_roll: F64?, readings: [(F64, F64)]) -> Verdict {
+  var exposure = Exposure.new(Target { ..judged([]).target, max_roll })
+  for index, (error, roll) in readings {
+    exposure.record(Reading { from: 10s + 1s * index, to: 11s + 1s * index, error, roll })
+  }
+
+  exposure.verdict()
+}
+
+test "a roll is within its limit up to the limit itself, give or take rounding" {
+  expect with_roll(2.0, [(0.0, 1.5), (1.0, 2.0), (0.0, 2.0 + 1e-15)]) == :captured
+  expect with_roll(2.0, [(0.0, 2.0 + 1e-11), (0.0, 0.0), (0.0, 0.0)]) == :rolling
+  expect with_roll(2.0, [(0.0, 0.0), (0.0, 0.0), (0.0, 2.1)]) == :rolled(12s)
+  expect with_roll(2.0, [(0.0, 0.0), (0.0, F64.nan()), (0.0, 0.0)]) == :rolled(11s)
+  expect with_roll(2.0, [(0.0, 0.0), (0.0, 0.0)]) == :not_flown
+}
+
+test "the first step that breaks a limit gives the reason, and in a tie it's the pointing" {
+  expect with_roll(2.0, [(0.0, 0.0), (0.0, 2.1), (1.1, 2.1)]) == :rolled(11s)
+  expect with_roll(2.0, [(0.0, 0.0), (1.1, 0.0), (0.0, 2.1)]) == :drifted(11s)
+  expect with_roll(2.0, [(0.0, 0.0), (1.1, 2.1), (0.0, 0.0)]) == :drifted(11s)
+  expect with_roll(2.0, [(1.1, 2.1), (0.0, 0.0), (0.0, 0.0)]) == :late
+  expect with_roll(2.0, [(0.0, 2.1), (1.1, 0.0)]) == :rolling
+}
+
+test "roll isn't judged without a limit, and with one it has to have been measured" {
+  expect with_roll(none, [(0.0, 1e9), (0.0, F64.nan()), (0.0, 0.0)]) == :captured
+
+  var exposure = Exposure.new(Target { ..judged([]).target, max_roll: 1e9 })
+  exposure.record(Reading { from: 10s, to: 13s, error: 0.0 })
+  expect exposure.verdict() == :rolling
+}

@@ -129,6 +129,8 @@ fn verdict_text(verdict: Verdict) -> Text {
     :captured => "captured"
     :late => "missed: off target at the start"
     :drifted(time) => "missed: drifted off at {seconds(time)} s"
+    :rolling => "missed: rolling at the start"
+    :rolled(time) => "missed: rolled too fast at {seconds(time)} s"
     :not_flown => "missed: the run had stopped"
   }
 }
