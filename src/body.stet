@@ -4,7 +4,11 @@ import ./environment { Environment }
 import ./geometry { Matrix, Rotation, Vector, is_exactly, principal_axes, zero }
 
 // The inertia of the whole craft, in its body frame.
-pub type Inertia { pub readonly matrix: Matrix, inverse: Matrix, pub readonly least: F64 }
+pub type Inertia {
+  pub readonly matrix: Matrix,
+  pub readonly inverse: Matrix,
+  pub readonly least: F64,
+}
 
 pub table InertiaProblem | message: Str {
   not_symmetric          | "must be symmetric"

@@ -6,6 +6,7 @@ import ./control { Controller }
 import ./envelope { Envelope }
 import ./geometry { Vector, zero }
 import ./mission { Mission }
+import ./roll { Moment }
 import ./wheel_set { WheelSet }
 
 pub type Craft {
@@ -138,6 +139,10 @@ pub fn Craft.advance(edit self, to: Duration, aim: Vector, may_use_coils: Bool) 
   step = Step { from: @time, to, stored_before, stored_after: @wheel_set.stored(), dipole: @dipole }
   @motion = @motion.after(step, @mission.inertia, @mission.environment)
   @time = to
+}
+
+pub fn Craft.moment(self) -> Moment {
+  Moment { time: @time, motion: @motion, stored: @wheel_set.stored() }
 }
 
 // Where the camera points, and how it's sweeping across the sky. Both are in the inertial frame.
