@@ -41,12 +41,26 @@ the start of the day, which lasts until the last exposure ends.
 | `wheels` | Each has a `name`, a body `axis`, `max_torque_nm`, `max_momentum_nms`, and optionally `initial_momentum_nms` (0). |
 | `coils` | `max_dipole_am2` for the coils along body x, y and z, where 0 means none. Optionally `unload_time_s` (300), the time constant with which they try to shed momentum. |
 | `field` | `samples`, each with `time_s` and `nanotesla` in the inertial frame. They begin at 0 and are joined by straight lines. They must cover the day, unless there's only one or `repeats` is true, which starts the table again at its last time. |
-| `targets` | Each has a `name`, `start_s`, `exposure_s`, an inertial `direction` and `tolerance_deg`. |
+| `targets` | Each has a `name`, `start_s`, `exposure_s`, an inertial `direction` and `tolerance_deg`, and optionally `max_roll_deg_s` (no limit). |
 | `disturbances` | Optional. Each has `torque_nm` and a `frame`, `"body"` or `"inertial"`. With `period_s`, and optionally `phase_deg` (0), it's a sine wave of that amplitude. |
 | `camera_axis` | Optional, in the body frame (`[0, 0, 1]`). |
 | `initial_attitude` | Optional: a quaternion from the body frame to the inertial one (`{"w": 1, "x": 0, "y": 0, "z": 0}`). |
 | `initial_rate_deg_s` | Optional, in the body frame (at rest). |
 | `control` | Optional: `bandwidth_rad_s` (0.5), `max_slew_deg_s` (no limit) and `max_step_s` (0.1). |
+
+### A limit on roll
+Roll is the size of the craft's rate about the camera's axis. It isn't pointing error, and **it isn't
+judged unless you limit it**, so a picture that's a smear can be "captured". To limit it, give the
+target a `max_roll_deg_s` from 1e-9 to 1e9:
+
+    {"name": "Vega", "start_s": 400, "exposure_s": 10, "direction": [0, 0, 1],
+     "tolerance_deg": 0.1, "max_roll_deg_s": 0.5}
+
+The target is then captured only if it's within both limits at every moment of its exposure. If the
+roll goes over first, the verdict is "missed: rolling at the start" or "missed: rolled too fast at
+217.4 s". The craft is steered as it is without the limit, and "Worst error" is still the pointing
+error. A small allowance for a peak between two steps errs toward a miss, and a shorter `max_step_s`
+shrinks it.
 
 ## The model
 The craft is rigid, its sensors are perfect and its wheels have no friction. The camera turns to the

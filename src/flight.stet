@@ -5,6 +5,7 @@ import ./craft { Craft }
 import ./exposure { Exposure, Reading, Target }
 import ./geometry { Vector, zero }
 import ./mission { Mission }
+import ./roll { worst_roll }
 import ./schedule { Stretch, stretch_from }
 import ./wheel_set { WheelSet }
 
@@ -130,7 +131,7 @@ fn fly_step(
     if target.start < to and old craft.time < target.end { craft.dipole == zero }
   }
 
-  before = craft.view()
+  (before, moment_before) = (craft.view(), craft.moment())
   craft.advance(to, aim: targets[stretch.aim].direction, may_use_coils: stretch.exposing.is_empty())
   after = craft.view()
   for done, index in stretch.exposing {
@@ -149,7 +150,12 @@ fn fly_step(
     }
 
     error = before.worst_error_until(after, targets[index].direction)
-    exposures[index].record(Reading { from: before.time, to: after.time, error })
+    var reading = Reading { from: before.time, to: after.time, error }
+    if targets[index].max_roll is not none {
+      reading.roll = worst_roll(moment_before, craft.moment(), craft.mission)
+    }
+
+    exposures[index].record(reading)
   }
 }
 

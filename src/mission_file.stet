@@ -24,6 +24,9 @@ type StepLength = Instant where it >= 1ms, "must be at least 0.001"
 type Period = Instant where it >= 40ms, "must be at least 0.04"
 type Bandwidth = F64 where 1e-9 <= it <= 100.0, "must be from 1e-9 to 100"
 
+// No file can give an infinity, so that means the limit was left out. An optional would take null.
+type RollLimit = F64 where 1e-9 <= it <= 1e9 or it == F64.infinity(), "must be from 1e-9 to 1e9"
+
 type UnloadTime = Instant where it >= 1s, "must be at least 1"
 type Tolerance = F64 where 0.0 < it <= 180.0, "must be above 0 and at most 180"
 type Triple = [Number; 3]
@@ -79,6 +82,7 @@ data TargetEntry {
   exposure_s: Length,
   direction: Direction,
   tolerance_deg: Tolerance,
+  max_roll_deg_s: RollLimit = F64.infinity(),
 }
 
 MissionEntry is Json
@@ -207,5 +211,6 @@ fn TargetEntry.convert(self) -> Target {
     end: @start_s + @exposure_s,
     direction: unit(@direction),
     tolerance: @tolerance_deg.to_radians(),
+    max_roll: if @max_roll_deg_s.is_finite() { @max_roll_deg_s.to_radians() } else { none },
   }
 }

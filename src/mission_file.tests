@@ -179,6 +179,19 @@ test "a tolerance and a coil's limit have to make sense" {
   )
 }
 
+test "a limit on roll is from 1e-9 to 1e9, and nothing else stands for having none" {
+  limited = small_file.replace(`"name": "Abeam"`, `"name": "Abeam", "max_roll_deg_s": #`)
+  expect read_mission(limited.replace("#", "180")).targets.map(target => target.max_roll)
+    == [none, pi]
+
+  message = "targets[1].max_roll_deg_s must be from 1e-9 to 1e9"
+  expect_limit(limited, "1e-9", "0.99e-9", message)
+  expect_limit(limited, "1e9", "1.001e9", message)
+  for wrong in ["-1", "null", "1e999", `"Infinity"`, `"1"`, "[1]"] {
+    expect complaint(limited.replace("#", wrong)).starts_with("targets[1].max_roll_deg_s ")
+  }
+}
+
 test "times are rounded down to microseconds" {
   target = read_mission(small_file.replace(`"start_s": 100`, `"start_s": 99.0000016`)).targets[1]
   expect target.start == 99s + 1us and target.end == 109.5s + 1us
