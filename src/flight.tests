@@ -1,6 +1,6 @@
 import math { tau }
 import vectors { vec3 }
-import extra/space { Mat3 }
+import extra/space { Mat3, Quat }
 import ./body { Inertia }
 import ./environment { Disturbance, Field, FieldSample, Wave }
 import ./exposure { Verdict }
@@ -301,6 +301,67 @@ test "no mix of disturbances hides a peak inside a step" (swings: [Swing; 3]) {
   mission.environment.disturbances.push(Disturbance { torque: x_axis * steady, frame: :body })
   worst_error = fly(mission, none).exposures[0].worst_error
   for angle in angles { expect angle.abs() <= worst_error + 1e-15 }
+}
+
+// One exposure of what the camera first sees, by a craft that starts with this roll.
+fn rolling_mission(camera: Vector, roll: F64, max_roll: F64, length: Duration) -> Mission {
+  attitude = Quat.from_rotation_vector(vec3(1.0, 2.0, 3.0))
+  var mission =
+    quiet_mission([Target { ..target_at(0s, length, attitude.rotate(camera)), max_roll }])
+  mission.inertia = Inertia.new(Mat3.from_scale(vec3(2.2, 2.2, 2.2)))
+  mission.camera = camera
+  mission.initial_attitude = attitude
+  mission.initial_rate = camera * roll
+  mission
+}
+
+type Thousandths = Int where -3000 <= it <= 3000
+
+test "a steady roll is within a limit that it's exactly at, and not one that's just under" (
+  axis: GridPoint,
+  roll: Thousandths,
+) {
+  (camera, rate) = (axis.vector().normalize() else return, F64(roll) / 1000.0)
+  if roll == 0 { return }
+  var mission = rolling_mission(camera, rate, max_roll: rate.abs(), length: 10s)
+  mission.wheels = []
+  expect fly(mission, none).verdicts() == [:captured]
+  mission.targets[0].max_roll = rate.abs() * (1.0 - 1e-10)
+  expect fly(mission, none).verdicts() == [:rolling]
+}
+
+test "rounding doesn't take a steady roll past its limit in a whole day" {
+  camera = vec3(1.0, 2.0, -2.0) / 3.0
+  var mission = rolling_mission(camera, 0.03, max_roll: 0.03, length: 24h)
+  mission.wheels = []
+  expect fly(mission, none).verdicts() == [:captured]
+}
+
+test "a roll that starts exactly at its limit is within it, if the wheels then slow it" (
+  axis: GridPoint,
+  roll: Thousandths,
+) {
+  (camera, rate) = (axis.vector().normalize() else return, F64(roll) / 50_000.0)
+  if roll == 0 { return }
+  mission = rolling_mission(camera, rate, max_roll: rate.abs(), length: 5s)
+  expect fly(mission, none).verdicts() == [:captured]
+}
+
+// With no wheels, a torque of T sin(ωt) rolls the craft up to 2T / Iω and back.
+test "a peak of roll is never missed, and its allowance is under 0.1%, wherever the steps fall" (
+  period_ms: PeriodMs,
+) {
+  wave = Wave { period: 1ms * period_ms, phase: 0.0 }
+  peak = 2.0 * 0.01 / (1.5 * tau / wave.period.float_seconds())
+  target = target_at(0s, wave.period, z_axis)
+  var mission = quiet_mission([
+    Target { ..target, max_roll: peak * (1.0 - 1e-9) },
+    Target { ..target, max_roll: peak * 1.001 },
+  ])
+  mission.wheels = []
+  mission.environment.disturbances = [Disturbance { torque: z_axis * 0.01, frame: :body, wave }]
+  expect fly(mission, none).verdicts() is [:rolled(time), :captured]
+    and wave.period * 4 / 10 < time <= wave.period / 2
 }
 
 type Tenths = Int where 0 <= it <= 600

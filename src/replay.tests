@@ -7,8 +7,8 @@ import vectors { vec3 }
 import extra/space { Mat3, Quat }
 import ./body { Inertia }
 import ./environment { Disturbance, Field, FieldSample, Wave }
-import ./exposure { Target }
-import ./flight { fly_watched }
+import ./exposure { Exposure, Target }
+import ./flight { fly, fly_watched }
 import ./geometry { Matrix, Vector, x_axis, y_axis, z_axis, zero }
 import ./mission { Mission }
 import ./samples { GridPoint, Small, is_near, quiet_mission, target_at }
@@ -78,11 +78,15 @@ fn Model.error(self, mission: Mission, target: Vector) -> F64 {
   camera.cross(target).length().atan2(camera.dot(target))
 }
 
+fn Model.roll(self, mission: Mission) -> F64 { @rate.dot(mission.camera).abs() }
+
 type FailedWheel = Int where 0 <= it <= 3
 type Tenths = Int where 0 <= it <= 50
 
 // `toward` is how far the target is from where the camera starts, in hundredths of a radian.
-data Shot { start: Tenths, length: Tenths, toward: GridPoint }
+// `max_roll` is in tenths of that a second.
+data Shot { start: Tenths, length: Tenths, toward: GridPoint, max_roll: RollLimit? }
+type RollLimit = Int where 1 <= it <= 10
 
 // `levels` are in thirds of each wheel's greatest momentum, so wheels are often full.
 data Day {
@@ -126,7 +130,11 @@ fn Day.mission(self) -> Mission {
   mission.targets = @shots.map(shot => {
     start = 101ms * shot.start
     direction = (ahead + shot.toward.vector() * 0.01).normalize() else panic("it's near 1")
-    Target { ..target_at(start, start + 97ms * shot.length + 1us, direction), tolerance: 0.03 }
+    Target {
+      ..target_at(start, start + 97ms * shot.length + 1us, direction),
+      tolerance: 0.03,
+      max_roll: shot.max_roll.map(limit => F64(limit) * 0.001),
+    }
   })
 
   mission
@@ -137,6 +145,28 @@ const substeps = 20
 // The model's own error is well under this, in radians and in N·m·s.
 const slack = 1e-6
 
+// The allowance for a peak of roll is well under this, in radians a second.
+const roll_allowance = 1e-5
+
+// `rolls` has the model's roll in each short step of the exposure, with the start of the flight's
+// own step. No step before the miss broke the limit, and if the roll is blamed, that step's did.
+fn expect_roll_judged(exposure: Exposure, rolls: [(Duration, F64)]) {
+  limit = exposure.target.max_roll else F64.infinity()
+  (missed_at, blames_roll) = match exposure.verdict() {
+    :captured => (exposure.target.end, false)
+    :late => (exposure.target.start, false)
+    :drifted(time) => (time, false)
+    :rolling => (exposure.target.start, true)
+    :rolled(time) => (time, true)
+    :not_flown => panic("these flights don't stop")
+  }
+
+  expect rolls.all(((from, roll)) => from >= missed_at or roll <= limit + slack)
+  if blames_roll {
+    expect rolls.any(((from, roll)) => from == missed_at and roll > limit - roll_allowance)
+  }
+}
+
 test "a flight's commands, replayed in a separate model, keep every promise" (
   day: Day,
   failed: FailedWheel?,
@@ -144,6 +174,7 @@ test "a flight's commands, replayed in a separate model, keep every promise" (
   mission = day.mission()
   var model = Model.start(mission, failed), from = 0s
   var true_worst = mission.targets.map(_ => 0.0)
+  var true_rolls = mission.targets.map(_ => List<(Duration, F64)>())
   var true_peaks = model.wheels.map(momentum => momentum.abs())
   flight = fly_watched(mission, failed, (craft, _) => {
     commands = Commands {
@@ -159,6 +190,7 @@ test "a flight's commands, replayed in a separate model, keep every promise" (
         expect commands.dipole == zero
         error = max(model.error(mission, target.direction), next.error(mission, target.direction))
         true_worst[index] = max(true_worst[index], error)
+        true_rolls[index].push((from, max(model.roll(mission), next.roll(mission))))
       }
 
       model = next
@@ -186,6 +218,8 @@ test "a flight's commands, replayed in a separate model, keep every promise" (
     if flight.has_captured(index) {
       expect true_worst[index] <= exposure.target.tolerance + slack
     }
+
+    expect_roll_judged(exposure, true_rolls[index])
   }
 
   for index, wheel in mission.wheels {
@@ -193,4 +227,21 @@ test "a flight's commands, replayed in a separate model, keep every promise" (
   }
 
   expect flight.final_stored.is_near(along_axes(mission, model.wheels).length(), 1e-9)
+}
+
+test "limits on roll change nothing in a flight but verdicts, and only ever to a miss" (
+  day: Day,
+  failed: FailedWheel?,
+) {
+  var mission = day.mission()
+  limited = fly(mission, failed)
+  for edit target in mission.targets { target.max_roll = none }
+  free = fly(mission, failed)
+  expect limited.peak_fullness == free.peak_fullness and limited.final_stored == free.final_stored
+  for index, exposure in limited.exposures {
+    expect exposure.worst_error == free.exposures[index].worst_error
+    if exposure.verdict() is not (:rolling | :rolled(_)) {
+      expect exposure.verdict() == free.exposures[index].verdict()
+    }
+  }
 }
