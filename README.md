@@ -79,10 +79,16 @@ always under it when their unit axes are typed to two decimals, but more may nee
 
 ## What's proved, and what's tested
 Proved, for every mission that's flown to a result:
-- **Capture.** A target is captured exactly when error readings cover its whole exposure with no
-  gap, and all are within its tolerance. If it's captured, the camera's own axis was within that
-  tolerance at the start and the end of every step of the exposure. The allowance for a peak between
-  those is only tested, and so is that a camera that's on target gets its picture.
+- **Capture.** A target is captured exactly when readings cover its whole exposure with no gap, and
+  all are within its tolerance and any limit on its roll. If it's captured, the camera's own axis
+  was within that tolerance at the start and the end of every step of the exposure. The allowance
+  for a peak between those is only tested, and so is that a camera that's on target gets its
+  picture.
+- **Roll.** If a target with a limit is captured, the craft's own rate about the camera's axis was
+  within it, give or take a part in 1e12 for rounding, at the start and the end of every step of the
+  exposure. A miss is timed by the first reading that broke either limit, and is put down to the
+  roll only if that reading was on target. The allowance for a peak of roll between steps is only
+  tested. So is that a roll at or under its limit passes, and that the limit changes nothing else.
 - **One verdict.** Each flight has exactly one verdict for each target, and there's a flight without
   each wheel. Unless a flight stops, every exposure is watched to its end. It only stops if no step
   was found for the craft, and finding one is only tested.
@@ -100,12 +106,12 @@ Proved, for every mission that's flown to a result:
   "captured" if the target was, and otherwise "missed". The table of survivors says the same, and
   "yes" just where every flight captured it. If a flight was found to have a dead axis, the report
   warns of it. Finding dead axes is only tested. So are the report's headings, counts and figures,
-  the reason for a miss, and the layout of the rows.
+  the words for why a target was missed, and the layout of the rows.
 
 Only tested, besides those:
 - Whole flights, whose commands are replayed in a separate model of Euler's equations with shorter
-  steps. It checks the attitude, the momentum and the wheels' limits, and that no worst error is
-  under the model's by more than 1e-6 rad.
+  steps. It checks the attitude, the momentum, the wheels' limits and each verdict on roll, and that
+  no worst error is under the model's by more than 1e-6 rad.
 - The motion and the peaks between steps, against exact solutions.
 - That a flight with a failed wheel is that of a craft that never had it.
 - That figures from all over the file's ranges don't crash a flight, or outrun its step.

@@ -45,6 +45,11 @@ pub type Exposure {
   claim @target.start <= @watched_until <= @target.end
   claim (@first_miss is none) == (@has_pointed() and @has_kept_roll())
   claim @has_pointed() == (@worst_error <= @target.tolerance)
+  claim if @first_miss is some(miss) {
+    miss.from < @watched_until
+      and @first_missed(miss.from, on_target: miss.error <= @target.tolerance)
+  }
+
   claim every time: Duration {
     if @target.start <= time < @watched_until {
       any reading in @readings { reading.from <= time < reading.to }
@@ -57,6 +62,19 @@ spec fn Exposure.has_pointed(self) -> Bool {
 
 spec fn Exposure.has_kept_roll(self) -> Bool {
   every reading in @readings { @target.allows_roll(reading.roll) }
+}
+
+// A reading from this time broke a limit, and no earlier one did.
+spec fn Exposure.first_missed(self, time: Duration, on_target: Bool) -> Bool {
+  (any reading in @readings {
+    reading.from == time
+      and (reading.error <= @target.tolerance) == on_target
+      and not (on_target and @target.allows_roll(reading.roll))
+  })
+    and every reading in @readings {
+      reading.from >= time
+        or (reading.error <= @target.tolerance and @target.allows_roll(reading.roll))
+    }
 }
 
 pub fn Exposure.new(target: Target) -> Exposure {
@@ -90,6 +108,7 @@ pub fn Exposure.verdict(self) -> Verdict {
     (result is :captured) == (@watched_until == @target.end and @worst_error <= @target.tolerance)
   }
 
+  claim if result is :captured { @first_miss is none and @worst_error <= @target.tolerance }
   claim if result is :not_flown { @watched_until < @target.end }
 
   // No picture is promised if there's a moment of it that nobody saw to be within its limits.
@@ -103,6 +122,16 @@ pub fn Exposure.verdict(self) -> Verdict {
         }
       }
     }
+  }
+
+  // A miss is timed by the first reading that broke a limit. It's put down to the roll only if that
+  // reading was on target.
+  claim match result {
+    :late => @first_missed(@target.start, on_target: false)
+    :drifted(time) => time != @target.start and @first_missed(time, on_target: false)
+    :rolling => @first_missed(@target.start, on_target: true)
+    :rolled(time) => time != @target.start and @first_missed(time, on_target: true)
+    :captured | :not_flown => @has_pointed() and @has_kept_roll()
   }
 
   miss = @first_miss else return if @watched_until == @target.end { :captured } else { :not_flown }

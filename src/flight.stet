@@ -103,6 +103,13 @@ spec fn is_on_target(craft: Craft, target: Target) -> Bool {
   min(angle_between(camera, target.direction), math.pi) <= target.tolerance
 }
 
+// Likewise, this goes by the craft's own rate and the target's own limit. It allows a part in 1e12
+// for rounding.
+spec fn is_within_roll(craft: Craft, target: Target) -> Bool {
+  limit = target.max_roll else return true
+  craft.rate().dot(craft.mission.camera).abs() <= limit * 1.000_000_000_001
+}
+
 fn fly_step(
   edit craft: Craft,
   edit exposures: List<Exposure>,
@@ -126,6 +133,16 @@ fn fly_step(
     }
   }
 
+  // So it is if the craft rolls faster than the target allows.
+  claim every index, target in targets {
+    if exposures[index].first_miss is none {
+      (old exposures)[index].first_miss is none
+        and if target.start < to and old craft.time < target.end {
+          is_within_roll(old craft, target) and is_within_roll(craft, target)
+        }
+    }
+  }
+
   // The coils are off during any step that overlaps any exposure.
   claim every target in targets {
     if target.start < to and old craft.time < target.end { craft.dipole == zero }
@@ -144,6 +161,11 @@ fn fly_step(
               and is_on_target(old craft, target)
               and is_on_target(craft, target)
           }
+          and if exposures[at].first_miss is none {
+            (old exposures)[at].first_miss is none
+              and is_within_roll(old craft, target)
+              and is_within_roll(craft, target)
+          }
       } else {
         identical(exposures[at], (old exposures)[at])
       }
@@ -153,6 +175,17 @@ fn fly_step(
     var reading = Reading { from: before.time, to: after.time, error }
     if targets[index].max_roll is not none {
       reading.roll = worst_roll(moment_before, craft.moment(), craft.mission)
+      prove identical(craft.mission, (old craft).mission)
+      prove identical(moment_before.stored, (old craft).wheel_set.stored())
+      prove reading.roll.is_nan() or moment_before.rolls_within(reading.roll, craft.mission)
+      prove reading.roll.is_nan()
+        or (old craft).rate().dot(craft.mission.camera).abs() <= reading.roll
+      prove reading.roll.is_nan() or craft.rate().dot(craft.mission.camera).abs() <= reading.roll
+      prove if targets[index].allows_roll(reading.roll) {
+        is_within_roll(old craft, targets[index])
+      }
+
+      prove if targets[index].allows_roll(reading.roll) { is_within_roll(craft, targets[index]) }
     }
 
     exposures[index].record(reading)

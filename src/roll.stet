@@ -6,9 +6,16 @@ import ./mission { Mission }
 // The craft at one end of a step. `stored` is the wheels' momentum, in the body frame.
 pub data Moment { time: Duration, motion: Motion, stored: Vector }
 
+pub spec fn Moment.rolls_within(self, limit: F64, mission: Mission) -> Bool {
+  @motion.rate(mission.inertia, @stored).dot(mission.camera).abs() <= limit
+}
+
 // Returns the greatest roll at any moment of a step with the coils off, in radians a second. It
 // errs on the high side.
 pub fn worst_roll(before: Moment, after: Moment, mission: Mission) -> F64 {
+  claim result.is_nan()
+    or (before.rolls_within(result, mission) and after.rolls_within(result, mission))
+
   seconds = (after.time - before.time).float_seconds()
   wheel_torque = (after.stored - before.stored) / seconds
   (first, last) = (before.spin(wheel_torque, mission), after.spin(wheel_torque, mission))
