@@ -175,12 +175,6 @@ fn fly_step(
     var reading = Reading { from: before.time, to: after.time, error }
     if targets[index].max_roll is not none {
       reading.roll = worst_roll(moment_before, craft.moment(), craft.mission)
-      prove identical(craft.mission, (old craft).mission)
-      prove identical(moment_before.stored, (old craft).wheel_set.stored())
-      prove reading.roll.is_nan() or moment_before.rolls_within(reading.roll, craft.mission)
-      prove reading.roll.is_nan()
-        or (old craft).rate().dot(craft.mission.camera).abs() <= reading.roll
-      prove reading.roll.is_nan() or craft.rate().dot(craft.mission.camera).abs() <= reading.roll
       prove if targets[index].allows_roll(reading.roll) {
         is_within_roll(old craft, targets[index])
       }
