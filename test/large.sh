@@ -1,5 +1,6 @@
 #!/bin/sh
 # Flies a crowded day: six wheels, 5,000 targets listed last first, and a field sample each second.
+# Every other target has a limit on roll.
 set -eu
 
 awk 'BEGIN {
@@ -15,8 +16,8 @@ awk 'BEGIN {
       t ? "," : "", t, 30000 * sin(t / 450), 30000 * cos(t / 450)
   print "]}, \"targets\": ["
   for (i = 5000; i > 0; i--)
-    printf "{\"name\": \"T%d\", \"start_s\": %d, \"exposure_s\": 2, \"direction\": [%f, 0, %f], \"tolerance_deg\": 0.1}%s\n",
-      i, i * 17, sin(i / 20), cos(i / 20), (i > 1 ? "," : "")
+    printf "{\"name\": \"T%d\", \"start_s\": %d, \"exposure_s\": 2, \"direction\": [%f, 0, %f], \"tolerance_deg\": 0.1%s}%s\n",
+      i, i * 17, sin(i / 20), cos(i / 20), (i % 2 ? ", \"max_roll_deg_s\": 0.01" : ""), (i > 1 ? "," : "")
   print "]}"
 }' > mission.json
 
