@@ -49,7 +49,8 @@
   are refused. So are an `unload_time_s` under 1, any number beyond ±1e9 and a wheel's limit under
   1e-9. Times are rounded down to microseconds.
 - A file is refused if it has an unknown member, no targets, two wheels or two targets of one name,
-  or an inertia that no real body has. It may have no wheels.
+  or an inertia that no real body has. It may have no wheels. A `max_roll_deg_s` of `null` is
+  refused, so the only way to have no limit is to leave it out.
 - Wheels that spin against each other are slowed with a time constant of a minute, with no torque on
   the craft. That goes only as fast as every wheel's limits allow.
 - The field is taken to change little within a step, as in any orbit.
