@@ -49,9 +49,9 @@ the start of the day, which lasts until the last exposure ends.
 | `control` | Optional: `bandwidth_rad_s` (0.5), `max_slew_deg_s` (no limit) and `max_step_s` (0.1). |
 
 ### A limit on roll
-Roll is the size of the craft's rate about the camera's axis. It isn't pointing error, and **it isn't
-judged unless you limit it**, so a picture that's a smear can be "captured". To limit it, give the
-target a `max_roll_deg_s` from 1e-9 to 1e9:
+Roll is the size of the craft's rate about the camera's axis. It isn't pointing error, and **it
+isn't judged unless you limit it**, so a picture that's a smear can be "captured". To limit it, give
+the target a `max_roll_deg_s` from 1e-9 to 1e9:
 
     {"name": "Vega", "start_s": 400, "exposure_s": 10, "direction": [0, 0, 1],
      "tolerance_deg": 0.1, "max_roll_deg_s": 0.5}
@@ -86,9 +86,10 @@ Proved, for every mission that's flown to a result:
   picture.
 - **Roll.** If a target with a limit is captured, the craft's own rate about the camera's axis was
   within it, give or take a part in 1e12 for rounding, at the start and the end of every step of the
-  exposure. A miss is timed by the first reading that broke either limit, and is put down to the
-  roll only if that reading was on target. The allowance for a peak of roll between steps is only
-  tested. So is that a roll at or under its limit passes, and that the limit changes nothing else.
+  exposure. If a reading broke either limit, the miss is timed by the first that did, and is put
+  down to the roll only if that one was on target. The allowance for a peak of roll between steps is
+  only tested. So is that a roll at or under its limit passes, and that the limit changes nothing
+  else.
 - **One verdict.** Each flight has exactly one verdict for each target, and there's a flight without
   each wheel. Unless a flight stops, every exposure is watched to its end. It only stops if no step
   was found for the craft, and finding one is only tested.
