@@ -9,10 +9,19 @@
 5. A picture is said to survive the loss of a wheel only if it was captured without each of them.
 6. The coils are off while a picture is being taken.
 7. Momentum never comes from nowhere: only the disturbances and the coils change the total.
+8. A picture is never captured if its target was out of view at any moment of its exposure.
+9. A picture of the ground counts as captured only if the camera stayed on the moving spot for its
+   whole exposure.
 
 ## Other rules that a user would notice
-- A target is a fixed direction in the inertial frame. Following a spot on the ground through an
-  exposure isn't simulated.
+- An `orbit`, a `direction` or a `ground` of `null` counts as left out.
+- The camera follows a spot from when it's free, even through the Earth. `max_slew_deg_s` limits the
+  turn to a spot and the following together, so the camera falls behind one that's faster.
+- Being out of view is the verdict in every flight, even if the pointing or the roll failed earlier,
+  or the flight stopped. The view changes verdicts, counts and survival, and nothing else.
+- "Out of view at the start" means the exposure's very first moment. Any later one, up to and with
+  its last, is rounded down to a millisecond, so the time that's shown can be the start, or just
+  before it. A target that's within rounding of the edge of view goes out of view there.
 - There's no limit on the number of targets, but the time grows with their square. With three
   wheels, 5,000 take a few seconds, and 80,000 take over a minute.
 - Targets may be in any order and may overlap. The camera serves the unfinished one that starts
@@ -23,14 +32,15 @@
 - To a target that's straight behind the camera, the craft takes a way that avoids its dead axes.
 - The worst error errs on the high side, by an allowance for what happens between two steps. That
   takes the camera's velocity to follow a parabola during a step, and adds the most that the
-  disturbances could bend it from one.
+  disturbances could bend it from one. For a spot, it goes by the gap between the camera and the
+  line to the spot, so following isn't counted as error.
 - Roll isn't pointing error. The controller stops any roll that it can, and aims for no angle. A
   target's roll limit changes verdicts, counts and survival, and nothing else.
 - A roll exactly at its limit is within it, and so is one that's over by rounding, up to a part in
   1e12. Any allowance for a peak of roll between two steps errs toward a miss, and is small.
-- A miss is timed at the start of the step in which it happened. In an exposure's first step, it's
-  reported as off target, or rolling, at the start. The first step that breaks either limit gives
-  the reason, and if it breaks both, the reason is the pointing.
+- A miss by pointing or roll is timed at the start of the step in which it happened. In an
+  exposure's first step, it's reported as off target, or rolling, at the start. The first step that
+  breaks either limit gives the reason, and if it breaks both, the reason is the pointing.
 - A wheel that fails has stopped before the day begins. The jolt of one that runs down during the
   day isn't simulated.
 - When the wheels can't make all of the torque, all of it is scaled down, so stopping a roll may
@@ -48,6 +58,8 @@
 - So a bandwidth above 100 rad/s, a disturbance's period under 0.04 s and a `max_step_s` under 0.001
   are refused. So are an `unload_time_s` under 1, any number beyond ±1e9 and a wheel's limit under
   1e-9. Times are rounded down to microseconds.
+- If any target is on the ground, the step also suits the fastest pass that the orbit could make,
+  all day. That's about 0.24 s at 100 km, and 1.2 s at 500 km.
 - A file is refused if it has an unknown member, no targets, two wheels or two targets of one name,
   or an inertia that no real body has. It may have no wheels. A `max_roll_deg_s` of `null` is
   refused, so the only way to have no limit is to leave it out.
