@@ -8,6 +8,7 @@ import ./environment { Environment, Field, FieldSample }
 import ./exposure { Target }
 import ./geometry { Vector, x_axis, y_axis, z_axis, zero }
 import ./mission { Mission }
+import ./orbit { Orbit, Spot }
 import ./wheel { WheelDesign }
 
 pub type Small = Int where -3 <= it <= 3
@@ -69,6 +70,56 @@ pub fn quiet_mission(targets: [Target]) -> Mission {
 // A target whose tolerance is a tenth of a degree.
 pub fn target_at(start: Duration, end: Duration, direction: Vector) -> Target {
   Target { name: "T", start, end, direction, tolerance: F64(0.1).to_radians() }
+}
+
+pub table Height | altitude: F64 {
+  lowest         | 100.0
+  low            | 500.0
+  medium         | 20_000.0
+  stationary     | 35_786.0
+  highest        | 1e6
+}
+
+pub type Inclination = Int where 0 <= it <= 180
+pub type Degrees = Int where -360 <= it <= 360
+
+// Any orbit, and a spot that's `north` and `east` degrees from below the craft at time 0.
+pub data Pass {
+  height: Height,
+  inclination: Inclination,
+  node: Degrees,
+  phase: Degrees,
+  greenwich: Degrees,
+  north: Small,
+  east: Small,
+}
+
+pub fn radians(degrees: Int) -> F64 { F64(degrees).to_radians() }
+
+pub fn Pass.orbit(self) -> Orbit {
+  Orbit {
+    altitude: @height.altitude,
+    inclination: radians(@inclination),
+    node: radians(@node),
+    phase: radians(@phase),
+    greenwich: radians(@greenwich),
+  }
+}
+
+pub fn Pass.spot(self) -> Spot {
+  below = spot_below(@orbit(), 0s)
+  Spot {
+    latitude: (below.latitude + radians(@north)).clamp(radians(-90), radians(90)),
+    longitude: below.longitude + radians(@east),
+  }
+}
+
+pub fn spot_below(orbit: Orbit, time: Duration) -> Spot {
+  up = orbit.heading(time).up
+  Spot {
+    latitude: up.z.atan2(up.x.hypot(up.y)),
+    longitude: up.y.atan2(up.x) - orbit.greenwich - 7.292115e-5 * time.float_seconds(),
+  }
 }
 
 // Three wheels, a target that's straight ahead, and one that takes a turn about y.
