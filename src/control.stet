@@ -27,19 +27,61 @@ const gyroscopic_share = 0.3
 //
 // Near the target, this is a critically damped proportional-derivative controller.
 pub fn Controller.torque(self, target: Vector, rate: Vector, momentum: Vector) -> Vector {
-  acceleration = (@wanted_rate(target, momentum) - rate) * (2.0 * @tuning.bandwidth)
+  wanted = @wanted_rate(target, momentum, @tuning.max_slew_rate)
+  @torque_for((wanted - rate) * @rate_gain(), rate, momentum)
+}
+
+// The angular velocity of the line to a moving target, and its mean acceleration during a step of
+// this length.
+pub data Sweep { rate: Vector, acceleration: Vector, seconds: F64 }
+
+// Like `torque`, for a target that moves. The craft is given the target's own rate and
+// acceleration, so it needs no error to keep up.
+pub fn Controller.following_torque(
+  self,
+  target: Vector,
+  sweep: Sweep,
+  rate: Vector,
+  momentum: Vector,
+) -> Vector {
+  slew = @without_roll(rate)
+  wanted = @wanted_rate(target, momentum) + sweep.rate
+
+  // The body sees the sweep change by its own turning, too.
+  change = sweep.acceleration - rate.cross(sweep.rate)
+  unlimited = @without_roll((wanted - rate) * @rate_gain() + change)
+  stop_roll = (slew - rate) * @rate_gain()
+  @torque_for(@within_slew_limit(unlimited, slew, sweep.seconds) + stop_roll, rate, momentum)
+}
+
+// Returns the nearest acceleration that ends the step within the limit. A slew that's already over
+// the limit is brought down to it as any other rate would be.
+fn Controller.within_slew_limit(self, acceleration: Vector, slew: Vector, seconds: F64) -> Vector {
+  limit = @tuning.max_slew_rate else return acceleration
+  ceiling = limit + max(slew.length() - limit, 0.0) * (1.0 - @rate_gain() * seconds)
+  next = slew + acceleration * seconds
+  if next.length() <= ceiling { return acceleration }
+  (next * (ceiling / next.length()) - slew) / seconds
+}
+
+fn Controller.without_roll(self, turn: Vector) -> Vector { turn - @camera * turn.dot(@camera) }
+
+// How much of an error in the rate is taken out each second.
+fn Controller.rate_gain(self) -> F64 { 2.0 * @tuning.bandwidth }
+
+fn Controller.torque_for(self, acceleration: Vector, rate: Vector, momentum: Vector) -> Vector {
   torque = @inertia.matrix.apply(acceleration)
   torque * min(@envelope.multiple(torque), 1.0) + rate.cross(momentum)
 }
 
 // The camera takes the shortest way, as fast as it can and still stop at the target.
-fn Controller.wanted_rate(self, target: Vector, momentum: Vector) -> Vector {
+fn Controller.wanted_rate(self, target: Vector, momentum: Vector, max_rate: F64? = none) -> Vector {
   error = @shortest_turn(target)
   axis = error.normalize() else return zero
   braking = braking_share * @envelope.multiple(@inertia.matrix.apply(axis))
   approach = approach_speed(error.length(), braking, gain: @tuning.bandwidth / 2.0)
   speed = min(approach, gyroscopic_share * @envelope.multiple(axis.cross(momentum)))
-  axis * if @tuning.max_slew_rate is some(limit) { min(speed, limit) } else { speed }
+  axis * if max_rate is some(limit) { min(speed, limit) } else { speed }
 }
 
 // An angle under this, in radians, is only rounding.

@@ -2,10 +2,11 @@
 import math
 import extra/space { angle_between }
 import ./body { Motion, Step }
-import ./control { Controller }
+import ./control { Controller, Sweep }
 import ./envelope { Envelope }
 import ./geometry { Vector, zero }
 import ./mission { Mission }
+import ./orbit { Subject }
 import ./roll { Moment }
 import ./wheel_set { WheelSet }
 
@@ -103,8 +104,8 @@ fn Craft.fastest_spin(self) -> F64 {
   (@motion.momentum.length() + @wheel_set.stored().length()) / @mission.inertia.least
 }
 
-// Flies until this time, steering the camera toward a direction in the inertial frame.
-pub fn Craft.advance(edit self, to: Duration, aim: Vector, may_use_coils: Bool) {
+// Flies until this time, steering the camera toward a subject.
+pub fn Craft.advance(edit self, to: Duration, aim: Subject, may_use_coils: Bool) {
   require to > @time
   claim @time == to and @wheel_set.failed == old @wheel_set.failed
   claim identical(@mission, old @mission)
@@ -133,12 +134,30 @@ pub fn Craft.advance(edit self, to: Duration, aim: Vector, may_use_coils: Bool) 
   @dipole = if may_use_coils { @mission.coils.dipole(momentum, field) } else { zero }
 
   // The wheels cancel the coils' torque, which is how they slow down while the craft holds still.
-  torque = @controller.torque(@motion.to_body(aim), @rate(), momentum) - @dipole.cross(field)
+  torque = @steering_torque(aim, to, momentum) - @dipole.cross(field)
   stored_before = @wheel_set.stored()
   @wheel_set.drive(-torque, (to - @time).float_seconds())
   step = Step { from: @time, to, stored_before, stored_after: @wheel_set.stored(), dipole: @dipole }
   @motion = @motion.after(step, @mission.inertia, @mission.environment)
   @time = to
+}
+
+// Returns the torque to hold until this time. It and `momentum` are in the body frame.
+fn Craft.steering_torque(self, aim: Subject, to: Duration, momentum: Vector) -> Vector {
+  match aim {
+    :direction(direction) => @controller.torque(@motion.to_body(direction), @rate(), momentum)
+    :ground(spot) => {
+      (line, next) = (@mission.sightline(spot, @time), @mission.sightline(spot, to))
+      seconds = (to - @time).float_seconds()
+      sweep = Sweep {
+        rate: @motion.to_body(line.rate()),
+        acceleration: @motion.to_body(next.rate() - line.rate()) / seconds,
+        seconds,
+      }
+
+      @controller.following_torque(@motion.to_body(line.direction), sweep, @rate(), momentum)
+    }
+  }
 }
 
 pub fn Craft.moment(self) -> Moment {

@@ -149,7 +149,11 @@ fn fly_step(
   }
 
   (before, moment_before) = (craft.view(), craft.moment())
-  craft.advance(to, aim: targets[stretch.aim].direction, may_use_coils: stretch.exposing.is_empty())
+  craft.advance(
+    to,
+    aim: :direction(targets[stretch.aim].direction),
+    may_use_coils: stretch.exposing.is_empty(),
+  )
   after = craft.view()
   for done, index in stretch.exposing {
     invariant every at, target in targets {

@@ -5,6 +5,7 @@ import ./control { Tuning }
 import ./environment { Environment }
 import ./exposure { Target }
 import ./geometry { Rotation, Vector }
+import ./orbit { Orbit, Sightline, Spot }
 import ./wheel { WheelDesign }
 
 // `camera` is a unit vector, and it and `initial_rate` are in the body frame.
@@ -18,5 +19,11 @@ pub data Mission {
   initial_rate: Vector,
   environment: Environment,
   max_step: Duration,
+  orbit: Orbit? = none,
   targets: List<Target>,
+}
+
+pub fn Mission.sightline(self, spot: Spot, time: Duration) -> Sightline {
+  orbit = @orbit else panic("a mission that looks at the ground has an orbit")
+  orbit.sightline(spot, time)
 }

@@ -20,6 +20,9 @@ pub data Orbit {
 // A place on the ground, which is in view while the craft is `min_elevation` above its horizon.
 pub data Spot { latitude: F64, longitude: F64, min_elevation: F64 = 0.0 }
 
+// What a picture is of. A direction is a unit vector.
+pub type Subject = direction(Vector) | ground(Spot)
+
 pub fn Orbit.radius(self) -> F64 { earth_radius + @altitude }
 
 // In radians a second.

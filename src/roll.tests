@@ -12,7 +12,7 @@ fn first_step(mission: Mission, aim: Vector) -> (Moment, Moment) {
   var craft = Craft.new(mission, none)
   before = craft.moment()
   step = craft.longest_step(may_use_coils: false) else panic("it's slow")
-  craft.advance(step, aim, may_use_coils: false)
+  craft.advance(step, :direction(aim), may_use_coils: false)
   (before, craft.moment())
 }
 
