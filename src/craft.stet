@@ -7,7 +7,7 @@ import ./envelope { Envelope }
 import ./geometry { Vector, zero }
 import ./mission { Mission }
 import ./orbit { Subject }
-import ./roll { Moment }
+import ./spin { Moment }
 import ./wheel_set { WheelSet }
 
 pub type Craft {
