@@ -6,6 +6,9 @@ import ./mission { Mission }
 // The craft at one end of a step. `stored` is the wheels' momentum, in the body frame.
 pub data Moment { time: Duration, motion: Motion, stored: Vector }
 
+// In the body frame.
+pub fn Moment.rate(self, mission: Mission) -> Vector { @motion.rate(mission.inertia, @stored) }
+
 pub data Spin {
   roll: F64,          // The rate about the camera's axis, with its sign.
   slope: F64,         // How fast that's changing.
@@ -15,7 +18,7 @@ pub data Spin {
 
 // These are Euler's equations, in the body frame.
 pub fn Moment.spin(self, wheel_torque: Vector, mission: Mission) -> Spin {
-  rate = @motion.rate(mission.inertia, @stored)
+  rate = @rate(mission)
   outside = mission.environment.torque(@time, @motion.attitude, zero)
   momentum_change = @motion.to_body(outside) - rate.cross(@motion.to_body(@motion.momentum))
   torque = momentum_change - wheel_torque
