@@ -79,8 +79,12 @@ fn step_for(frequency: F64, longest: Duration) -> Duration? {
   if step >= least_step { step } else { none }
 }
 
-// The longest step that suits the controller, the coils, the disturbances and the greatest
-// acceleration.
+// The line to a spot may turn only this far in a step, so that its part of the allowance between
+// steps is too small to show in a report.
+const most_sweep = 0.02
+
+// The longest step that suits the controller, the coils, the disturbances, the greatest
+// acceleration and any spots on the ground.
 fn steady_step(mission: Mission, wheel_set: WheelSet) -> Duration? {
   disturbances = mission.environment.disturbances
   torque = math.sum_of(wheel_set.working(), wheel => wheel.max_torque)
@@ -88,6 +92,10 @@ fn steady_step(mission: Mission, wheel_set: WheelSet) -> Duration? {
   var frequency = max(2.0 * mission.tuning.bandwidth, (torque / mission.inertia.least).sqrt())
   frequency = max(frequency, 1.0 / mission.coils.unload_time.float_seconds())
   for disturbance in disturbances { frequency = max(frequency, disturbance.frequency()) }
+  if mission.orbit is some(orbit) and mission.targets.any(target => target.subject is :ground(_)) {
+    frequency = max(frequency, orbit.sightline_pace() * (most_phase / most_sweep))
+  }
+
   step_for(frequency, mission.max_step)
 }
 

@@ -4,7 +4,9 @@ import ./body { Inertia }
 import ./environment { Disturbance, FieldSample, Wave }
 import ./geometry { x_axis, y_axis, z_axis }
 import ./orbit { Orbit, Spot }
-import ./samples { GridPoint, Pass, is_near, quiet_mission, spot_below, three_wheels, wheel_on }
+import ./samples {
+  GridPoint, Pass, is_near, quiet_mission, spot_below, target_at, target_on, three_wheels, wheel_on,
+}
 
 fn Craft.steer(edit self, aim: Vector, until: Duration) {
   while @time < until {
@@ -336,4 +338,15 @@ test "a roll that the wheels can't stop doesn't make the camera lag" {
   var craft = Craft.new(mission, 2)
   _ = craft.follow(spot, until: 200s)
   expect craft.follow(spot, until: 300s).error < 1e-5 and craft.rate().z > 0.019
+}
+
+test "the step shortens for a spot on the ground, and not for an orbit alone" {
+  var (mission, spot) = overhead_pass()
+  mission.wheels = []
+  mission.max_step = 10s
+  mission.tuning.bandwidth = 0.001
+  mission.targets = [target_at(0s, 1s, z_axis)]
+  expect Craft.new(mission, none).longest_step() == 10s
+  mission.targets.push(target_on(1s, 2s, spot))
+  expect Craft.new(mission, none).longest_step() is some(step) and 1.2s < step < 1.25s
 }

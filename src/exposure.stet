@@ -1,13 +1,12 @@
 // Decides whether a target was captured.
-import ./geometry { Vector }
+import ./orbit { Subject }
 
-// `direction` is a unit vector in the inertial frame. `tolerance` is in radians, and `max_roll` in
-// radians a second.
+// `tolerance` is in radians, and `max_roll` in radians a second.
 pub data Target {
   name: Text,
   start: Duration,
   end: Duration,
-  direction: Vector,
+  subject: Subject,
   tolerance: F64,
   max_roll: F64? = none,
 } where 0s <= start < end, tolerance >= 0.0

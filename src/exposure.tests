@@ -2,8 +2,14 @@ import ./geometry { z_axis }
 
 // Judges an exposure from 10 s to 13 s, whose tolerance is 1, by one reading each second.
 fn judged(errors: [F64]) -> Exposure {
-  var exposure =
-    Exposure.new(Target { name: "A", start: 10s, end: 13s, direction: z_axis, tolerance: 1.0 })
+  var exposure = Exposure.new(Target {
+    name: "A",
+    start: 10s,
+    end: 13s,
+    subject: :direction(z_axis),
+    tolerance: 1.0,
+  })
+
   for index, error in errors {
     exposure.record(Reading { from: 10s + 1s * index, to: 11s + 1s * index, error })
   }

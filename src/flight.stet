@@ -7,6 +7,7 @@ import ./geometry { Vector, zero }
 import ./mission { Mission }
 import ./roll { worst_roll }
 import ./schedule { Stretch, stretch_from }
+import ./tracking { worst_tracking_error }
 import ./wheel_set { WheelSet }
 
 pub data Flight {
@@ -100,7 +101,8 @@ spec fn watched_up_to(exposures: [Exposure], targets: [Target], now: Duration) -
 // is above pi, but the prover doesn't know that.
 spec fn is_on_target(craft: Craft, target: Target) -> Bool {
   camera = craft.motion.attitude.rotate(craft.mission.camera)
-  min(angle_between(camera, target.direction), math.pi) <= target.tolerance
+  direction = craft.mission.direction_to(target.subject, craft.time)
+  min(angle_between(camera, direction), math.pi) <= target.tolerance
 }
 
 // Likewise, this goes by the craft's own rate and the target's own limit. It allows a part in 1e12
@@ -149,11 +151,7 @@ fn fly_step(
   }
 
   (before, moment_before) = (craft.view(), craft.moment())
-  craft.advance(
-    to,
-    aim: :direction(targets[stretch.aim].direction),
-    may_use_coils: stretch.exposing.is_empty(),
-  )
+  craft.advance(to, aim: targets[stretch.aim].subject, may_use_coils: stretch.exposing.is_empty())
   after = craft.view()
   for done, index in stretch.exposing {
     invariant every at, target in targets {
@@ -175,7 +173,11 @@ fn fly_step(
       }
     }
 
-    error = before.worst_error_until(after, targets[index].direction)
+    error = match targets[index].subject {
+      :direction(direction) => before.worst_error_until(after, direction)
+      :ground(spot) => worst_tracking_error(moment_before, craft.moment(), spot, craft.mission)
+    }
+
     var reading = Reading { from: before.time, to: after.time, error }
     if targets[index].max_roll is not none {
       reading.roll = worst_roll(moment_before, craft.moment(), craft.mission)

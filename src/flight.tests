@@ -5,7 +5,11 @@ import ./body { Inertia }
 import ./environment { Disturbance, Field, FieldSample, Wave }
 import ./exposure { Verdict }
 import ./geometry { x_axis, y_axis, z_axis }
-import ./samples { GridPoint, Small, is_near, quiet_mission, target_at, three_wheels, wheel_on }
+import ./orbit { Orbit }
+import ./samples {
+  GridPoint, Small, is_near, quiet_mission, spot_below, target_at, target_on, three_wheels,
+  wheel_on,
+}
 import ./wheel { WheelDesign }
 
 fn Flight.verdicts(self) -> List<Verdict> { @exposures.map(exposure => exposure.verdict()) }
@@ -399,4 +403,33 @@ test "a step ten times shorter gives the same verdicts, and nearly the same erro
       exposure.worst_error * 0.03,
     )
   }
+}
+
+const low_orbit = Orbit { altitude: 500.0, inclination: 1.7 }
+
+test "spots and directions are served in order, and each is judged while another is served" {
+  (first, second) = (spot_below(low_orbit, 210s), spot_below(low_orbit, 410s))
+  (toward_first, toward_second) =
+    (low_orbit.sightline(first, 205s).direction, low_orbit.sightline(second, 405s).direction)
+  var mission = quiet_mission([
+    target_on(405s, 410s, second),
+    target_at(400s, 420s, toward_second),
+    target_at(205s, 210s, toward_first),
+    target_on(200s, 220s, first),
+  ])
+  mission.orbit = low_orbit
+
+  // A spot moves 0.08° in a step, and the tolerance is 0.1°.
+  expect fly(mission, none).verdicts() == [:drifted(405.1s), :captured, :drifted(205.1s), :captured]
+}
+
+// Overhead, the turn takes over 0.028 N·m·s.
+test "a spot is lost when the wheels fill up as they follow it" {
+  spot = spot_below(low_orbit, 150s)
+  var mission = Mission { ..quiet_mission([target_on(50s, 160s, spot)]), orbit: low_orbit }
+  mission.initial_attitude = Quat.rotation_between(z_axis, low_orbit.sightline(spot, 0s).direction)
+    else panic("both are unit vectors")
+  expect fly(mission, none).verdicts() == [:captured]
+  for edit wheel in mission.wheels { wheel.max_momentum = 0.012 }
+  expect fly(mission, none).verdicts() is [:drifted(time)] and 70s < time < 150s
 }

@@ -5,7 +5,7 @@ import ./control { Tuning }
 import ./environment { Environment }
 import ./exposure { Target }
 import ./geometry { Rotation, Vector }
-import ./orbit { Orbit, Sightline, Spot }
+import ./orbit { Orbit, Sightline, Spot, Subject }
 import ./wheel { WheelDesign }
 
 // `camera` is a unit vector, and it and `initial_rate` are in the body frame.
@@ -26,4 +26,12 @@ pub data Mission {
 pub fn Mission.sightline(self, spot: Spot, time: Duration) -> Sightline {
   orbit = @orbit else panic("a mission that looks at the ground has an orbit")
   orbit.sightline(spot, time)
+}
+
+// Returns where the camera has to point at this time, in the inertial frame.
+pub fn Mission.direction_to(self, subject: Subject, time: Duration) -> Vector {
+  match subject {
+    :direction(direction) => direction
+    :ground(spot) => @sightline(spot, time).direction
+  }
 }

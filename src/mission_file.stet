@@ -209,7 +209,7 @@ fn TargetEntry.convert(self) -> Target {
     name: @name,
     start: @start_s,
     end: @start_s + @exposure_s,
-    direction: unit(@direction),
+    subject: :direction(unit(@direction)),
     tolerance: @tolerance_deg.to_radians(),
     max_roll: if @max_roll_deg_s.is_finite() { @max_roll_deg_s.to_radians() } else { none },
   }

@@ -14,7 +14,7 @@ test "a file is converted to SI units and unit vectors" {
     name: "Abeam",
     start: 100s,
     end: 110.5s,
-    direction: x_axis,
+    subject: :direction(x_axis),
     tolerance: F64(0.5).to_radians(),
   }
 

@@ -10,8 +10,10 @@ import ./environment { Disturbance, Field, FieldSample, Wave }
 import ./exposure { Exposure, Target }
 import ./flight { fly, fly_watched }
 import ./geometry { Matrix, Vector, x_axis, y_axis, z_axis, zero }
+import ./globe { craft_position, spot_position }
 import ./mission { Mission }
-import ./samples { GridPoint, Small, is_near, quiet_mission, target_at }
+import ./orbit { Subject }
+import ./samples { GridPoint, Pass, Small, is_near, quiet_mission, target_at }
 
 // `frame` has the body's axes in the inertial frame. `wheels` has each wheel's momentum.
 data Model { seconds: F64, frame: Matrix, rate: Vector, wheels: List<F64> }
@@ -73,7 +75,15 @@ fn Model.moved(self, at: Model, dt: F64, mission: Mission, commands: Commands) -
   }
 }
 
-fn Model.error(self, mission: Mission, target: Vector) -> F64 {
+fn Model.error(self, mission: Mission, subject: Subject) -> F64 {
+  target = match subject {
+    :direction(direction) => direction
+    :ground(spot) => {
+      orbit = mission.orbit else panic("a spot needs one")
+      spot_position(orbit, spot, @seconds) - craft_position(orbit, @seconds)
+    }
+  }
+
   camera = @frame.apply(mission.camera)
   camera.cross(target).length().atan2(camera.dot(target))
 }
@@ -84,8 +94,16 @@ type FailedWheel = Int where 0 <= it <= 3
 type Tenths = Int where 0 <= it <= 50
 
 // `toward` is how far the target is from where the camera starts, in hundredths of a radian.
-// `max_roll` is in tenths of that a second.
-data Shot { start: Tenths, length: Tenths, toward: GridPoint, max_roll: RollLimit? }
+// `max_roll` is in tenths of that a second. If the day has a pass, a shot may be of its spot
+// instead.
+data Shot {
+  start: Tenths,
+  length: Tenths,
+  toward: GridPoint,
+  is_of_spot: Bool,
+  max_roll: RollLimit?,
+}
+
 type RollLimit = Int where 1 <= it <= 10
 
 // `levels` are in thirds of each wheel's greatest momentum, so wheels are often full.
@@ -98,6 +116,7 @@ data Day {
   wavy_push: GridPoint,
   field: [GridPoint; 2],
   shots: [Shot; 3],
+  pass: Pass?,
 }
 
 fn Day.mission(self) -> Mission {
@@ -126,12 +145,27 @@ fn Day.mission(self) -> Mission {
     Disturbance { torque: @wavy_push.vector() * 1e-3, frame: :body, wave },
   ]
 
+  // The camera starts on the spot, which from a low orbit runs away faster than it can follow.
+  if @pass is some(pass) {
+    mission.orbit = pass.orbit()
+    turn = Quat.rotation_between(
+      mission.initial_attitude.rotate(mission.camera),
+      spot_position(pass.orbit(), pass.spot(), 0.0) - craft_position(pass.orbit(), 0.0),
+    ) else panic("neither is zero")
+    mission.initial_attitude = turn.times(mission.initial_attitude)
+  }
+
   ahead = mission.initial_attitude.rotate(mission.camera)
   mission.targets = @shots.map(shot => {
     start = 101ms * shot.start
     direction = (ahead + shot.toward.vector() * 0.01).normalize() else panic("it's near 1")
     Target {
       ..target_at(start, start + 97ms * shot.length + 1us, direction),
+      subject: if shot.is_of_spot and @pass is some(pass) {
+        :ground(pass.spot())
+      } else {
+        :direction(direction)
+      },
       tolerance: 0.03,
       max_roll: shot.max_roll.map(limit => F64(limit) * 0.001),
     }
@@ -188,7 +222,7 @@ test "a flight's commands, replayed in a separate model, keep every promise" (
       for index, target in mission.targets {
         if craft.time <= target.start or target.end <= from { continue }
         expect commands.dipole == zero
-        error = max(model.error(mission, target.direction), next.error(mission, target.direction))
+        error = max(model.error(mission, target.subject), next.error(mission, target.subject))
         true_worst[index] = max(true_worst[index], error)
         true_rolls[index].push((from, max(model.roll(mission), next.roll(mission))))
       }

@@ -69,7 +69,11 @@ pub fn quiet_mission(targets: [Target]) -> Mission {
 
 // A target whose tolerance is a tenth of a degree.
 pub fn target_at(start: Duration, end: Duration, direction: Vector) -> Target {
-  Target { name: "T", start, end, direction, tolerance: F64(0.1).to_radians() }
+  Target { name: "T", start, end, subject: :direction(direction), tolerance: F64(0.1).to_radians() }
+}
+
+pub fn target_on(start: Duration, end: Duration, spot: Spot) -> Target {
+  Target { ..target_at(start, end, z_axis), subject: :ground(spot) }
 }
 
 pub table Height | altitude: F64 {

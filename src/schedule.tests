@@ -1,7 +1,7 @@
 import ./geometry { z_axis }
 
 fn timed(start: Duration, end: Duration) -> Target {
-  Target { name: "", start, end, direction: z_axis, tolerance: 1.0 }
+  Target { name: "", start, end, subject: :direction(z_axis), tolerance: 1.0 }
 }
 
 test "targets may be in any order, and may overlap" {

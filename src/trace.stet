@@ -44,7 +44,7 @@ fn row(craft: Craft, aim: Target, is_exposing: Bool) -> List<Text> {
     craft.time.float_seconds().without_exponent(),
     aim.name,
     if is_exposing { "1" } else { "0" },
-    "{craft.view().error(aim.direction).to_degrees()}",
+    "{craft.view().error(craft.mission.direction_to(aim.subject, craft.time)).to_degrees()}",
     "{craft.rate().length().to_degrees()}",
   ]
   for axis in 0..3 { cells.push("{craft.dipole.component(axis)}") }
