@@ -2,7 +2,7 @@
 // figures, and calls none of the program's code.
 import extra/space { Quat }
 import ./geometry { Vector, x_axis, y_axis, z_axis }
-import ./orbit { Orbit, Spot }
+import ./orbit { Orbit, Spot, Subject }
 
 const radius_km = 6378.137
 
@@ -20,4 +20,19 @@ pub fn craft_position(orbit: Orbit, seconds: F64) -> Vector {
 pub fn spot_position(orbit: Orbit, spot: Spot, seconds: F64) -> Vector {
   on_earth = turned(turned(x_axis * radius_km, y_axis, -spot.latitude), z_axis, spot.longitude)
   turned(on_earth, z_axis, orbit.greenwich + 7.292115e-5 * seconds)
+}
+
+// How far a subject is inside the view, in radians, or outside it if that's negative.
+pub fn view_margin(orbit: Orbit, subject: Subject, seconds: F64) -> F64 {
+  craft = craft_position(orbit, seconds)
+  match subject {
+    :direction(direction) => {
+      nearest = craft + direction * max(-craft.dot(direction), 0.0)
+      (nearest.length() - radius_km) / craft.length()
+    }
+    :ground(spot) => {
+      place = spot_position(orbit, spot, seconds)
+      (craft - place).dot(place).atan2((craft - place).cross(place).length()) - spot.min_elevation
+    }
+  }
 }
