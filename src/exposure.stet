@@ -1,5 +1,6 @@
 // Decides whether a target was captured.
-import ./orbit { Subject }
+import ./orbit { Orbit, Subject }
+import ./visibility { Visibility, visibility }
 
 // `tolerance` is in radians, and `max_roll` in radians a second.
 pub data Target {
@@ -27,15 +28,18 @@ pub data Reading { from: Duration, to: Duration, error: F64, roll: F64 = F64.inf
 
 pub type Verdict =
   | captured
-  | late               // The camera wasn't on target as the exposure began.
-  | drifted(Duration)  // It was, and left the target at this time.
-  | rolling            // It was on target as the exposure began, but over its limit on roll.
-  | rolled(Duration)   // It went over that limit at this time, and was still on target.
-  | not_flown          // The flight stopped before the exposure ended.
+  | late                 // The camera wasn't on target as the exposure began.
+  | drifted(Duration)    // It was, and left the target at this time.
+  | rolling              // It was on target as the exposure began, but over its limit on roll.
+  | rolled(Duration)     // It went over that limit at this time, and was still on target.
+  | not_flown            // The flight stopped before the exposure ended.
+  | hidden               // The target was out of view as the exposure began.
+  | left_view(Duration)  // It was in view then, and went out in the millisecond from this time.
 
-// All that's known of the pointing and the roll during one target's exposure.
+// All that's known of the view, the pointing and the roll during one target's exposure.
 pub type Exposure {
   pub readonly target: Target,
+  pub readonly visibility: Visibility,
   pub readonly watched_until: Duration,
   pub readonly worst_error: F64,
   pub readonly first_miss: Reading?,
@@ -76,9 +80,13 @@ spec fn Exposure.first_missed(self, time: Duration, on_target: Bool) -> Bool {
     }
 }
 
-pub fn Exposure.new(target: Target) -> Exposure {
+pub fn Exposure.new(target: Target, orbit: Orbit?) -> Exposure {
   Exposure {
     target,
+    visibility: match orbit {
+      some(flown) => visibility(flown, target.subject, target.start, target.end)
+      none => :in_view
+    },
     watched_until: target.start,
     worst_error: 0.0,
     first_miss: none,
@@ -102,9 +110,15 @@ pub fn Exposure.record(edit self, reading: Reading) {
 
 pub fn Exposure.verdict(self) -> Verdict {
   claim (result is :captured)
-    == (@watched_until == @target.end and @has_pointed() and @has_kept_roll())
+    == (@visibility is :in_view
+      and @watched_until == @target.end
+      and @has_pointed()
+      and @has_kept_roll())
   claim if @target.max_roll is none {
-    (result is :captured) == (@watched_until == @target.end and @worst_error <= @target.tolerance)
+    (result is :captured)
+      == (@visibility is :in_view
+        and @watched_until == @target.end
+        and @worst_error <= @target.tolerance)
   }
 
   claim if result is :captured { @first_miss is none and @worst_error <= @target.tolerance }
@@ -123,14 +137,28 @@ pub fn Exposure.verdict(self) -> Verdict {
     }
   }
 
-  // A miss is timed by the first reading that broke a limit. It's put down to the roll only if that
-  // reading was on target.
+  // A target that's out of view is missed for that, whatever the readings say.
+  claim match @visibility {
+    :in_view => result is not (:hidden | :left_view(_))
+    :out_at_start => result is :hidden
+    :out_after(time) => result is :left_view(shown) and shown == time.round_down(1ms)
+  }
+
+  // Any other miss is timed by the first reading that broke a limit. It's put down to the roll only
+  // if that reading was on target.
   claim match result {
     :late => @first_missed(@target.start, on_target: false)
     :drifted(time) => time != @target.start and @first_missed(time, on_target: false)
     :rolling => @first_missed(@target.start, on_target: true)
     :rolled(time) => time != @target.start and @first_missed(time, on_target: true)
     :captured | :not_flown => @has_pointed() and @has_kept_roll()
+    :hidden | :left_view(_) => @visibility is not :in_view
+  }
+
+  match @visibility {
+    :out_at_start => return :hidden
+    :out_after(time) => return :left_view(time.round_down(1ms))
+    :in_view => {}
   }
 
   miss = @first_miss else return if @watched_until == @target.end { :captured } else { :not_flown }

@@ -2,13 +2,10 @@ import ./geometry { z_axis }
 
 // Judges an exposure from 10 s to 13 s, whose tolerance is 1, by one reading each second.
 fn judged(errors: [F64]) -> Exposure {
-  var exposure = Exposure.new(Target {
-    name: "A",
-    start: 10s,
-    end: 13s,
-    subject: :direction(z_axis),
-    tolerance: 1.0,
-  })
+  var exposure = Exposure.new(
+    Target { name: "A", start: 10s, end: 13s, subject: :direction(z_axis), tolerance: 1.0 },
+    none,
+  )
 
   for index, error in errors {
     exposure.record(Reading { from: 10s + 1s * index, to: 11s + 1s * index, error })
@@ -29,7 +26,7 @@ expect judged([]).verdict() == :not_flown
 
 // The same, with a limit on roll. Each reading is an error and a roll.
 fn with_roll(max_roll: F64?, readings: [(F64, F64)]) -> Verdict {
-  var exposure = Exposure.new(Target { ..judged([]).target, max_roll })
+  var exposure = Exposure.new(Target { ..judged([]).target, max_roll }, none)
   for index, (error, roll) in readings {
     exposure.record(Reading { from: 10s + 1s * index, to: 11s + 1s * index, error, roll })
   }
@@ -56,7 +53,7 @@ test "the first step that breaks a limit gives the reason, and in a tie it's the
 test "roll isn't judged without a limit, and with one it has to have been measured" {
   expect with_roll(none, [(0.0, 1e9), (0.0, F64.nan()), (0.0, 0.0)]) == :captured
 
-  var exposure = Exposure.new(Target { ..judged([]).target, max_roll: 1e9 })
+  var exposure = Exposure.new(Target { ..judged([]).target, max_roll: 1e9 }, none)
   exposure.record(Reading { from: 10s, to: 13s, error: 0.0 })
   expect exposure.verdict() == :rolling
 }

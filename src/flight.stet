@@ -56,7 +56,7 @@ pub fn fly_watched<E>(mission: Mission, failed: Int?, watch: fn(Craft, Stretch) 
   claim never uses Exposure.record except [fly_step]
 
   var craft = Craft.new(mission, failed)
-  var exposures = mission.targets.map(target => Exposure.new(target))
+  var exposures = mission.targets.map(target => Exposure.new(target, mission.orbit))
   var peak_fullness = craft.wheel_set.wheels.map(wheel => wheel.fullness())
   var stopped_at: Duration? = none
   while stopped_at is none and stretch_from(mission.targets, craft.time) is some(stretch) {

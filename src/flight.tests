@@ -419,8 +419,12 @@ test "spots and directions are served in order, and each is judged while another
   ])
   mission.orbit = low_orbit
 
-  // A spot moves 0.08° in a step, and the tolerance is 0.1°.
-  expect fly(mission, none).verdicts() == [:drifted(405.1s), :captured, :drifted(205.1s), :captured]
+  flight = fly(mission, none)
+  expect flight.verdicts() == [:drifted(405.1s), :hidden, :hidden, :captured]
+
+  // The directions point into the Earth, but they're still steered to and measured. A spot moves
+  // 0.08° in a step, and the tolerance is 0.1°.
+  expect flight.exposures.map(exposure => exposure.first_miss?.from) == [405.1s, none, 205.1s, none]
 }
 
 // Overhead, the turn takes over 0.028 N·m·s.
@@ -432,4 +436,21 @@ test "a spot is lost when the wheels fill up as they follow it" {
   expect fly(mission, none).verdicts() == [:captured]
   for edit wheel in mission.wheels { wheel.max_momentum = 0.012 }
   expect fly(mission, none).verdicts() is [:drifted(time)] and 70s < time < 150s
+}
+
+// The craft starts on x, and a star along -y sets at 346.63196 s.
+test "being out of view is the verdict, even if the pointing, the roll or the flight failed first" {
+  var mission = quiet_mission([
+    Target { ..target_at(0s, 400s, -y_axis), tolerance: math.pi, max_roll: 1e-3 },
+    target_at(0s, 400s, -y_axis),
+    target_at(346.6315s, 400s, -y_axis),
+    target_at(346.632s, 400s, -y_axis),
+  ])
+  mission.orbit = Orbit { altitude: 500.0, inclination: 0.0 }
+  mission.initial_rate = z_axis * each(0.01, 300.0)
+  mission.max_step = each(70ms, 1h)
+  flight = fly(mission, each(none, 0))
+  expect (flight.stopped_at is not none) == (mission.initial_rate.z > 200.0)
+  sets = Verdict.left_view(346.631s)
+  expect flight.verdicts() == [sets, sets, sets, :hidden]
 }

@@ -10,7 +10,7 @@ import ./environment { Disturbance, Field, FieldSample, Wave }
 import ./exposure { Exposure, Target }
 import ./flight { fly, fly_watched }
 import ./geometry { Matrix, Vector, x_axis, y_axis, z_axis, zero }
-import ./globe { craft_position, spot_position }
+import ./globe { craft_position, spot_position, view_margin }
 import ./mission { Mission }
 import ./orbit { Subject }
 import ./samples { GridPoint, Pass, Small, is_near, quiet_mission, target_at }
@@ -193,6 +193,7 @@ fn expect_roll_judged(exposure: Exposure, rolls: [(Duration, F64)]) {
     :rolling => (exposure.target.start, true)
     :rolled(time) => (time, true)
     :not_flown => panic("these flights don't stop")
+    :hidden | :left_view(_) => return  // The view is blamed, whatever the roll.
   }
 
   expect rolls.all(((from, roll)) => from >= missed_at or roll <= limit + slack)
@@ -209,6 +210,7 @@ test "a flight's commands, replayed in a separate model, keep every promise" (
   var model = Model.start(mission, failed), from = 0s
   var true_worst = mission.targets.map(_ => 0.0)
   var true_rolls = mission.targets.map(_ => List<(Duration, F64)>())
+  var true_margins = mission.targets.map(_ => F64.infinity())
   var true_peaks = model.wheels.map(momentum => momentum.abs())
   flight = fly_watched(mission, failed, (craft, _) => {
     commands = Commands {
@@ -225,6 +227,12 @@ test "a flight's commands, replayed in a separate model, keep every promise" (
         error = max(model.error(mission, target.subject), next.error(mission, target.subject))
         true_worst[index] = max(true_worst[index], error)
         true_rolls[index].push((from, max(model.roll(mission), next.roll(mission))))
+        if mission.orbit is some(orbit) {
+          for seconds in [model.seconds, next.seconds] {
+            true_margins[index] =
+              min(true_margins[index], view_margin(orbit, target.subject, seconds))
+          }
+        }
       }
 
       model = next
@@ -253,6 +261,12 @@ test "a flight's commands, replayed in a separate model, keep every promise" (
       expect true_worst[index] <= exposure.target.tolerance + slack
     }
 
+    if exposure.verdict() is :hidden | :left_view(_) {
+      expect true_margins[index] < slack
+    } else {
+      expect true_margins[index] >= 0.0
+    }
+
     expect_roll_judged(exposure, true_rolls[index])
   }
 
@@ -275,6 +289,22 @@ test "limits on roll change nothing in a flight but verdicts, and only ever to a
   for index, exposure in limited.exposures {
     expect exposure.worst_error == free.exposures[index].worst_error
     if exposure.verdict() is not (:rolling | :rolled(_)) {
+      expect exposure.verdict() == free.exposures[index].verdict()
+    }
+  }
+}
+
+test "an orbit changes nothing in a flight to directions, but the verdicts of those out of view" (
+  day: Day,
+  pass: Pass,
+  failed: FailedWheel?,
+) {
+  mission = Day { ..day, pass: none }.mission()
+  (free, orbiting) = (fly(mission, failed), fly(Mission { ..mission, orbit: pass.orbit() }, failed))
+  expect orbiting.peak_fullness == free.peak_fullness and orbiting.final_stored == free.final_stored
+  for index, exposure in orbiting.exposures {
+    expect exposure.worst_error == free.exposures[index].worst_error
+    if exposure.verdict() is not (:hidden | :left_view(_)) {
       expect exposure.verdict() == free.exposures[index].verdict()
     }
   }

@@ -132,6 +132,8 @@ fn verdict_text(verdict: Verdict) -> Text {
     :rolling => "missed: rolling at the start"
     :rolled(time) => "missed: rolled too fast at {seconds(time)} s"
     :not_flown => "missed: the run had stopped"
+    :hidden => "missed: out of view at the start"
+    :left_view(time) => "missed: went out of view at {seconds(time)} s"
   }
 }
 
