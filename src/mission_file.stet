@@ -10,6 +10,7 @@ import ./environment { Disturbance, Environment, Field, FieldSample, Frame, Wave
 import ./exposure { Target }
 import ./geometry { Rotation, Vector }
 import ./mission { Mission }
+import ./orbit { Orbit, Spot, Subject }
 import ./wheel { WheelDesign }
 
 // These ranges are far wider than any craft needs, and keep all the arithmetic finite.
@@ -29,6 +30,12 @@ type RollLimit = F64 where 1e-9 <= it <= 1e9 or it == F64.infinity(), "must be f
 
 type UnloadTime = Instant where it >= 1s, "must be at least 1"
 type Tolerance = F64 where 0.0 < it <= 180.0, "must be above 0 and at most 180"
+type Altitude = F64 where 100.0 <= it <= 1e6, "must be from 100 to 1e6"
+type Inclination = F64 where 0.0 <= it <= 180.0, "must be from 0 to 180"
+type Angle = F64 where -360.0 <= it <= 360.0, "must be from -360 to 360"
+type Latitude = F64 where -90.0 <= it <= 90.0, "must be from -90 to 90"
+type Longitude = F64 where -180.0 <= it <= 180.0, "must be from -180 to 180"
+type Elevation = F64 where 0.0 <= it <= 90.0, "must be from 0 to 90"
 type Triple = [Number; 3]
 type Direction = Triple where vector(it).normalize() is not none, "can't be zero"
 type Name = Text where is_name(it), "can't be blank or hold control characters"
@@ -47,6 +54,7 @@ data MissionEntry {
   initial_rate_deg_s: Triple = [0.0, 0.0, 0.0],
   disturbances: List<DisturbanceEntry> = [],
   field: FieldEntry,
+  orbit: OrbitEntry?,
   targets: List<TargetEntry>,
 }
 
@@ -76,11 +84,26 @@ data DisturbanceEntry { torque_nm: Triple, frame: Frame, period_s: Period?, phas
 data FieldEntry { samples: List<SampleEntry>, repeats: Bool = false }
 data SampleEntry { time_s: Instant, nanotesla: Triple }
 
+data OrbitEntry {
+  altitude_km: Altitude,
+  inclination_deg: Inclination,
+  node_deg: Angle = 0.0,
+  phase_deg: Angle = 0.0,
+  greenwich_deg: Angle = 0.0,
+}
+
+data GroundEntry {
+  latitude_deg: Latitude,
+  longitude_deg: Longitude,
+  min_elevation_deg: Elevation = 0.0,
+}
+
 data TargetEntry {
   name: Name,
   start_s: Instant,
   exposure_s: Length,
-  direction: Direction,
+  direction: Direction?,
+  ground: GroundEntry?,
   tolerance_deg: Tolerance,
   max_roll_deg_s: RollLimit = F64.infinity(),
 }
@@ -100,7 +123,15 @@ pub fn read_mission(source: [u8]) -> Mission {
 
   check_names("wheels", entry.wheels.map(wheel => wheel.name))
   check_names("targets", entry.targets.map(target => target.name))
-  targets = entry.targets.map(target => target.convert())
+  var targets = List<Target>()
+  for index, target in entry.targets {
+    subject = target.subject(has_orbit: entry.orbit is not none) catch problem {
+      fail Invalid { place: "targets[{index}]", reason: problem.message }
+    }
+
+    targets.push(target.convert(subject))
+  }
+
   end = targets.map(target => target.end).max()
     else fail Invalid { place: "targets", reason: "can't be empty" }
 
@@ -120,6 +151,7 @@ pub fn read_mission(source: [u8]) -> Mission {
       disturbances: entry.disturbances.map(disturbance => disturbance.convert()),
     },
     max_step: entry.control.max_step_s,
+    orbit: entry.orbit?.convert(),
     targets,
   }
 }
@@ -204,12 +236,46 @@ fn FieldEntry.convert(self, day_end: Duration) -> Field {
   field
 }
 
-fn TargetEntry.convert(self) -> Target {
+fn OrbitEntry.convert(self) -> Orbit {
+  Orbit {
+    altitude: @altitude_km,
+    inclination: @inclination_deg.to_radians(),
+    node: @node_deg.to_radians(),
+    phase: @phase_deg.to_radians(),
+    greenwich: @greenwich_deg.to_radians(),
+  }
+}
+
+fn GroundEntry.convert(self) -> Spot {
+  Spot {
+    latitude: @latitude_deg.to_radians(),
+    longitude: @longitude_deg.to_radians(),
+    min_elevation: @min_elevation_deg.to_radians(),
+  }
+}
+
+table SubjectProblem | message: Str {
+  both               | "can't have both direction and ground"
+  neither            | "needs either direction or ground"
+  no_orbit           | "is on the ground, so the mission needs an orbit"
+}
+
+fn TargetEntry.subject(self, has_orbit: Bool) -> Subject {
+  match (@direction, @ground) {
+    (some(direction), none) => :direction(unit(direction))
+    (none, some(ground)) if has_orbit => :ground(ground.convert())
+    (none, some(_)) => fail SubjectProblem.no_orbit
+    (some(_), some(_)) => fail SubjectProblem.both
+    (none, none) => fail SubjectProblem.neither
+  }
+}
+
+fn TargetEntry.convert(self, subject: Subject) -> Target {
   Target {
     name: @name,
     start: @start_s,
     end: @start_s + @exposure_s,
-    subject: :direction(unit(@direction)),
+    subject,
     tolerance: @tolerance_deg.to_radians(),
     max_roll: if @max_roll_deg_s.is_finite() { @max_roll_deg_s.to_radians() } else { none },
   }

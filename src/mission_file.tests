@@ -192,13 +192,63 @@ test "a limit on roll is from 1e-9 to 1e9, and nothing else stands for having no
   }
 }
 
+// The second target is on the ground.
+const ground_file: Text = with_extra(
+  `"orbit": {"altitude_km": 500, "inclination_deg": 90, `
+    + `"node_deg": 45, "phase_deg": -180, "greenwich_deg": 360}`
+)
+  .replace(
+    `"direction": [3, 0, 0]`,
+    `"ground": {"latitude_deg": -45, "longitude_deg": 180, "min_elevation_deg": 22.5}`,
+  )
+
+test "an orbit and a spot are read, in radians" {
+  mission = read_mission(ground_file)
+  expect mission.orbit == Orbit {
+    altitude: 500.0,
+    inclination: pi / 2.0,
+    node: pi / 4.0,
+    phase: -pi,
+    greenwich: 2.0 * pi,
+  }
+
+  expect mission.targets[1].subject
+    == :ground(Spot { latitude: -pi / 4.0, longitude: pi, min_elevation: pi / 8.0 })
+}
+
+test "each figure of an orbit or a spot has its range" {
+  for (place, member, given, low, high) in [
+    ("orbit", "altitude_km", "500", "100", "1e6"),
+    ("orbit", "inclination_deg", "90", "0", "180"),
+    ("orbit", "node_deg", "45", "-360", "360"),
+    ("orbit", "phase_deg", "-180", "-360", "360"),
+    ("orbit", "greenwich_deg", "360", "-360", "360"),
+    ("targets[1].ground", "latitude_deg", "-45", "-90", "90"),
+    ("targets[1].ground", "longitude_deg", "180", "-180", "180"),
+    ("targets[1].ground", "min_elevation_deg", "22.5", "0", "90"),
+  ] {
+    source = ground_file.replace("\"{member}\": {given}", "\"{member}\": #")
+    for (limit, beyond) in [(low, -0.001), (high, 0.001)] {
+      refused = (limit.to_float() else panic("it's a number")) + beyond
+      expect_limit(source, limit, "{refused}", "{place}.{member} must be from {low} to {high}")
+    }
+  }
+}
+
+test "a target needs a subject, and a null counts as left out" {
+  expect after_replacing(`"direction": [3, 0, 0], `, each("", `"direction": null, `))
+    == "targets[1] needs either direction or ground"
+  with_nulls = with_extra(`"orbit": null`).replace(`"direction"`, `"ground": null, "direction"`)
+  expect read_mission(with_nulls) == read_mission(small_file)
+}
+
 test "times are rounded down to microseconds" {
   target = read_mission(small_file.replace(`"start_s": 100`, `"start_s": 99.0000016`)).targets[1]
   expect target.start == 99s + 1us and target.end == 109.5s + 1us
 }
 
 test "a damaged file is read or refused, and never panics" (position: u16, new_byte: u8?) {
-  var source = copy small_file.bytes
+  var source = copy each(small_file, ground_file[..]).bytes
   index = Int(position) % source.size
   if new_byte is some(byte) { source[index] = byte } else { source.truncate(index) }
   _ = read_mission(source) catch Invalid(_) {}
