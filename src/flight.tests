@@ -5,6 +5,7 @@ import ./body { Inertia }
 import ./environment { Disturbance, Field, FieldSample, Wave }
 import ./exposure { Verdict }
 import ./geometry { x_axis, y_axis, z_axis }
+import ./mission_file { read_mission }
 import ./orbit { Orbit }
 import ./samples {
   GridPoint, Small, is_near, quiet_mission, spot_below, target_at, target_on, three_wheels,
@@ -425,6 +426,18 @@ test "spots and directions are served in order, and each is judged while another
   // The directions point into the Earth, but they're still steered to and measured. A spot moves
   // 0.08° in a step, and the tolerance is 0.1°.
   expect flight.exposures.map(exposure => exposure.first_miss?.from) == [405.1s, none, 205.1s, none]
+}
+
+const example_day: Str = embed "../examples/day.json"
+
+// The exposure runs nearly from one horizon to the other.
+test "the example day's craft follows a pass straight overhead to 0.005°, with any wheel failed" {
+  var mission = read_mission(example_day)
+  flown = Orbit { altitude: 500.0, inclination: each(0.0, 1.7, math.pi) }
+  mission.orbit = flown
+  mission.targets = [target_on(170s, 770s, spot_below(flown, 470s))]
+  exposure = fly(mission, each(none, 0, 1, 2, 3)).exposures[0]
+  expect exposure.verdict() is :captured and exposure.worst_error.to_degrees() < 0.005
 }
 
 // Overhead, the turn takes over 0.028 N·m·s.

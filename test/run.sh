@@ -25,6 +25,12 @@ expect_text out 'All wheels working: 8 of 9 captured'
 expect_text out 'Pictures that survive the loss of any one wheel: 7 of 9'
 expect_text out 'Pleiades    captured    missed    captured  missed    missed    no'
 
+# The pass that README.md shows.
+expect_exit 0 "$PROGRAM" "$examples/japan.json"
+expect_text out 'Tokyo Bay      2263   2283       0.0500         0.0018  captured'
+expect_text out 'Osaka          2340   2400       0.0500         0.0018  missed: went out of view at 2384.556 s'
+expect_text out 'Pictures that survive the loss of any one wheel: 4 of 7'
+
 expect_exit 2 "$PROGRAM" missing
 expect_text err 'no such file or folder'
 
