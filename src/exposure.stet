@@ -21,6 +21,11 @@ pub fn Target.allows_roll(self, roll: F64) -> Bool {
   roll <= limit * rounding_allowance
 }
 
+// With no orbit, there's no Earth to be in the way.
+pub fn Target.visibility(self, orbit: Orbit?) -> Visibility {
+  visibility(orbit else return :in_view, @subject, @start, @end)
+}
+
 // The greatest pointing error and roll at any moment between two times, in radians and radians a
 // second. A roll that wasn't measured could be anything.
 pub data Reading { from: Duration, to: Duration, error: F64, roll: F64 = F64.infinity() }
@@ -83,10 +88,7 @@ spec fn Exposure.first_missed(self, time: Duration, on_target: Bool) -> Bool {
 pub fn Exposure.new(target: Target, orbit: Orbit?) -> Exposure {
   Exposure {
     target,
-    visibility: match orbit {
-      some(flown) => visibility(flown, target.subject, target.start, target.end)
-      none => :in_view
-    },
+    visibility: target.visibility(orbit),
     watched_until: target.start,
     worst_error: 0.0,
     first_miss: none,
@@ -99,6 +101,7 @@ pub fn Exposure.record(edit self, reading: Reading) {
   proved require reading.from == @watched_until, reading.to <= @target.end
   claim identical(@readings, old @readings + [reading])
   claim identical(@target, old @target) and @watched_until == reading.to
+  claim @visibility == old @visibility
   claim identical(@worst_error, max(old @worst_error, reading.error))
 
   @readings = proof_only(@readings + [reading])

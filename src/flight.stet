@@ -8,6 +8,7 @@ import ./mission { Mission }
 import ./roll { worst_roll }
 import ./schedule { Stretch, stretch_from }
 import ./tracking { worst_tracking_error }
+import ./visibility { stays_clear }
 import ./wheel_set { WheelSet }
 
 pub data Flight {
@@ -43,6 +44,18 @@ pub fn fly_watched<E>(mission: Mission, failed: Int?, watch: fn(Craft, Stretch) 
       and craft.wheel_set.failed == failed
   }
 
+  // The view is the same in every flight, whatever failed, and even if the flight stopped.
+  claim if succeeds { has_views_of(result.exposures, mission) }
+
+  // No picture is promised if there's a moment of it when its target may have been out of view.
+  claim if succeeds and mission.orbit is some(orbit) {
+    every index, target in mission.targets {
+      if result.exposures[index].verdict() is :captured {
+        stays_clear(orbit, target.subject, target.start, target.end)
+      }
+    }
+  }
+
   // Unless the flight stops, every exposure is watched to its end.
   claim if succeeds and result.stopped_at is none {
     every exposure in result.exposures { exposure.watched_until == exposure.target.end }
@@ -61,6 +74,7 @@ pub fn fly_watched<E>(mission: Mission, failed: Int?, watch: fn(Craft, Stretch) 
   var stopped_at: Duration? = none
   while stopped_at is none and stretch_from(mission.targets, craft.time) is some(stretch) {
     invariant watched_up_to(exposures, mission.targets, craft.time)
+    invariant has_views_of(exposures, mission)
 
     while craft.time < stretch.end {
       step = craft.longest_step(may_use_coils: stretch.exposing.is_empty()) else {
@@ -97,6 +111,12 @@ spec fn watched_up_to(exposures: [Exposure], targets: [Target], now: Duration) -
   }
 }
 
+spec fn has_views_of(exposures: [Exposure], mission: Mission) -> Bool {
+  exposures.size == mission.targets.size and every index, target in mission.targets {
+    exposures[index].visibility == target.visibility(mission.orbit)
+  }
+}
+
 // This goes by the craft's attitude, and not by its view, so that a slip there can't hide. No angle
 // is above pi, but the prover doesn't know that.
 spec fn is_on_target(craft: Craft, target: Target) -> Bool {
@@ -124,6 +144,9 @@ fn fly_step(
   proved require stretch.lists_exposures(targets, craft.time)
   proved require watched_up_to(exposures, targets, craft.time)
   claim craft.time == to and watched_up_to(exposures, targets, to)
+  claim every index, exposure in old exposures {
+    exposures[index].visibility == exposure.visibility
+  }
 
   // A picture is lost for good if the camera is off its target as a step of it begins or ends.
   claim every index, target in targets {

@@ -114,6 +114,10 @@ MissionEntry is Json
 pub data Invalid { place: Text, reason: Text }
 
 pub fn read_mission(source: [u8]) -> Mission {
+  claim if succeeds and result.orbit is none {
+    every target in result.targets { target.subject is :direction(_) }
+  }
+
   entry = json.decode_strict<MissionEntry>(source, accepts_non_finite: false) catch e {
     fail Invalid {
       place: if e.path.is_empty() { "the mission" } else { e.path },

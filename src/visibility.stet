@@ -11,10 +11,23 @@ pub type Visibility =
 // Judges every moment from the start to the end. The search halves a span until it's sure to be
 // clear, so it can't step over a gap in the view, however brief.
 pub fn visibility(orbit: Orbit, subject: Subject, start: Duration, end: Duration) -> Visibility {
+  claim (result is :out_at_start) == not is_in_view(orbit, subject, start)
+  claim if result is :in_view { stays_clear(orbit, subject, start, end) }
+
+  // The time is that of the first microsecond that it can't be sure of.
+  claim if result is :out_after(time) {
+    start <= time < end
+      and stays_clear(orbit, subject, start, time)
+      and not is_clear(orbit, subject, time, time + 1us)
+  }
+
   if not is_in_view(orbit, subject, start) { return :out_at_start }
 
   var from = start, length = end - start
   while from < end {
+    invariant start <= from and (from >= end or length > 0s)
+    invariant stays_clear(orbit, subject, start, from)
+
     to = min(from + length, end)
     if is_clear(orbit, subject, from, to) {
       (from, length) = (to, length * 2)
@@ -26,6 +39,15 @@ pub fn visibility(orbit: Orbit, subject: Subject, start: Duration, end: Duration
   }
 
   :in_view
+}
+
+// Every moment is in some span that's clear.
+pub spec fn stays_clear(orbit: Orbit, subject: Subject, start: Duration, end: Duration) -> Bool {
+  every time: Duration {
+    if start <= time < end {
+      any from: Duration, to: Duration { from <= time < to and is_clear(orbit, subject, from, to) }
+    }
+  }
 }
 
 // Seen from the Earth's center, the craft has to be within some angle of its subject.
