@@ -26,7 +26,7 @@ pub fn visibility(orbit: Orbit, subject: Subject, start: Duration, end: Duration
   var from = start, length = end - start
   while from < end {
     invariant start <= from and (from >= end or length > 0s)
-    invariant stays_clear(orbit, subject, start, from)
+    invariant stays_clear(orbit, subject, start, from)  // No moment is skipped.
 
     to = min(from + length, end)
     if is_clear(orbit, subject, from, to) {
