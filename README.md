@@ -30,6 +30,26 @@ standard error.
 The exit code is 0 if the output was printed, whatever was missed, 2 for bad input or options, and 3
 if output was lost.
 
+## A pass over Japan
+The first example's targets are fixed directions. In [examples/japan.json](examples/japan.json), the
+same craft flies south over Japan at 500 km, and follows real places:
+
+    tmp/main examples/japan.json
+
+    All wheels working: 4 of 7 captured
+    Target      Start s  End s  Tolerance °  Worst error °  Verdict
+    Sapporo        2145   2165       0.0500         0.0020  captured
+    Sendai         2205   2225       0.0500         0.0019  captured
+    Tokyo Bay      2263   2283       0.0500         0.0018  captured
+    Mount Fuji     2288   2298       0.0500         4.2813  missed: off target at the start
+    Osaka          2340   2400       0.0500         0.0018  missed: went out of view at 2384.556 s
+    Chichijima     2440   2460       0.0500         0.0004  captured
+    Pleiades       2700   2760       0.0500         0.0011  missed: out of view at the start
+
+Tokyo Bay passes straight below, and moves 17° during its exposure. There's no time to turn to Mount
+Fuji. The craft sinks under the 30° of elevation that Osaka asks for, and the Pleiades are behind
+the Earth. The four pictures survive the loss of any wheel.
+
 ## The mission file
 It's JSON, and `-` reads it from standard input. Start from [examples/day.json](examples/day.json).
 A vector is `[x, y, z]`, and an axis or a direction needn't have length 1. Times are in seconds from
@@ -41,12 +61,35 @@ the start of the day, which lasts until the last exposure ends.
 | `wheels` | Each has a `name`, a body `axis`, `max_torque_nm`, `max_momentum_nms`, and optionally `initial_momentum_nms` (0). |
 | `coils` | `max_dipole_am2` for the coils along body x, y and z, where 0 means none. Optionally `unload_time_s` (300), the time constant with which they try to shed momentum. |
 | `field` | `samples`, each with `time_s` and `nanotesla` in the inertial frame. They begin at 0 and are joined by straight lines. They must cover the day, unless there's only one or `repeats` is true, which starts the table again at its last time. |
-| `targets` | Each has a `name`, `start_s`, `exposure_s`, an inertial `direction` and `tolerance_deg`, and optionally `max_roll_deg_s` (no limit). |
+| `targets` | Each has a `name`, `start_s`, `exposure_s`, `tolerance_deg`, either an inertial `direction` or a spot on the `ground`, and optionally `max_roll_deg_s` (no limit). |
+| `orbit` | Optional: a circle with `altitude_km` (100 to 1e6) and `inclination_deg` (0 to 180), and three more angles that are given below. |
 | `disturbances` | Optional. Each has `torque_nm` and a `frame`, `"body"` or `"inertial"`. With `period_s`, and optionally `phase_deg` (0), it's a sine wave of that amplitude. |
 | `camera_axis` | Optional, in the body frame (`[0, 0, 1]`). |
 | `initial_attitude` | Optional: a quaternion from the body frame to the inertial one (`{"w": 1, "x": 0, "y": 0, "z": 0}`). |
 | `initial_rate_deg_s` | Optional, in the body frame (at rest). |
 | `control` | Optional: `bandwidth_rad_s` (0.5), `max_slew_deg_s` (no limit) and `max_step_s` (0.1). |
+
+### The orbit, the ground and the view
+An orbit's other angles are optional (0), and from -360 to 360:
+- `node_deg` is eastward from inertial x to the ascending node.
+- `phase_deg` is along the orbit from that node to the craft, at time 0.
+- `greenwich_deg` is eastward from inertial x to longitude 0, at time 0.
+
+With an orbit, a target may have `ground` in place of `direction`. That has `latitude_deg` (-90 to
+90), `longitude_deg` (east, -180 to 180) and optionally `min_elevation_deg` (0, up to 90):
+
+    {"name": "Tokyo Bay", "start_s": 2263, "exposure_s": 20, "tolerance_deg": 0.05,
+     "ground": {"latitude_deg": 35.5, "longitude_deg": 139.9, "min_elevation_deg": 60}}
+
+Its pointing error, in the report and the trace, is from the line between the craft and the spot at
+each moment. The camera follows that line, within the wheels' limits and any `max_slew_deg_s`.
+
+A spot is in view while the craft is at least `min_elevation_deg` above its horizon. A direction is
+in view unless the ray from the craft passes inside the Earth, and with no orbit it always is. A
+target that's out of view at any moment of its exposure is "missed: out of view at the start" or
+"missed: went out of view at 346.631 s". That's its verdict in every flight, whatever else went
+wrong, and the time is rounded down to a millisecond, whatever the step. Steering, the coils and
+"Worst error" take no notice of the view.
 
 ### A limit on roll
 Roll is the size of the craft's rate about the camera's axis. It isn't pointing error, and **it
@@ -68,6 +111,16 @@ next target as soon as it's free, by the shortest way, and a critically damped
 proportional-derivative controller holds it there. The wheels make the torque that's nearest to what
 it asks, within their limits. The attitude is integrated by fourth-order Runge-Kutta.
 
+To follow a spot, the controller is also given the rate and the acceleration of the line to it, so
+the camera doesn't lag. On a pass straight overhead at 500 km, the examples' craft stays within
+0.005°, and nearly all of its error comes from the disturbances.
+
+The Earth is a sphere of radius 6378.137 km, with GM 398600.4418 km³/s². It turns eastward (x toward
+y) about inertial z, which is north, at 7.292115e-5 rad/s. It has no flattening, hills or air, so a
+real place can be some 20 km from where the model has it. Daylight and cloud aren't judged. The
+orbit is a circle that never changes. It adds no torque or field, so it's for you to give
+disturbances and a field table that suit it.
+
 The field is taken to change little within a step, as it does in any orbit. The step doesn't shorten
 for the table's samples, so a table that swings within one gives the wrong shedding, with no
 warning. For such a table, set `max_step_s` well under the time between its samples.
@@ -79,17 +132,24 @@ always under it when their unit axes are typed to two decimals, but more may nee
 
 ## What's proved, and what's tested
 Proved, for every mission that's flown to a result:
-- **Capture.** A target is captured exactly when readings cover its whole exposure with no gap, and
-  all are within its tolerance and any limit on its roll. If it's captured, the camera's own axis
-  was within that tolerance at the start and the end of every step of the exposure. The allowance
-  for a peak between those is only tested, and so is that a camera that's on target gets its
-  picture.
+- **Capture.** A target is captured exactly when it's found to be in view, readings cover its whole
+  exposure with no gap, and all are within its tolerance and any limit on its roll. If it's
+  captured, the camera's own axis was within that tolerance at the start and the end of every step
+  of the exposure. For a spot, that's from the line to it at that moment. Working out that line is
+  only tested. So are the allowance for a peak between steps, and that a camera that's on target
+  gets its picture.
+- **View.** With an orbit, if a target is captured, its exposure is covered with no gap by spans of
+  time that each passed a test of being in view throughout. That test's geometry, with its
+  allowances for the middle of a span and for rounding, is only tested. A target that's found to be
+  out of view is missed for that in every flight, even one that stops. It's "at the start" just if
+  it's out of view at the first moment. Otherwise the time is that of a microsecond that failed the
+  test, with all before it clear, rounded down to a millisecond.
 - **Roll.** If a target with a limit is captured, the craft's own rate about the camera's axis was
   within it, give or take a part in 1e12 for rounding, at the start and the end of every step of the
-  exposure. If a reading broke either limit, the miss is timed by the first that did, and is put
-  down to the roll only if that one was on target. The allowance for a peak of roll between steps is
-  only tested. So is that a roll at or under its limit passes, and that the limit changes nothing
-  else.
+  exposure. If the target was in view and a reading broke either limit, the miss is timed by the
+  first that did, and is put down to the roll only if that one was on target. The allowance for a
+  peak of roll between steps is only tested. So is that a roll at or under its limit passes, and
+  that the limit changes nothing else.
 - **One verdict.** Each flight has exactly one verdict for each target, and there's a flight without
   each wheel. Unless a flight stops, every exposure is watched to its end. It only stops if no step
   was found for the craft, and finding one is only tested.
@@ -111,8 +171,10 @@ Proved, for every mission that's flown to a result:
 
 Only tested, besides those:
 - Whole flights, whose commands are replayed in a separate model of Euler's equations with shorter
-  steps. It checks the attitude, the momentum, the wheels' limits and each verdict on roll, and that
-  no worst error is under the model's by more than 1e-6 rad.
+  steps. It checks the attitude, the momentum, the wheels' limits, the verdicts on roll and view,
+  and that no worst error, from a direction or a spot, is under the model's by more than 1e-6 rad.
+- The orbit, the line to a spot and the time at which the view is lost, against a separate model.
+- That the camera follows a spot without lag, and within `max_slew_deg_s`.
 - The motion and the peaks between steps, against exact solutions.
 - That a flight with a failed wheel is that of a craft that never had it.
 - That figures from all over the file's ranges don't crash a flight, or outrun its step.
@@ -122,5 +184,5 @@ Only tested, besides those:
 - Reading the file, the exit codes, and the trace with its warnings.
 
 Nothing proves that a flight ends, or that it can't panic. It's checked at run time that each wheel's
-command and the attitude are finite, that each step moves time forward, and that the field's table
-covers it.
+command and the attitude are finite, that each step moves time forward, that the field's table covers
+it, and that a spot has an orbit.
