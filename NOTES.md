@@ -1,5 +1,10 @@
 # Notes
 
+## Open question
+- Should the coils shed after a picture is given up, if another is being taken? The ticket on giving
+  up has them shed until the exposure would have ended, but rule 6 has them off. The rule wins: they
+  stay off during any exposure that hasn't been given up, even one that's already missed.
+
 ## Rules that must always hold
 1. A picture counts as captured only if the camera stayed on target, and within any roll limit that
    I gave it, for its whole exposure.
@@ -12,6 +17,9 @@
 8. A picture is never captured if its target was out of view at any moment of its exposure.
 9. A picture of the ground counts as captured only if the camera stayed on the moving spot for its
    whole exposure.
+10. A picture is given up only if I allowed it and it's already lost, and it's never then counted as
+    captured.
+11. A mission in which no picture is given up gives the same output as without `give_up`, as fast.
 
 ## Other rules that a user would notice
 - An `orbit`, a `direction` or a `ground` of `null` counts as left out.
@@ -25,8 +33,13 @@
 - There's no limit on the number of targets, but the time grows with their square. With three
   wheels, 5,000 take a few seconds, and 80,000 take over a minute.
 - Targets may be in any order and may overlap. The camera serves the unfinished one that starts
-  first, or in a tie the one listed first, even if it's already missed. Each is judged by where the
-  camera really points.
+  first, or in a tie the one listed first, even if it's already missed, unless it's been given up.
+  Each is judged by where the camera really points, so one can be given up without ever being
+  served. With none left, the camera keeps to the one that it did last serve, and follows a spot.
+- A picture that's given up no longer cuts a step short at its planned end, unless that ends the
+  day. The trace's `exposing` stays 1 while any other is being taken.
+- The view is judged over the whole planned exposure, so a picture can go out of view after it's
+  given up, and that's then its verdict. One that's out of view is given up if it breaks a limit.
 - An error exactly at the tolerance is on target. The verdict goes by the full figures, and the
   report rounds them to 0.0001°, so a miss can show an error that looks equal to its tolerance.
 - To a target that's straight behind the camera, the craft takes a way that avoids its dead axes.
@@ -35,7 +48,8 @@
   disturbances could bend it from one. For a spot, it goes by the gap between the camera and the
   line to the spot, so following isn't counted as error.
 - Roll isn't pointing error. The controller stops any roll that it can, and aims for no angle. A
-  target's roll limit changes verdicts, counts and survival, and nothing else.
+  target's roll limit changes verdicts, counts and survival, and nothing else, unless the picture
+  is given up for it.
 - A roll exactly at its limit is within it, and so is one that's over by rounding, up to a part in
   1e12. Any allowance for a peak of roll between two steps errs toward a miss, and is small.
 - A miss by pointing or roll is timed at the start of the step in which it happened. In an
