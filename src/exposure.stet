@@ -111,6 +111,11 @@ pub fn Exposure.record(edit self, reading: Reading) {
   if not is_good and @first_miss is none { @first_miss = reading }
 }
 
+// The time during which a picture is being taken.
+pub data Window { start: Duration, end: Duration } where 0s <= start < end
+
+pub fn Exposure.window(self) -> Window { Window { start: @target.start, end: @target.end } }
+
 pub fn Exposure.verdict(self) -> Verdict {
   claim (result is :captured)
     == (@visibility is :in_view

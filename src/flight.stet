@@ -2,7 +2,7 @@
 import math
 import extra/space { angle_between }
 import ./craft { Craft }
-import ./exposure { Exposure, Reading, Target }
+import ./exposure { Exposure, Reading, Target, Window }
 import ./geometry { Vector, zero }
 import ./mission { Mission }
 import ./roll { worst_roll }
@@ -70,9 +70,10 @@ pub fn fly_watched<E>(mission: Mission, failed: Int?, watch: fn(Craft, Stretch) 
 
   var craft = Craft.new(mission, failed)
   var exposures = mission.targets.map(target => Exposure.new(target, mission.orbit))
+  windows = exposures.map(exposure => exposure.window())
   var peak_fullness = craft.wheel_set.wheels.map(wheel => wheel.fullness())
   var stopped_at: Duration? = none
-  while stopped_at is none and stretch_from(mission.targets, craft.time) is some(stretch) {
+  while stopped_at is none and stretch_from(windows, craft.time) is some(stretch) {
     invariant watched_up_to(exposures, mission.targets, craft.time)
     invariant has_views_of(exposures, mission)
 
@@ -111,6 +112,10 @@ spec fn watched_up_to(exposures: [Exposure], targets: [Target], now: Duration) -
   }
 }
 
+spec fn windows_of(exposures: [Exposure]) -> [Window] {
+  exposures.map(exposure => exposure.window())
+}
+
 spec fn has_views_of(exposures: [Exposure], mission: Mission) -> Bool {
   exposures.size == mission.targets.size and every index, target in mission.targets {
     exposures[index].visibility == target.visibility(mission.orbit)
@@ -140,8 +145,8 @@ fn fly_step(
   to: Duration,
 ) {
   require craft.time < to <= stretch.end
-  proved require stretch.hides_no_exposure(targets, craft.time)
-  proved require stretch.lists_exposures(targets, craft.time)
+  proved require stretch.hides_no_exposure(windows_of(exposures), craft.time)
+  proved require stretch.lists_exposures(windows_of(exposures), craft.time)
   proved require watched_up_to(exposures, targets, craft.time)
   claim craft.time == to and watched_up_to(exposures, targets, to)
   claim every index, exposure in old exposures {
