@@ -10,6 +10,7 @@ pub data Target {
   subject: Subject,
   tolerance: F64,
   max_roll: F64? = none,
+  may_give_up: Bool = false,
 } where 0s <= start < end, tolerance >= 0.0
 
 // A craft's rate is worked out from its momentum, so one that's exactly at a limit can come out
@@ -99,6 +100,7 @@ pub fn Exposure.new(target: Target, orbit: Orbit?) -> Exposure {
 // Each reading has to begin where the last one ended, so no moment can be skipped.
 pub fn Exposure.record(edit self, reading: Reading) {
   proved require reading.from == @watched_until, reading.to <= @target.end
+  proved require not @is_given_up()
   claim identical(@readings, old @readings + [reading])
   claim identical(@target, old @target) and @watched_until == reading.to
   claim @visibility == old @visibility
@@ -111,10 +113,14 @@ pub fn Exposure.record(edit self, reading: Reading) {
   if not is_good and @first_miss is none { @first_miss = reading }
 }
 
-// The time during which a picture is being taken.
+pub fn Exposure.is_given_up(self) -> Bool { @target.may_give_up and @first_miss is not none }
+
+// The time during which a picture is being taken. Giving it up cuts that short.
 pub data Window { start: Duration, end: Duration } where 0s <= start < end
 
-pub fn Exposure.window(self) -> Window { Window { start: @target.start, end: @target.end } }
+pub fn Exposure.window(self) -> Window {
+  Window { start: @target.start, end: if @is_given_up() { @watched_until } else { @target.end } }
+}
 
 pub fn Exposure.verdict(self) -> Verdict {
   claim (result is :captured)

@@ -56,9 +56,11 @@ pub fn fly_watched<E>(mission: Mission, failed: Int?, watch: fn(Craft, Stretch) 
     }
   }
 
-  // Unless the flight stops, every exposure is watched to its end.
+  // Unless the flight stops, every exposure is watched to its end, or given up.
   claim if succeeds and result.stopped_at is none {
-    every exposure in result.exposures { exposure.watched_until == exposure.target.end }
+    every exposure in result.exposures {
+      exposure.watched_until == exposure.target.end or exposure.is_given_up()
+    }
   }
 
   // It only stops for want of a step that can follow the craft.
@@ -70,13 +72,17 @@ pub fn fly_watched<E>(mission: Mission, failed: Int?, watch: fn(Craft, Stretch) 
 
   var craft = Craft.new(mission, failed)
   var exposures = mission.targets.map(target => Exposure.new(target, mission.orbit))
-  windows = exposures.map(exposure => exposure.window())
+  var windows = exposures.map(exposure => exposure.window())
   var peak_fullness = craft.wheel_set.wheels.map(wheel => wheel.fullness())
-  var stopped_at: Duration? = none
-  while stopped_at is none and stretch_from(windows, craft.time) is some(stretch) {
+  var stopped_at: Duration? = none, last_aim: Size = 0
+  day_end = mission.targets.map(target => target.end).max() else 0s
+  while stopped_at is none and craft.time < day_end {
     invariant watched_up_to(exposures, mission.targets, craft.time)
     invariant has_views_of(exposures, mission)
 
+    stretch = stretch_from(windows, craft.time)
+      else Stretch { end: day_end, exposing: [], aim: last_aim }
+    last_aim = stretch.aim
     while craft.time < stretch.end {
       step = craft.longest_step(may_use_coils: stretch.exposing.is_empty()) else {
         stopped_at = craft.time
@@ -89,7 +95,11 @@ pub fn fly_watched<E>(mission: Mission, failed: Int?, watch: fn(Craft, Stretch) 
       for index, wheel in craft.wheel_set.wheels {
         peak_fullness[index] = max(peak_fullness[index], wheel.fullness())
       }
+
+      if stretch.exposing.any(index => exposures[index].is_given_up()) { break }
     }
+
+    for index in stretch.exposing { windows[index] = exposures[index].window() }
   }
 
   dead_axes = craft.wheel_set.span.dead_axes
@@ -104,11 +114,13 @@ pub fn fly_watched<E>(mission: Mission, failed: Int?, watch: fn(Craft, Stretch) 
   }
 }
 
-// Each target has an exposure, which has been watched for just as much of it as has gone by.
+// Each target has an exposure, which has been watched for just as much of its window as has gone
+// by.
 spec fn watched_up_to(exposures: [Exposure], targets: [Target], now: Duration) -> Bool {
   exposures.size == targets.size and every index, target in targets {
     identical(exposures[index].target, target)
-      and exposures[index].watched_until == max(target.start, min(now, target.end))
+      and exposures[index].watched_until
+        == max(target.start, min(now, exposures[index].window().end))
   }
 }
 
@@ -173,9 +185,11 @@ fn fly_step(
     }
   }
 
-  // The coils are off during any step that overlaps any exposure.
-  claim every target in targets {
-    if target.start < to and old craft.time < target.end { craft.dipole == zero }
+  // The coils are off during any step that overlaps any exposure, unless that was already given up.
+  claim every index, target in targets {
+    if target.start < to and old craft.time < target.end {
+      craft.dipole == zero or (old exposures)[index].is_given_up()
+    }
   }
 
   (before, moment_before) = (craft.view(), craft.moment())

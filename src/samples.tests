@@ -76,6 +76,8 @@ pub fn target_on(start: Duration, end: Duration, spot: Spot) -> Target {
   Target { ..target_at(start, end, z_axis), subject: :ground(spot) }
 }
 
+pub fn giving_up(target: Target) -> Target { Target { ..target, may_give_up: true } }
+
 pub table Height | altitude: F64 {
   lowest         | 100.0
   low            | 500.0
