@@ -99,7 +99,7 @@ fn exposure_table(exposures: [Exposure]) -> Text {
     invariant every index in 0..done { shows_exposure(rows[index + 1], exposures[index]) }
 
     target = exposure.target
-    was_watched = exposure.watched_until == target.end
+    was_watched = exposure.watched_until == exposure.window().end
     rows.push([
       target.name,
       seconds(target.start),

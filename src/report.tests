@@ -1,7 +1,7 @@
 import vectors { vec3 }
 import ./environment { Disturbance }
 import ./geometry { x_axis, z_axis }
-import ./samples { quiet_mission, target_at, wheel_on }
+import ./samples { giving_up, quiet_mission, target_at, wheel_on }
 
 fn report_of(mission: Mission) -> Text { report(mission, Study.of(mission)) }
 
@@ -29,6 +29,16 @@ test "a picture that's cut short is missed, and has no worst error" {
   expect title == "All wheels working: 0 of 1 captured"
   expect stopped.starts_with("WARNING: the run stopped at 3.00")
   expect row == "T             0     10       0.1000              -  missed: the run had stopped"
+}
+
+test "a picture that's given up keeps its worst error and its planned end, if the run then stops" {
+  var mission = quiet_mission([giving_up(target_at(0s, 10s, x_axis))])
+  mission.wheels = []
+  mission.environment.disturbances = [Disturbance { torque: z_axis * 100.0, frame: :body }]
+  [_, _, stopped, _, row] = report_of(mission).lines() else panic("it has five lines")
+  expect stopped.starts_with("WARNING: the run stopped at 3.00")
+  expect row
+    == "T             0     10       0.1000        90.0000  missed: off target at the start"
 }
 
 expect axis_text(vec3(0.2673, -0.8018, 0.5345)) == "body axis [-0.267, 0.802, -0.535]"
