@@ -106,6 +106,7 @@ data TargetEntry {
   ground: GroundEntry?,
   tolerance_deg: Tolerance,
   max_roll_deg_s: RollLimit = F64.infinity(),
+  give_up: Bool = false,
 }
 
 MissionEntry is Json
@@ -282,5 +283,6 @@ fn TargetEntry.convert(self, subject: Subject) -> Target {
     subject,
     tolerance: @tolerance_deg.to_radians(),
     max_roll: if @max_roll_deg_s.is_finite() { @max_roll_deg_s.to_radians() } else { none },
+    may_give_up: @give_up,
   }
 }

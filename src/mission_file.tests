@@ -192,6 +192,19 @@ test "a limit on roll is from 1e-9 to 1e9, and nothing else stands for having no
   }
 }
 
+test "give_up is true or false, and false if it's left out" {
+  source = small_file.replace(`"name": "Abeam"`, `"name": "Abeam", "give_up": #`)
+  for given in [true, false] {
+    expect read_mission(source.replace("#", "{given}")).targets.map(target => target.may_give_up)
+      == [false, given]
+  }
+
+  expect complaint(source.replace("#", "null")) == "targets[1].give_up is null"
+  for wrong in ["0", "1", `"true"`, "[true]", `{}`] {
+    expect complaint(source.replace("#", wrong)) == "targets[1].give_up must be true or false"
+  }
+}
+
 // The second target is on the ground.
 const ground_file: Text = with_extra(
   `"orbit": {"altitude_km": 500, "inclination_deg": 90, `
