@@ -8,7 +8,7 @@ import extra/space { Mat3, Quat }
 import ./body { Inertia }
 import ./environment { Disturbance, Field, FieldSample, Wave }
 import ./exposure { Exposure, Target }
-import ./flight { fly, fly_watched }
+import ./flight { Flight, fly, fly_watched }
 import ./geometry { Matrix, Vector, x_axis, y_axis, z_axis, zero }
 import ./globe { craft_position, spot_position, view_margin }
 import ./mission { Mission }
@@ -102,6 +102,7 @@ data Shot {
   toward: GridPoint,
   is_of_spot: Bool,
   max_roll: RollLimit?,
+  may_give_up: Bool,
 }
 
 type RollLimit = Int where 1 <= it <= 10
@@ -168,10 +169,18 @@ fn Day.mission(self) -> Mission {
       },
       tolerance: 0.03,
       max_roll: shot.max_roll.map(limit => F64(limit) * 0.001),
+      may_give_up: shot.may_give_up,
     }
   })
 
   mission
+}
+
+fn never_giving_up(mission: Mission) -> Mission {
+  Mission {
+    ..mission,
+    targets: mission.targets.map(target => Target { ..target, may_give_up: false }),
+  }
 }
 
 const substeps = 20
@@ -202,17 +211,29 @@ fn expect_roll_judged(exposure: Exposure, rolls: [(Duration, F64)]) {
   }
 }
 
+// `ends` has the time at which each picture ends or is given up.
+fn next_target(targets: [Target], ends: [Duration], now: Duration) -> Int? {
+  List
+    .filled_by(targets.size, index => index)
+    .filter(index => now < ends[index])
+    .min_by(index => (targets[index].start, index))
+}
+
 test "a flight's commands, replayed in a separate model, keep every promise" (
   day: Day,
   failed: FailedWheel?,
 ) {
   mission = day.mission()
-  var model = Model.start(mission, failed), from = 0s
+  ends = fly(mission, failed).exposures.map(exposure => exposure.watched_until)
+  var model = Model.start(mission, failed), from = 0s, served: Int? = none
   var true_worst = mission.targets.map(_ => 0.0)
   var true_rolls = mission.targets.map(_ => List<(Duration, F64)>())
   var true_margins = mission.targets.map(_ => F64.infinity())
   var true_peaks = model.wheels.map(momentum => momentum.abs())
-  flight = fly_watched(mission, failed, (craft, _) => {
+  flight = fly_watched(mission, failed, (craft, stretch) => {
+    served = next_target(mission.targets, ends, from) else served
+    expect served == stretch.aim
+
     commands = Commands {
       torques: craft.wheel_set.wheels.map(wheel => wheel.torque),
       dipole: craft.dipole,
@@ -223,16 +244,22 @@ test "a flight's commands, replayed in a separate model, keep every promise" (
       next = model.moved(model.moved(model, dt / 2.0, mission, commands), dt, mission, commands)
       for index, target in mission.targets {
         if craft.time <= target.start or target.end <= from { continue }
-        expect commands.dipole == zero
-        error = max(model.error(mission, target.subject), next.error(mission, target.subject))
-        true_worst[index] = max(true_worst[index], error)
-        true_rolls[index].push((from, max(model.roll(mission), next.roll(mission))))
         if mission.orbit is some(orbit) {
           for seconds in [model.seconds, next.seconds] {
             true_margins[index] =
               min(true_margins[index], view_margin(orbit, target.subject, seconds))
           }
         }
+
+        if ends[index] <= from { continue }
+        expect commands.dipole == zero
+        error = max(model.error(mission, target.subject), next.error(mission, target.subject))
+        roll = max(model.roll(mission), next.roll(mission))
+        true_worst[index] = max(true_worst[index], error)
+        true_rolls[index].push((from, roll))
+        is_lost =
+          error > target.tolerance + slack or roll > (target.max_roll else F64.infinity()) + slack
+        if is_lost and target.may_give_up { expect ends[index] == craft.time }
       }
 
       model = next
@@ -254,11 +281,20 @@ test "a flight's commands, replayed in a separate model, keep every promise" (
     from = craft.time
   })
 
+  expect mission.targets.map(target => target.end).max() == from
+
   // The allowance between steps is at most half of a step's path, at under 0.05 rad/s.
   for index, exposure in flight.exposures {
     expect true_worst[index] - slack <= exposure.worst_error <= true_worst[index] + 0.0025
     if flight.has_captured(index) {
       expect true_worst[index] <= exposure.target.tolerance + slack
+    }
+
+    if ends[index] != exposure.target.end {
+      expect exposure.target.may_give_up and not flight.has_captured(index)
+      limit = exposure.target.max_roll else F64.infinity()
+      expect true_worst[index] + 0.0025 > exposure.target.tolerance
+        or true_rolls[index].any(((_, roll)) => roll > limit - roll_allowance)
     }
 
     if exposure.verdict() is :hidden | :left_view(_) {
@@ -277,11 +313,11 @@ test "a flight's commands, replayed in a separate model, keep every promise" (
   expect flight.final_stored.is_near(along_axes(mission, model.wheels).length(), 1e-9)
 }
 
-test "limits on roll change nothing in a flight but verdicts, and only ever to a miss" (
+test "with no giving up, limits on roll change nothing but verdicts, and only ever to a miss" (
   day: Day,
   failed: FailedWheel?,
 ) {
-  var mission = day.mission()
+  var mission = never_giving_up(day.mission())
   limited = fly(mission, failed)
   for edit target in mission.targets { target.max_roll = none }
   free = fly(mission, failed)
@@ -307,5 +343,57 @@ test "an orbit changes nothing in a flight to directions, but the verdicts of th
     if exposure.verdict() is not (:hidden | :left_view(_)) {
       expect exposure.verdict() == free.exposures[index].verdict()
     }
+  }
+}
+
+// What a trace would show of a step.
+data Logged { time: Duration, aim: Size, exposing: List<Size>, rate: Vector, dipole: Vector }
+
+fn fly_logged(mission: Mission, failed: Int?) -> (Flight, List<Logged>) {
+  var log = List<Logged>()
+  flight = fly_watched(mission, failed, (craft, stretch) => log.push(Logged {
+    time: craft.time,
+    aim: stretch.aim,
+    exposing: stretch.exposing,
+    rate: craft.rate(),
+    dipole: craft.dipole,
+  }))
+
+  (flight, log)
+}
+
+test "giving a picture up is like cutting it short by hand, but for the view and the day's end" (
+  day: Day,
+  failed: FailedWheel?,
+) {
+  (flight, log) = fly_logged(day.mission(), failed)
+  var cut = never_giving_up(day.mission())
+  for index, edit target in cut.targets { target.end = flight.exposures[index].watched_until }
+  (by_hand, hand_log) = fly_logged(cut, failed)
+  expect log[..hand_log.size] == hand_log
+  expect log[hand_log.size..].all(step => step.exposing.is_empty())
+  for index, exposure in flight.exposures {
+    expect exposure.worst_error == by_hand.exposures[index].worst_error
+    if exposure.verdict() is not (:hidden | :left_view(_)) {
+      expect exposure.verdict() == by_hand.exposures[index].verdict()
+    }
+  }
+}
+
+test "leave to give up changes nothing if it's only for pictures that break no limit" (
+  day: Day,
+  failed: FailedWheel?,
+) {
+  var mission = never_giving_up(day.mission())
+  (plain, plain_log) = fly_logged(mission, failed)
+  for index, edit target in mission.targets {
+    target.may_give_up = plain.exposures[index].first_miss is none
+  }
+
+  (flight, log) = fly_logged(mission, failed)
+  expect log == plain_log
+  for index, exposure in flight.exposures {
+    expect exposure.worst_error == plain.exposures[index].worst_error
+    expect exposure.verdict() == plain.exposures[index].verdict()
   }
 }
