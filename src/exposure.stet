@@ -55,8 +55,16 @@ pub type Exposure {
   claim (@first_miss is none) == (@has_pointed() and @has_kept_roll())
   claim @has_pointed() == (@worst_error <= @target.tolerance)
   claim if @first_miss is some(miss) {
-    miss.from < @watched_until
+    @target.start <= miss.from < @watched_until
       and @first_missed(miss.from, on_target: miss.error <= @target.tolerance)
+  }
+
+  // A picture that may be given up is never watched past a reading that broke a limit.
+  claim if @target.may_give_up {
+    every reading in @readings {
+      reading.to == @watched_until
+        or (reading.error <= @target.tolerance and @target.allows_roll(reading.roll))
+    }
   }
 
   claim every time: Duration {
@@ -113,7 +121,11 @@ pub fn Exposure.record(edit self, reading: Reading) {
   if not is_good and @first_miss is none { @first_miss = reading }
 }
 
-pub fn Exposure.is_given_up(self) -> Bool { @target.may_give_up and @first_miss is not none }
+pub fn Exposure.is_given_up(self) -> Bool {
+  claim result == (@target.may_give_up and not (@has_pointed() and @has_kept_roll()))
+
+  @target.may_give_up and @first_miss is not none
+}
 
 // The time during which a picture is being taken. Giving it up cuts that short.
 pub data Window { start: Duration, end: Duration } where 0s <= start < end
@@ -137,6 +149,7 @@ pub fn Exposure.verdict(self) -> Verdict {
 
   claim if result is :captured { @first_miss is none and @worst_error <= @target.tolerance }
   claim if result is :not_flown { @watched_until < @target.end }
+  claim if @is_given_up() { result is not (:captured | :not_flown) }
 
   // No picture is promised if there's a moment of it that nobody saw to be within its limits.
   claim if result is :captured {

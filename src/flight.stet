@@ -44,6 +44,10 @@ pub fn fly_watched<E>(mission: Mission, failed: Int?, watch: fn(Craft, Stretch) 
       and craft.wheel_set.failed == failed
   }
 
+  claim before fly_step(craft, exposures, _, stretch, _) {
+    is_next(stretch.aim, exposures, craft.time)
+  }
+
   // The view is the same in every flight, whatever failed, and even if the flight stopped.
   claim if succeeds { has_views_of(result.exposures, mission) }
 
@@ -63,6 +67,17 @@ pub fn fly_watched<E>(mission: Mission, failed: Int?, watch: fn(Craft, Stretch) 
     }
   }
 
+  // No picture is cut short without leave, or while it could still be captured.
+  claim if succeeds and result.stopped_at is none {
+    every index, target in mission.targets {
+      if result.exposures[index].watched_until < target.end {
+        target.may_give_up
+          and result.exposures[index].first_miss is not none
+          and result.exposures[index].verdict() is not :captured
+      }
+    }
+  }
+
   // It only stops for want of a step that can follow the craft.
   claim if succeeds and result.stopped_at is not none { Craft.longest_step returned none }
 
@@ -75,15 +90,21 @@ pub fn fly_watched<E>(mission: Mission, failed: Int?, watch: fn(Craft, Stretch) 
   var windows = exposures.map(exposure => exposure.window())
   var peak_fullness = craft.wheel_set.wheels.map(wheel => wheel.fullness())
   var stopped_at: Duration? = none, last_aim: Size = 0
-  day_end = mission.targets.map(target => target.end).max() else 0s
+  day_end = mission.day_end()
   while stopped_at is none and craft.time < day_end {
     invariant watched_up_to(exposures, mission.targets, craft.time)
     invariant has_views_of(exposures, mission)
+    invariant are_windows_of(windows, exposures)
 
     stretch = stretch_from(windows, craft.time)
       else Stretch { end: day_end, exposing: [], aim: last_aim }
     last_aim = stretch.aim
     while craft.time < stretch.end {
+      invariant watched_up_to(exposures, mission.targets, craft.time)
+      invariant has_views_of(exposures, mission)
+      invariant are_windows_of(windows, exposures)
+      invariant stretch.lists_exposures(windows, craft.time)
+
       step = craft.longest_step(may_use_coils: stretch.exposing.is_empty()) else {
         stopped_at = craft.time
         break
@@ -96,10 +117,23 @@ pub fn fly_watched<E>(mission: Mission, failed: Int?, watch: fn(Craft, Stretch) 
         peak_fullness[index] = max(peak_fullness[index], wheel.fullness())
       }
 
-      if stretch.exposing.any(index => exposures[index].is_given_up()) { break }
+      // Giving a picture up ends the stretch early.
+      if stretch.exposing.any(index => exposures[index].is_given_up()) {
+        update_windows(edit windows, exposures, stretch.exposing)
+        break
+      }
     }
+  }
 
-    for index in stretch.exposing { windows[index] = exposures[index].window() }
+  prove watched_up_to(exposures, mission.targets, craft.time)
+  prove if stopped_at is none {
+    every target in mission.targets { target.end <= craft.time }
+  }
+
+  prove if stopped_at is none {
+    every exposure in exposures {
+      exposure.watched_until == exposure.target.end or exposure.is_given_up()
+    }
   }
 
   dead_axes = craft.wheel_set.span.dead_axes
@@ -111,6 +145,23 @@ pub fn fly_watched<E>(mission: Mission, failed: Int?, watch: fn(Craft, Stretch) 
     peak_fullness,
     final_stored,
     stopped_at,
+  }
+}
+
+fn update_windows(edit windows: List<Window>, exposures: [Exposure], changed: [Size]) {
+  proved require windows.size == exposures.size
+  proved require every index, exposure in exposures {
+    changed.has(index) or windows[index] == exposure.window()
+  }
+
+  claim are_windows_of(windows, exposures)
+
+  for done, index in changed {
+    invariant every at, exposure in exposures {
+      changed[done..].has(at) or windows[at] == exposure.window()
+    }
+
+    windows[index] = exposures[index].window()
   }
 }
 
@@ -126,6 +177,26 @@ spec fn watched_up_to(exposures: [Exposure], targets: [Target], now: Duration) -
 
 spec fn windows_of(exposures: [Exposure]) -> [Window] {
   exposures.map(exposure => exposure.window())
+}
+
+spec fn are_windows_of(windows: [Window], exposures: [Exposure]) -> Bool {
+  windows.size == exposures.size
+    and every index, exposure in exposures { windows[index] == exposure.window() }
+}
+
+spec fn is_unfinished(exposure: Exposure, now: Duration) -> Bool {
+  now < exposure.target.end and not exposure.is_given_up()
+}
+
+// If any picture is unfinished, `aim` is the one of those that starts first, or is listed first.
+spec fn is_next(aim: Size, exposures: [Exposure], now: Duration) -> Bool {
+  every index, exposure in exposures {
+    if is_unfinished(exposure, now) {
+      exposures.get(aim) is some(served)
+        and is_unfinished(served, now)
+        and (served.target.start, aim) <= (exposure.target.start, index)
+    }
+  }
 }
 
 spec fn has_views_of(exposures: [Exposure], mission: Mission) -> Bool {
@@ -165,11 +236,18 @@ fn fly_step(
     exposures[index].visibility == exposure.visibility
   }
 
-  // A picture is lost for good if the camera is off its target as a step of it begins or ends.
+  // A picture that's been given up, or isn't being taken, stays just as it was.
+  claim every index, exposure in old exposures {
+    if exposure.is_given_up() or not stretch.exposing.has(index) {
+      identical(exposures[index], exposure)
+    }
+  }
+
+  // Any other is lost for good if the camera is off its target as a step of it begins or ends.
   claim every index, target in targets {
     if exposures[index].worst_error <= target.tolerance {
       (old exposures)[index].worst_error <= target.tolerance
-        and if target.start < to and old craft.time < target.end {
+        and if target.start < to and is_unfinished((old exposures)[index], old craft.time) {
           is_on_target(old craft, target) and is_on_target(craft, target)
         }
     }
@@ -190,6 +268,17 @@ fn fly_step(
     if target.start < to and old craft.time < target.end {
       craft.dipole == zero or (old exposures)[index].is_given_up()
     }
+  }
+
+  // In any other step, they're free to shed momentum.
+  claim before Craft.advance(_, _, _, may_use_coils) {
+    may_use_coils or any exposure in old exposures {
+      exposure.target.start < to and is_unfinished(exposure, old craft.time)
+    }
+  }
+
+  prove if stretch.exposing.first() is some(index) {
+    exposures[index].target.start < to and is_unfinished(exposures[index], craft.time)
   }
 
   (before, moment_before) = (craft.view(), craft.moment())

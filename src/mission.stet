@@ -23,6 +23,15 @@ pub data Mission {
   targets: List<Target>,
 }
 
+// The day lasts until the last exposure's planned end.
+pub fn Mission.day_end(self) -> Duration {
+  claim every target in @targets { target.end <= result }
+
+  var end = 0s
+  for target in @targets { end = max(end, target.end) }
+  end
+}
+
 pub fn Mission.sightline(self, spot: Spot, time: Duration) -> Sightline {
   orbit = @orbit else panic("a mission that looks at the ground has an orbit")
   orbit.sightline(spot, time)
