@@ -31,7 +31,7 @@
   its last, is rounded down to a millisecond, so the time that's shown can be the start, or just
   before it. A target that's within rounding of the edge of view goes out of view there.
 - There's no limit on the number of targets, but the time grows with their square. With three
-  wheels, 5,000 take a few seconds, and 80,000 take over a minute.
+  wheels, 5,000 take a few seconds, and 80,000 take about a minute.
 - Targets may be in any order and may overlap. The camera serves the unfinished one that starts
   first, or in a tie the one listed first, even if it's already missed, unless it's been given up.
   Each is judged by where the camera really points, so one can be given up without ever being

@@ -61,7 +61,7 @@ the start of the day, which lasts until the last exposure ends.
 | `wheels` | Each has a `name`, a body `axis`, `max_torque_nm`, `max_momentum_nms`, and optionally `initial_momentum_nms` (0). |
 | `coils` | `max_dipole_am2` for the coils along body x, y and z, where 0 means none. Optionally `unload_time_s` (300), the time constant with which they try to shed momentum. |
 | `field` | `samples`, each with `time_s` and `nanotesla` in the inertial frame. They begin at 0 and are joined by straight lines. They must cover the day, unless there's only one or `repeats` is true, which starts the table again at its last time. |
-| `targets` | Each has a `name`, `start_s`, `exposure_s`, `tolerance_deg`, either an inertial `direction` or a spot on the `ground`, and optionally `max_roll_deg_s` (no limit). |
+| `targets` | Each has a `name`, `start_s`, `exposure_s`, `tolerance_deg`, either an inertial `direction` or a spot on the `ground`, and optionally `max_roll_deg_s` (no limit) and `give_up` (`false`). |
 | `orbit` | Optional: a circle with `altitude_km` (100 to 1e6) and `inclination_deg` (0 to 180), and three more angles that are given below. |
 | `disturbances` | Optional. Each has `torque_nm` and a `frame`, `"body"` or `"inertial"`. With `period_s`, and optionally `phase_deg` (0), it's a sine wave of that amplitude. |
 | `camera_axis` | Optional, in the body frame (`[0, 0, 1]`). |
@@ -101,9 +101,31 @@ the target a `max_roll_deg_s` from 1e-9 to 1e9:
 
 The target is then captured only if it's within both limits at every moment of its exposure. If the
 roll goes over first, the verdict is "missed: rolling at the start" or "missed: rolled too fast at
-217.4 s". The craft is steered as it is without the limit, and "Worst error" is still the pointing
-error. A small allowance for a peak between two steps errs toward a miss, and a shorter `max_step_s`
-shrinks it.
+217.4 s". Unless the picture is given up, the craft is steered as it is without the limit. "Worst
+error" is still the pointing error. A small allowance for a peak between two steps errs toward a
+miss, and a shorter `max_step_s` shrinks it.
+
+### Giving up a picture
+The craft stays on a picture to its end, even once it's lost, unless the target has `give_up`. That's
+`true` or `false`, and any other value is refused, even `null`:
+
+    {"name": "Pleiades", "start_s": 50000, "exposure_s": 12000, "direction": [0.5, 0.76, 0.41],
+     "tolerance_deg": 0.05, "give_up": true}
+
+With `true`, the picture is given up at the end of the first step of its exposure that breaks its
+tolerance or its limit on roll. Each flight decides that for itself. In the example day without
+wheel D, this would free the last 820 s of Pleiades.
+- The camera turns to the next target at once. With none left, it keeps to the one that it last
+  served. The day lasts as long as before.
+- The coils shed momentum as they do between targets, **except while another picture is being
+  taken**.
+- The verdict is that of any miss in that step, and "End s" is still the planned end. "Worst error"
+  covers only the time until it was given up, and is shown even if the flight stops later.
+- In the trace, it stops counting as `exposing` after that step, and `target` is what the camera
+  serves.
+
+Being out of view doesn't make the craft give up. It's still the verdict, if it happens at any moment
+of the planned exposure.
 
 ## The model
 The craft is rigid, its sensors are perfect and its wheels have no friction. The camera turns to the
@@ -149,14 +171,21 @@ Proved, for every mission that's flown to a result:
   exposure. If the target was in view and a reading broke either limit, the miss is timed by the
   first that did, and is put down to the roll only if that one was on target. The allowance for a
   peak of roll between steps is only tested. So is that a roll at or under its limit passes, and
-  that the limit changes nothing else.
+  that the limit changes nothing else if no picture may be given up.
+- **Giving up.** A picture is given up exactly when its target allows that and a reading has broken
+  its tolerance or its limit on roll. No reading follows that one, its worst error stays as it was,
+  and it's never captured. While any picture is unfinished and not given up, the target that's
+  chosen for the camera is the first of those to start. The rest is only tested: steering to it, the
+  choice when none is left, the length of the day, and that leave to give up changes nothing until
+  it's used.
 - **One verdict.** Each flight has exactly one verdict for each target, and there's a flight without
-  each wheel. Unless a flight stops, every exposure is watched to its end. It only stops if no step
-  was found for the craft, and finding one is only tested.
+  each wheel. Unless a flight stops, every exposure is watched to its end or given up. It only stops
+  if no step was found for the craft, and finding one is only tested.
 - **Wheels.** A failed wheel is never commanded, and has no torque or momentum. No wheel's torque or
   momentum goes past the mission's limit for it. Apart from rounding, a step changes a wheel's
   momentum by just its torque times the step's duration.
-- **Coils.** Their dipole is zero in any step that overlaps an exposure.
+- **Coils.** Their dipole is zero in any step that overlaps an exposure, unless that picture was
+  given up before the step. In every other step they're allowed to shed.
 - **Momentum.** The craft starts with its body's momentum and that of its working wheels, and each
   step moves it by the wheels and the dipole that it really has. With no disturbances and the coils
   off, a step doesn't change the total at all, unless the arithmetic breaks down into NaN. Adding
@@ -172,7 +201,9 @@ Proved, for every mission that's flown to a result:
 Only tested, besides those:
 - Whole flights, whose commands are replayed in a separate model of Euler's equations with shorter
   steps. It checks the attitude, the momentum, the wheels' limits, the verdicts on roll and view,
-  and that no worst error, from a direction or a spot, is under the model's by more than 1e-6 rad.
+  when pictures are given up, and that no worst error, from a direction or a spot, is under the
+  model's by more than 1e-6 rad.
+- That a flight that gives pictures up takes the same steps as one with them cut short by hand.
 - The orbit, the line to a spot and the time at which the view is lost, against a separate model.
 - That the camera follows a spot without lag, and within `max_slew_deg_s`.
 - The motion and the peaks between steps, against exact solutions.
