@@ -153,56 +153,60 @@ turn about it. A weak but real axis under that limit is dead too. Up to four whe
 always under it when their unit axes are typed to two decimals, but more may need a third decimal.
 
 ## What's proved, and what's tested
-Proved, for every mission that's flown to a result:
-- **Capture.** A target is captured exactly when it's found to be in view, readings cover its whole
-  exposure with no gap, and all are within its tolerance and any limit on its roll. If it's
-  captured, the camera's own axis was within that tolerance at the start and the end of every step
-  of the exposure. For a spot, that's from the line to it at that moment. Working out that line is
-  only tested. So are the allowance for a peak between steps, and that a camera that's on target
-  gets its picture.
-- **View.** With an orbit, if a target is captured, its exposure is covered with no gap by spans of
-  time that each passed a test of being in view throughout. That test's geometry, with its
-  allowances for the middle of a span and for rounding, is only tested. A target that's found to be
-  out of view is missed for that in every flight, even one that stops. It's "at the start" just if
-  it's out of view at the first moment. Otherwise the time is that of a microsecond that failed the
-  test, with all before it clear, rounded down to a millisecond.
-- **Roll.** If a target with a limit is captured, the craft's own rate about the camera's axis was
-  within it, give or take a part in 1e12 for rounding, at the start and the end of every step of the
-  exposure. If the target was in view and a reading broke either limit, the miss is timed by the
-  first that did, and is put down to the roll only if that one was on target. The allowance for a
-  peak of roll between steps is only tested. So is that a roll at or under its limit passes, and
-  that the limit changes nothing else if no picture may be given up.
+The proofs are about the mission as it was read, and the craft as it's simulated, in every run that
+reaches a result. Two gaps are shared by the rules below:
+- **That the simulated craft moves as a real one would is only tested.** Over a day, one that spins
+  fast and that its wheels can't steer drifts from its true motion, with no warning, and can capture
+  a picture that it should miss ([REVIEWS.md](REVIEWS.md)). A shorter `max_step_s` shrinks the drift.
+- **Pictures are judged by readings.** A step's reading is its worst pointing error and roll, with an
+  allowance for a peak between its ends. That the allowance is big enough, and that a camera that's
+  on target gets its picture, are only tested. It can add about a tenth to the error of a spinning
+  craft, so a picture that's just within its limits can be missed, or given up.
+
+Proved:
+- **Capture.** A target is captured exactly when it's found to be in view, and its whole exposure
+  has readings, all within its tolerance and any limit on its roll. If it's captured, the camera was
+  within that tolerance at the start and the end of every step of the exposure. Working out the
+  direction to a spot is only tested.
+- **View.** With an orbit, a target is captured only if every moment of its exposure passed a check
+  of the view. One that fails is missed for that in every flight, even one that stops. The miss is
+  "at the start" if it's out of view then, and is otherwise timed where the check first fails,
+  rounded down to a millisecond. The check's geometry and its allowances are only tested.
+- **Roll.** If a target with a limit is captured, the roll was within it, apart from rounding, at the
+  start and the end of every step of the exposure. That the limit changes only verdicts, where no
+  picture may be given up, is only tested.
+- **Why it was missed.** If a target was in view and a reading broke either limit, the first that
+  did gives the time of the miss. The roll is blamed only if that reading was on target.
 - **Giving up.** A picture is given up exactly when its target allows that and a reading has broken
-  its tolerance or its limit on roll. No reading follows that one, its worst error stays as it was,
-  and it's never captured. While any picture is unfinished and not given up, the target that's
-  chosen for the camera is the first of those to start. The rest is only tested: steering to it, the
-  choice when none is left, the length of the day, and that leave to give up changes nothing until
-  it's used.
-- **One verdict.** Each flight has exactly one verdict for each target, and there's a flight without
-  each wheel. Unless a flight stops, every exposure is watched to its end or given up. It only stops
-  if no step was found for the craft, and finding one is only tested.
+  either limit. It's then never captured, and its worst error stays as it was. That the day lasts as
+  long, and that `give_up` changes nothing until it's used, are only tested.
+- **The order of targets.** Of the pictures that are neither over nor given up, the one that starts
+  first is chosen for the camera. Steering to it, and the choice when none is left, are only tested.
+- **One verdict.** There's a flight with all wheels and one without each, and each has exactly one
+  verdict for each target. Every exposure is watched to its end or given up, unless the flight stops
+  because the craft is judged too fast to follow. That judgment is only tested.
 - **Wheels.** A failed wheel is never commanded, and has no torque or momentum. No wheel's torque or
   momentum goes past the mission's limit for it. Apart from rounding, a step changes a wheel's
   momentum by just its torque times the step's duration.
-- **Coils.** Their dipole is zero in any step that overlaps an exposure, unless that picture was
-  given up before the step. In every other step they're allowed to shed.
-- **Momentum.** The craft starts with its body's momentum and that of its working wheels, and each
-  step moves it by the wheels and the dipole that it really has. With no disturbances and the coils
-  off, a step doesn't change the total at all, unless the arithmetic breaks down into NaN. Adding
-  up the body's and the wheels' momentum, and how much the disturbances and coils add, are only
-  tested.
+- **Coils.** They're off in any step that overlaps an exposure, unless that picture was given up
+  before the step. In every other step they're allowed on. That they then shed momentum, and keep
+  within their limits, is only tested.
+- **Momentum.** The craft starts with the momentum of its body and its working wheels, and each step
+  is worked out from what its wheels and coils really did. With no disturbances and the coils off,
+  the total never changes, unless the arithmetic breaks down into NaN. Adding up the total, and how
+  much the disturbances and the coils add to it, are only tested.
 - **Survival.** A picture survives exactly when it's captured with all wheels and without each one.
 - **The printed report.** It has a table for every flight, with one row for each target. The row says
   "captured" if the target was, and otherwise "missed". The table of survivors says the same, and
   "yes" just where every flight captured it. If a flight was found to have a dead axis, the report
-  warns of it. Finding dead axes is only tested. So are the report's headings, counts and figures,
-  the words for why a target was missed, and the layout of the rows.
+  warns of it. Finding dead axes is only tested. So are the report's headings, which name the failed
+  wheel, its counts and figures, the words for why a target was missed, and the layout of the rows.
 
 Only tested, besides those:
-- Whole flights, whose commands are replayed in a separate model of Euler's equations with shorter
-  steps. It checks the attitude, the momentum, the wheels' limits, the verdicts on roll and view,
-  when pictures are given up, and that no worst error, from a direction or a spot, is under the
-  model's by more than 1e-6 rad.
+- Flights of up to ten seconds at low rates, whose commands are replayed in a separate model of
+  Euler's equations with shorter steps. It checks the attitude, the momentum, the wheels' limits,
+  the verdicts on roll and view, when pictures are given up, and that no worst error, from a
+  direction or a spot, is under the model's by more than 1e-6 rad.
 - That a flight that gives pictures up takes the same steps as one with them cut short by hand.
 - The orbit, the line to a spot and the time at which the view is lost, against a separate model.
 - That the camera follows a spot without lag, and within `max_slew_deg_s`.
@@ -210,8 +214,7 @@ Only tested, besides those:
 - That a flight with a failed wheel is that of a craft that never had it.
 - That figures from all over the file's ranges don't crash a flight, or outrun its step.
 - Dead axes, against exact arithmetic, on both sides of the limit, and for rounded figures.
-- The controller, the choice of a step, the sharing of torque, the slowing of opposed wheels and the
-  coils' shedding.
+- The controller, the choice of a step, the sharing of torque and the slowing of opposed wheels.
 - Reading the file, the exit codes, and the trace with its warnings.
 
 Nothing proves that a flight ends, or that it can't panic. It's checked at run time that each wheel's
