@@ -66,3 +66,63 @@ it says otherwise, the craft has moments of 2, and wheels of 0.02 N·m and 0.4 N
   nulls, infinities, Japanese names and ones with commas, bad options, the report as input, and a
   full disk.
 - Speed: 60 wheels for 783 s take 5 s, and 100 exposures that all last the whole day take 28 s.
+
+## 2027-01-07, a second look at the same code (3082b5b)
+
+### Bug: with the roll wheel failed, the other wheels push the camera off its target
+    {"inertia_kg_m2": [[2.4, 0.05, -0.02], [0.05, 2.6, 0.04], [-0.02, 0.04, 1.9]],
+     "wheels": [
+       {"name": "X", "axis": [1, 0, 0], "max_torque_nm": 0.02, "max_momentum_nms": 0.4},
+       {"name": "Y", "axis": [0, 1, 0], "max_torque_nm": 0.02, "max_momentum_nms": 0.4},
+       {"name": "Z", "axis": [0, 0, 1], "max_torque_nm": 0.02, "max_momentum_nms": 0.4}],
+     "coils": {"max_dipole_am2": [0, 0, 0]},
+     "field": {"samples": [{"time_s": 0, "nanotesla": [0, 0, 30000]}]},
+     "disturbances": [{"torque_nm": [0, 0, 1e-5], "frame": "body"}],
+     "targets": [{"name": "Star", "start_s": 0, "exposure_s": 3600, "direction": [0, 0, 1], "tolerance_deg": 0.05}]}
+
+**The right answer** is that Star is captured without Z, and survives. The camera starts on target,
+and the only disturbance rolls it, up to 1.09°/s. Roll isn't pointing error, and README.md says that
+a craft with a dead axis "is flown without trying to turn about it". My own model of this craft and
+controller, flown that way, stays within 0.00003°, with X and Y under 1% full. So this isn't the
+cost of stopping a roll that NOTES.md names, where a wheel is weak or full.
+
+**The program** misses it without Z, and says that 0 of 1 survive:
+
+    Star          0   3600       0.0500         0.0771  missed: drifted off at 2333.3 s
+
+- At a steady roll of 2°/s, with no disturbance, the camera is held 0.141° off all day. A
+  `max_step_s` of 0.001 doesn't help. With the inertia's xz and yz parts at 0, the error is 0.0000°.
+- Start that craft with 0.000698132 N·m·s in X and -0.001396263 in Y, so that it needs no torque to
+  stay on target. The wheels still drive it off, and a picture at 600 s is missed. Limit their torque
+  to 1e-9 N·m, and it's captured.
+- In examples/day.json with these three wheels, the flight without Z misses the Moon, at 0.0627°.
+  With xz and yz at 0, that's 0.0017°.
+
+### For the owner to decide
+These follow from rules in README.md or NOTES.md, so they aren't counted as bugs, but neither file
+warns of them. The craft has moments of 2 and the three wheels above, and there's no disturbance.
+1. **The coils can fill a wheel, and tumble a craft that was on target.** Start each wheel at 0.36
+   N·m·s, in a steady field of `[30000, 11000, 11000]` nT. With no coils, `[0, 0, 1]` is captured at
+   600 s. With 5 A·m² coils, X fills, and it's missed by 89.6° with all wheels working. SPEC.md has
+   the coils slow the wheels. Should they hold back when that would overfill one?
+2. **The coils turn the craft about a dead axis.** Start each wheel at 0.04 N·m·s, in the example
+   day's field. With no coils, that same picture survives. With them, it's missed by 23.0° without X.
+3. **Once a turn fills a wheel, the verdict can depend on the step, with no warning.** Start each
+   wheel at 0.3 N·m·s, with no coils and a `max_slew_deg_s` of 2. `[1, 0, -1]` at 600 s is missed by
+   120° at a `max_step_s` of 0.1, captured at 0.02, and missed by 121° at 0.002. Should the report
+   flag a verdict that follows a full wheel?
+
+### What I tried, and found right
+- 800 random missions with four or six wheels, often of unequal sizes, and with spots and directions.
+  I flew each again with its body frame turned, wheel axes reversed, and wheels and targets shuffled.
+  Worst errors matched to 0.0002° in all but 23 rows, where they differed by under 0.25°. None
+  crashed, and no picture was on target without each wheel, yet off it with all of them.
+- The same missions at a step of 0.02 s. Five rows went from well on target to well off it, or back.
+  The three that I traced had filled a wheel (3 above). The example day has seven survivors, and the
+  same verdicts on Pleiades, with a `max_step_s` of 0.02, 0.1 and 1.
+- A stationary orbit with spots 1e-9° each side of the horizon, passes over the pole from 100 km to
+  1e6 km, and an orbit at 2e9 s.
+- Inertias of rods and plates, vectors of the wrong size, fields that vanish or end a microsecond
+  short, decimal times, and names with a leading dash, joiners or wide spaces given to `--failed`.
+- Speed: the example day takes 6 s with 864,001 field samples, 23 s with 40 disturbances, and 39 s
+  for a craft with moments of 0.002 kg·m² and half-full wheels.
