@@ -6,7 +6,7 @@ import ./coils { Coils }
 import ./control { Tuning }
 import ./environment { Environment, Field, FieldSample }
 import ./exposure { Target }
-import ./geometry { Vector, x_axis, y_axis, z_axis, zero }
+import ./geometry { Vector, outer_square, x_axis, y_axis, z_axis, zero }
 import ./mission { Mission }
 import ./orbit { Orbit, Spot }
 import ./wheel { WheelDesign }
@@ -19,6 +19,28 @@ pub data GridPoint { x: Small, y: Small, z: Small }
 pub fn GridPoint.vector(self) -> Vector { vec3(F64(@x), F64(@y), F64(@z)) }
 
 pub fn is_near(a: Vector, b: Vector, tolerance: F64) -> Bool { (a - b).length() <= tolerance }
+
+// How far a body's mass is spread along one of its principal axes, in kg·m².
+pub table Spread | moment: F64 {
+  full   | 1.0
+  near   | 0.999
+  half   | 0.5
+  thin   | 0.1
+  sliver | 0.002
+}
+
+// A body of any shape, from a sphere to a rod or a plate. It's mounted by the rotation vector
+// `turned`.
+pub data Shape { spreads: [Spread; 2], turned: GridPoint }
+
+pub fn Shape.inertia(self) -> Inertia {
+  turn = Quat.from_rotation_vector(@turned.vector())
+  (x, y, z) = (1.0, @spreads[0].moment, @spreads[1].moment)
+  matrix = outer_square(turn.rotate(x_axis)) * (y + z)
+    + outer_square(turn.rotate(y_axis)) * (x + z)
+    + outer_square(turn.rotate(z_axis)) * (x + y)
+  Inertia.new(matrix) catch _ { panic("it's a real body") }
+}
 
 // A wheel of 0.01 N·m and 0.2 N·m·s.
 pub fn wheel_on(name: Str, axis: Vector) -> WheelDesign {
