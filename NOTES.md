@@ -20,6 +20,7 @@
 10. A picture is given up only if I allowed it and it's already lost, and it's never then counted as
     captured.
 11. A mission in which no picture is given up gives the same output as without `give_up`, as fast.
+12. With no torque on it, a craft's wobble neither fades nor grows enough to change a clear verdict.
 
 ## Other rules that a user would notice
 - An `orbit`, a `direction` or a `ground` of `null` counts as left out.

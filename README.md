@@ -131,7 +131,14 @@ of the planned exposure.
 The craft is rigid, its sensors are perfect and its wheels have no friction. The camera turns to the
 next target as soon as it's free, by the shortest way, and a critically damped
 proportional-derivative controller holds it there. The wheels make the torque that's nearest to what
-it asks, within their limits. The attitude is integrated by fourth-order Runge-Kutta.
+it asks, within their limits.
+
+The attitude is integrated by fourth-order Runge-Kutta, or to eighth order while the craft spins
+fast. With no torque, a wobble keeps its size over a day to a part in 1,000, unless it's under
+0.0001°. **The limit on spin** is 200 rad/s, about 32 turns a second, above which the flight stops
+with a warning. That's measured as if all of the craft's energy were on its lightest axis, and twice
+the wheels' momentum over that axis's moment is added. So with idle wheels, a turn a second is flown
+about any axis, unless one moment is over 1,000 times another.
 
 To follow a spot, the controller is also given the rate and the acceleration of the line to it, so
 the camera doesn't lag. On a pass straight overhead at 500 km, the examples' craft stays within
@@ -155,9 +162,7 @@ always under it when their unit axes are typed to two decimals, but more may nee
 ## What's proved, and what's tested
 The proofs are about the mission as it was read, and the craft as it's simulated, in every run that
 reaches a result. Two gaps are shared by the rules below:
-- **That the simulated craft moves as a real one would is only tested.** Over a day, one that spins
-  fast and that its wheels can't steer drifts from its true motion, with no warning, and can capture
-  a picture that it should miss ([REVIEWS.md](REVIEWS.md)). A shorter `max_step_s` shrinks the drift.
+- **That the simulated craft moves as a real one would is only tested.**
 - **Pictures are judged by readings.** A step's reading is its worst pointing error and roll, with an
   allowance for a peak between its ends. That the allowance is big enough, and that a camera that's
   on target gets its picture, are only tested. It can add about a tenth to the error of a spinning
@@ -211,6 +216,7 @@ Only tested, besides those:
 - The orbit, the line to a spot and the time at which the view is lost, against a separate model.
 - That the camera follows a spot without lag, and within `max_slew_deg_s`.
 - The motion and the peaks between steps, against exact solutions.
+- That a free wobble keeps its size: for half a day in two tops, and for 1,000 steps in any body.
 - That a flight with a failed wheel is that of a craft that never had it.
 - That figures from all over the file's ranges don't crash a flight, or outrun its step.
 - Dead axes, against exact arithmetic, on both sides of the limit, and for rounded figures.

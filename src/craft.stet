@@ -104,12 +104,18 @@ pub fn Craft.longest_step(self, may_use_coils: Bool = true) -> Duration? {
   // The dipole is held for the whole step, however the field grows meanwhile.
   dipole = if may_use_coils { @mission.coils.dipole(@momentum(), @field()) } else { zero }
   coil_torque = dipole.length() * @strongest_field
-  step_for(max(@fastest_spin(), (coil_torque / @mission.inertia.least).sqrt()), try @steady_step)
+  longest = try step_for((coil_torque / @mission.inertia.least).sqrt(), try @steady_step)
+  step_for(@fastest_spin(), longest) else step_for(@spin_by_energy(), min(longest, least_step))
 }
 
-// The body can't spin or wobble faster than it would with all this momentum on its lightest axis.
-fn Craft.fastest_spin(self) -> F64 {
-  (@motion.momentum.length() + @wheel_set.stored().length()) / @mission.inertia.least
+fn Craft.fastest_spin(self) -> F64 { @motion.fastest_spin(@mission.inertia, @wheel_set.stored()) }
+
+// A slender craft hasn't the energy to put all its momentum on its lightest axis. So it can still
+// be followed in the least step, if this is slow enough.
+fn Craft.spin_by_energy(self) -> F64 {
+  (rate, inertia) = (@rate(), @mission.inertia)
+  (rate.dot(inertia.matrix.apply(rate)) / inertia.least).sqrt()
+    + 2.0 * @wheel_set.stored().length() / inertia.least
 }
 
 // Flies until this time, steering the camera toward a subject.

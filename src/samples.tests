@@ -22,11 +22,11 @@ pub fn is_near(a: Vector, b: Vector, tolerance: F64) -> Bool { (a - b).length() 
 
 // How far a body's mass is spread along one of its principal axes, in kg·m².
 pub table Spread | moment: F64 {
-  full   | 1.0
-  near   | 0.999
-  half   | 0.5
-  thin   | 0.1
-  sliver | 0.002
+  full           | 1.0
+  near           | 0.999
+  half           | 0.5
+  thin           | 0.1
+  sliver         | 0.002
 }
 
 // A body of any shape, from a sphere to a rod or a plate. It's mounted by the rotation vector

@@ -25,7 +25,7 @@ pub fn Moment.spin(self, wheel_torque: Vector, mission: Mission) -> Spin {
   Spin {
     roll: rate.dot(mission.camera),
     slope: mission.inertia.inverse.apply(torque).dot(mission.camera),
-    fastest: (@motion.momentum.length() + @stored.length()) / mission.inertia.least,
+    fastest: @motion.fastest_spin(mission.inertia, @stored),
     acceleration: max(torque.length(), momentum_change.length()) / mission.inertia.least,
   }
 }
