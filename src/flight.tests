@@ -430,6 +430,29 @@ test "spots and directions are served in order, and each is judged while another
 
 const example_day: Str = embed "../examples/day.json"
 
+// The example day's inertia and field, with a wheel of its size along each body axis. The craft is
+// at rest on its one target, with no coils or disturbances.
+fn three_wheel_day(start: Duration, end: Duration, stored: F64) -> Mission {
+  day = read_mission(example_day)
+  var mission = Mission { ..quiet_mission([target_at(start, end, z_axis)]), inertia: day.inertia }
+  mission.environment.field = day.environment.field
+  mission.wheels = three_wheels().map(wheel => WheelDesign {
+    ..wheel,
+    max_torque: 0.02,
+    max_momentum: 0.4,
+    initial_momentum: stored,
+  })
+
+  mission
+}
+
+test "an hour under a torque about the camera is captured, even without the roll wheel" {
+  var mission = three_wheel_day(0s, 1h, stored: 0.0)
+  mission.targets[0].tolerance = F64(0.05).to_radians()
+  mission.environment.disturbances = [Disturbance { torque: z_axis * 1e-5, frame: :body }]
+  expect fly(mission, each(none, 0, 1, 2)).verdicts() == [:captured]
+}
+
 // The exposure runs nearly from one horizon to the other.
 test "the example day's craft follows a pass straight overhead to 0.005°, with any wheel failed" {
   var mission = read_mission(example_day)

@@ -70,6 +70,16 @@ test "a limit on roll changes nothing in a trace" with scenarios {
   })
 }
 
+const no_roll_wheel_file: Str = embed "../test/no_roll_wheel.json"
+const no_roll_wheel_report: Str = embed "../test/no_roll_wheel_report.txt"
+
+test "a roll that no wheel can stop doesn't push the camera off" with scenarios {
+  with_tool(() => {
+    expect run_command("-", input: no_roll_wheel_file)
+      == CommandResult { stdout: no_roll_wheel_report }
+  })
+}
+
 // A sphere in a steady field, with these other members.
 fn run_sphere(members: Str, arguments: Str = "-") -> CommandResult {
   sphere = `"inertia_kg_m2": [[2, 0, 0], [0, 2, 0], [0, 0, 2]], `
