@@ -5,8 +5,8 @@ import ./environment { Disturbance, FieldSample, Wave }
 import ./geometry { principal_axes, x_axis, y_axis, z_axis }
 import ./orbit { Orbit, Spot }
 import ./samples {
-  GridPoint, Pass, Shape, is_near, quiet_mission, spot_below, target_at, target_on, three_wheels,
-  wheel_on,
+  GridPoint, Pass, Shape, Small, is_near, quiet_mission, spot_below, target_at, target_on,
+  three_wheels, wheel_on,
 }
 import ./wheel { WheelDesign }
 
@@ -68,6 +68,41 @@ test "with a dead axis, the camera reaches any target to which the wheels have a
   are_close = mission.wheels is [a, b] and 1e-9 < a.axis.cross(b.axis).length() < 0.17
   craft.steer(direction, until: if are_close { 400s } else { 200s })
   expect craft.view().error(direction) < 1e-6
+}
+
+// The ways that wheels can be unable to stop a roll about z.
+type Handicap = no_roll_wheel | full_roll_wheel | leaning_pair | one_leaning_wheel
+
+// The wheels are strong and roomy, but for their handicap. The lone wheel has no say about y, so
+// its craft gets an inertia with which a roll needs no torque.
+fn rolling_craft(shape: Shape, handicap: Handicap, roll: F64) -> Mission {
+  var mission = Mission { ..quiet_mission([]), initial_rate: z_axis * roll, max_step: 20ms }
+  if handicap is not :one_leaning_wheel { mission.inertia = shape.inertia() }
+  along_roll = mission.inertia.matrix.apply(z_axis).normalize_or_zero()
+  axes: List<Vector> = match handicap {
+    :no_roll_wheel => [x_axis, y_axis]
+    :full_roll_wheel => [x_axis, y_axis, z_axis]
+    :leaning_pair => [along_roll.cross(x_axis), along_roll.cross(y_axis) + along_roll]
+    :one_leaning_wheel => [x_axis + z_axis]
+  }
+
+  mission.wheels =
+    axes.map(axis => WheelDesign { ..wheel_on("", axis), max_torque: 0.05, max_momentum: 0.1 })
+  if handicap is :full_roll_wheel { mission.wheels[2].initial_momentum = F64(0.1).copysign(roll) }
+  mission
+}
+
+// What's left comes of holding each command for a step, and halves with it. For a rod, it's 0.001°.
+test "a roll that the wheels can't stop doesn't spoil the pointing, whatever the inertia" (
+  shape: Shape,
+  handicap: Handicap,
+  roll: Small,
+) {
+  var craft = Craft.new(rolling_craft(shape, handicap, F64(roll) * 0.005), none)
+  while craft.time < 60s {
+    craft.steer(z_axis, until: craft.time + 1s)
+    expect craft.view().error(z_axis).to_degrees() < 0.003
+  }
 }
 
 test "two wheels that are three degrees apart make a half turn, slowly" {
