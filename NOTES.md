@@ -60,7 +60,8 @@
   day isn't simulated.
 - When the wheels can't make all of the torque, all of it is scaled down, so stopping a roll may
   cost a picture. A craft whose roll wheel is full or very weak can miss one that it captures once
-  that wheel has failed.
+  that wheel has failed. Full wheels leave a roll alone only if they lack room about an axis within
+  30° of the camera's.
 - A craft with a dead axis is still flown, with whatever torque its wheels can make, so it may
   capture a target. It tries only the shortest way, and may miss one that it could reach by rolling
   first.

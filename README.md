@@ -159,6 +159,11 @@ An axis is **dead** if the root sum of squares of the working wheels' unit axes 
 turn about it. A weak but real axis under that limit is dead too. Up to four wheels in one plane are
 always under it when their unit axes are typed to two decimals, but more may need a third decimal.
 
+The wheels leave alone a roll that they can't stop, and hold the camera on target as it rolls. That's
+so when a twentieth or more of the torque for a roll would be about dead axes, or when the wheels
+are full about the camera's axis. With a dead axis that's oblique to the camera, the craft also
+rolls to reach its target and to stay on it.
+
 ## What's proved, and what's tested
 The proofs are about the mission as it was read, and the craft as it's simulated, in every run that
 reaches a result. Two gaps are shared by the rules below:
@@ -220,6 +225,7 @@ Only tested, besides those:
 - That a flight with a failed wheel is that of a craft that never had it.
 - That figures from all over the file's ranges don't crash a flight, or outrun its step.
 - Dead axes, against exact arithmetic, on both sides of the limit, and for rounded figures.
+- That a roll that the wheels can't stop doesn't spoil the pointing, for bodies of any shape.
 - The controller, the choice of a step, the sharing of torque and the slowing of opposed wheels.
 - Reading the file, the exit codes, and the trace with its warnings.
 

@@ -1,20 +1,22 @@
 // Chooses the torque that turns the camera to a target and holds it there.
 import math { pi }
-import extra/space { Quat }
+import extra/space { Mat3, Quat }
 import ./body { Inertia }
 import ./envelope { Envelope }
-import ./geometry { Vector, zero }
+import ./geometry { Matrix, Vector, zero }
 
 // `bandwidth` is the natural frequency with which the camera settles. Both are in radians a second.
 pub data Tuning { bandwidth: F64, max_slew_rate: F64? = none }
 
 // `camera` and `dead_axes` are unit vectors in the body frame.
+// `fit` takes a torque to the one that the wheels make in its place, which has no part about those.
 pub data Controller {
   tuning: Tuning,
   inertia: Inertia,
   camera: Vector,
   envelope: Envelope,
   dead_axes: List<Vector> = [],
+  fit: Matrix = Mat3.identity(),
 }
 
 // A turn is planned so that braking, and swinging the stored momentum round, each take at most this
@@ -71,16 +73,19 @@ fn Controller.rate_gain(self) -> F64 { 2.0 * @tuning.bandwidth }
 
 fn Controller.torque_for(self, acceleration: Vector, rate: Vector, momentum: Vector) -> Vector {
   torque = @inertia.matrix.apply(acceleration)
-  torque * min(@envelope.multiple(torque), 1.0) + rate.cross(momentum)
+  torque * min(@multiple(torque), 1.0) + rate.cross(momentum)
 }
+
+// Returns how many times over the wheels could make what stands in for this torque.
+fn Controller.multiple(self, torque: Vector) -> F64 { @envelope.multiple(@fit.apply(torque)) }
 
 // The camera takes the shortest way, as fast as it can and still stop at the target.
 fn Controller.wanted_rate(self, target: Vector, momentum: Vector, max_rate: F64? = none) -> Vector {
   error = @shortest_turn(target)
   axis = error.normalize() else return zero
-  braking = braking_share * @envelope.multiple(@inertia.matrix.apply(axis))
+  braking = braking_share * @multiple(@inertia.matrix.apply(axis))
   approach = approach_speed(error.length(), braking, gain: @tuning.bandwidth / 2.0)
-  speed = min(approach, gyroscopic_share * @envelope.multiple(axis.cross(momentum)))
+  speed = min(approach, gyroscopic_share * @multiple(axis.cross(momentum)))
   axis * if max_rate is some(limit) { min(speed, limit) } else { speed }
 }
 

@@ -8,6 +8,7 @@ import ./geometry { Vector, zero }
 import ./mission { Mission }
 import ./orbit { Subject }
 import ./spin { Moment }
+import ./steering { without_dead_axes, without_missing_roll }
 import ./wheel_set { WheelSet }
 
 pub type Craft {
@@ -45,6 +46,7 @@ pub fn Craft.new(mission: Mission, failed: Int?) -> Craft {
     camera: mission.camera,
     envelope: Envelope.of(wheel_set),
     dead_axes: wheel_set.span.dead_axes,
+    fit: without_dead_axes(wheel_set.span.dead_axes, mission.inertia, mission.camera),
   }
 
   motion =
@@ -150,10 +152,24 @@ pub fn Craft.advance(edit self, to: Duration, aim: Subject, may_use_coils: Bool)
   // The wheels cancel the coils' torque, which is how they slow down while the craft holds still.
   torque = @steering_torque(aim, to, momentum) - @dipole.cross(field)
   stored_before = @wheel_set.stored()
-  @wheel_set.drive(-torque, (to - @time).float_seconds())
+  seconds = (to - @time).float_seconds()
+  @wheel_set.drive(-@fitted(torque, seconds), seconds)
   step = Step { from: @time, to, stored_before, stored_after: @wheel_set.stored(), dipole: @dipole }
   @motion = @motion.after(step, @mission.inertia, @mission.environment)
   @time = to
+}
+
+// Returns the torque to ask of the wheels in this one's place, so that a roll that they can't stop
+// doesn't move the camera.
+fn Craft.fitted(self, torque: Vector, seconds: F64) -> Vector {
+  live = @controller.fit.apply(torque)
+  if not @wheel_set.may_fill_in(seconds) { return live }
+  without_missing_roll(
+    live,
+    -@wheel_set.shortfall(-live, seconds),
+    @mission.inertia,
+    @mission.camera,
+  )
 }
 
 // Returns the torque to hold until this time. It and `momentum` are in the body frame.

@@ -22,8 +22,11 @@ pub spec fn is_exactly(value: Vector, expected: Vector) -> Bool {
 // An eigenvalue of a symmetric matrix, and its unit eigenvector.
 pub data Principal { value: F64, axis: Vector }
 
+// Returns the matrix that maps v to `a * b.dot(v)`.
+pub fn outer_product(a: Vector, b: Vector) -> Matrix { Mat3 { x: a * b.x, y: a * b.y, z: a * b.z } }
+
 // Returns v times its own transpose, which maps a vector to its part along a unit v.
-pub fn outer_square(v: Vector) -> Matrix { Mat3 { x: v * v.x, y: v * v.y, z: v * v.z } }
+pub fn outer_square(v: Vector) -> Matrix { outer_product(v, v) }
 
 // Jacobi's method converges quadratically, so six sweeps reach rounding error.
 const jacobi_sweeps = 6

@@ -46,6 +46,40 @@ pub fn WheelSet.drive(edit self, torque: Vector, seconds: Positive) {
   claim every index, wheel in old @wheels { identical(@wheels[index].design, wheel.design) }
   claim every index, wheel in old @wheels { @wheels[index].follows(wheel, seconds) }
 
+  shares = @shares(torque, seconds)
+  var next = 0
+  for done, edit wheel in @wheels {
+    invariant every index, earlier in old @wheels {
+      if index < done {
+        @wheels[index].follows(earlier, seconds)
+      } else {
+        identical(@wheels[index], earlier)
+      }
+    }
+
+    if wheel.has_failed { continue }
+    wheel.command(shares[next].command, seconds)
+    next += 1
+  }
+}
+
+// Returns the part of this torque that `drive` would leave unmade.
+pub fn WheelSet.shortfall(self, torque: Vector, seconds: Positive) -> Vector {
+  var missing = torque
+  for share in @shares(torque, seconds) { missing -= share.axis * share.command }
+  missing
+}
+
+// Whether any working wheel could be full after this long.
+pub fn WheelSet.may_fill_in(self, seconds: Positive) -> Bool {
+  @wheels.any(
+    wheel => not wheel.has_failed
+      and wheel.momentum.abs() + wheel.design.max_torque * seconds > wheel.design.max_momentum
+  )
+}
+
+// Returns a share for each working wheel.
+fn WheelSet.shares(self, torque: Vector, seconds: Positive) -> List<Share> {
   opposed = @balance.opposed(@wheels.filter_map(wheel => if wheel.has_failed {
     none
   } else {
@@ -62,18 +96,5 @@ pub fn WheelSet.drive(edit self, torque: Vector, seconds: Positive) {
   }
 
   settle(edit shares, @span, torque)
-  var next = 0
-  for done, edit wheel in @wheels {
-    invariant every index, earlier in old @wheels {
-      if index < done {
-        @wheels[index].follows(earlier, seconds)
-      } else {
-        identical(@wheels[index], earlier)
-      }
-    }
-
-    if wheel.has_failed { continue }
-    wheel.command(shares[next].command, seconds)
-    next += 1
-  }
+  shares
 }
