@@ -2,6 +2,7 @@ import math { tau }
 import vectors { vec3 }
 import extra/space { Mat3, Quat }
 import ./body { Inertia }
+import ./coils { Coils }
 import ./environment { Disturbance, Field, FieldSample, Wave }
 import ./exposure { Verdict }
 import ./geometry { x_axis, y_axis, z_axis }
@@ -451,6 +452,29 @@ test "an hour under a torque about the camera is captured, even without the roll
   mission.targets[0].tolerance = F64(0.05).to_radians()
   mission.environment.disturbances = [Disturbance { torque: z_axis * 1e-5, frame: :body }]
   expect fly(mission, each(none, 0, 1, 2)).verdicts() == [:captured]
+}
+
+fn with_coils(mission: Mission) -> Mission {
+  Mission {
+    ..mission,
+    inertia: Inertia.new(Mat3.from_scale(vec3(2.0, 2.0, 2.0))),
+    coils: Coils { max_dipole: vec3(5.0, 5.0, 5.0), unload_time: 300s },
+  }
+}
+
+// X can take 0.04 N·m·s more. The torque is across the field, so Y and Z then shed 0.04 × 30 / 22.
+test "the coils stop shedding when a wheel is full, and the picture is captured" {
+  var mission = with_coils(three_wheel_day(600s, 610s, stored: 0.36))
+  mission.environment.field.samples = [FieldSample { time: 0s, tesla: vec3(3e-5, 1.1e-5, 1.1e-5) }]
+  flight = fly(mission, none)
+  expect flight.verdicts() == [:captured]
+  shed = 0.36 - 0.04 * 30.0 / 22.0
+  expect flight.final_stored.is_near(vec3(0.4, shed, shed).length(), 1e-9)
+}
+
+test "a picture survives the coils in the example day's field" {
+  flight = fly(with_coils(three_wheel_day(600s, 610s, stored: 0.04)), each(none, 0, 1, 2))
+  expect flight.verdicts() == [:captured] and flight.final_stored < 0.055
 }
 
 // The exposure runs nearly from one horizon to the other.

@@ -80,6 +80,25 @@ test "a roll that no wheel can stop doesn't push the camera off" with scenarios 
   })
 }
 
+const full_wheels_file: Str = embed "../test/full_wheels.json"
+const full_wheels_report: Str = embed "../test/full_wheels_report.txt"
+
+test "the coils shed nothing if all that they could shed would overfill a wheel" with scenarios {
+  with_tool(() => {
+    expect run_command("-", input: full_wheels_file) == CommandResult { stdout: full_wheels_report }
+  })
+}
+
+const dead_axis_file: Str = embed "../test/dead_axis.json"
+const dead_axis_report: Str = embed "../test/dead_axis_report.txt"
+
+test "the coils shed just what they can without turning the craft about a dead axis"
+    with scenarios {
+  with_tool(() => {
+    expect run_command("-", input: dead_axis_file) == CommandResult { stdout: dead_axis_report }
+  })
+}
+
 // A sphere in a steady field, with these other members.
 fn run_sphere(members: Str, arguments: Str = "-") -> CommandResult {
   sphere = `"inertia_kg_m2": [[2, 0, 0], [0, 2, 0], [0, 0, 2]], `
@@ -437,6 +456,21 @@ test "a picture is given up for its roll too" with scenarios {
       "Vega    missed      missed  no",
       "WARNING: the craft can't turn about all three axes without any one of: Z.",
     ])
+  })
+}
+
+test "the coils slow a roll that no wheel can" with scenarios {
+  with_tool(() => {
+    members = """
+      "wheels": [],
+      "coils": \{"max_dipole_am2": [50, 50, 50], "unload_time_s": 100},
+      "initial_rate_deg_s": [0, 0, 2],
+      "targets": [
+        \{"name": "Star", "start_s": 600, "exposure_s": 10, "direction": [0, 0, 1], "tolerance_deg": 0.1, "max_roll_deg_s": 0.5}
+      ]
+      """
+    expect run_sphere(members)
+      == adrift_report(1, ["Star        600    610       0.1000         0.0000  captured"])
   })
 }
 

@@ -1,0 +1,22 @@
+All wheels working: 1 of 1 captured
+WARNING: the wheels can't turn the craft about all three axes. They make no torque about body axis [1, 0, 0].
+Target  Start s  End s  Tolerance °  Worst error °  Verdict
+Star       3000   3010       0.1000         0.0000  captured
+Peak wheel momentum: Y 10%, Z 10%. Stored at the end: 0.0400 N·m·s.
+
+Wheel Y failed: 1 of 1 captured
+WARNING: the wheels can't turn the craft about all three axes. They make torque only about body axis [0, 0, 1].
+Target  Start s  End s  Tolerance °  Worst error °  Verdict
+Star       3000   3010       0.1000         0.0000  captured
+Peak wheel momentum: Z 10%. Stored at the end: 0.0000 N·m·s.
+
+Wheel Z failed: 1 of 1 captured
+WARNING: the wheels can't turn the craft about all three axes. They make torque only about body axis [0, 1, 0].
+Target  Start s  End s  Tolerance °  Worst error °  Verdict
+Star       3000   3010       0.1000         0.0000  captured
+Peak wheel momentum: Y 10%. Stored at the end: 0.0400 N·m·s.
+
+Pictures that survive the loss of any one wheel: 1 of 1
+Target  All wheels  No Y      No Z      Survives
+Star    captured    captured  captured  yes
+WARNING: the craft can't turn about all three axes without any one of: Y, Z.
