@@ -4,6 +4,7 @@ import ./body { Inertia }
 import ./environment { Disturbance, FieldSample, Wave }
 import ./geometry { principal_axes, x_axis, y_axis, z_axis }
 import ./orbit { Orbit, Spot }
+import ./resting { Resting }
 import ./samples {
   GridPoint, Pass, Shape, Small, is_near, quiet_mission, spot_below, target_at, target_on,
   three_wheels, wheel_on,
@@ -276,6 +277,49 @@ test "the coils push against the field as it is now, whichever way the craft fac
   // In one time constant, the part across the field falls by a factor of e.
   expected = vec3(before.x, before.y, 0.0) * F64(-1.0).exp() + z_axis * before.z
   expect is_near(craft.motion.momentum, expected, 1e-5)
+}
+
+// Returns the torque of the coils' own choice, with nothing held back, in the body frame.
+fn Craft.free_coil_torque(self) -> Vector {
+  @mission.coils.dipole(@momentum(), @field()).cross(@field())
+}
+
+test "the coils never start a craft at rest turning, whatever its wheels, and add no momentum" (
+  resting: Resting,
+) {
+  var craft = Craft.new(resting.mission(1s), none)
+  (momentum, inertia) = (craft.motion.momentum.length(), craft.mission.inertia)
+  kick = craft.free_coil_torque().length() * 0.1 / inertia.least
+  craft.steer(craft.view().direction, until: 100ms)
+  expect craft.rate().length() <= kick * 1e-5 + 1e-13
+  expect craft.motion.momentum.length() <= momentum + kick * inertia.least * 1e-3 + 1e-15
+}
+
+test "the coils hold nothing back if the wheels can take their torque" (resting: Resting) {
+  var craft = Craft.new(Resting { ..resting, later_field: none }.mission(1s), none)
+  (torque, dipole) =
+    (craft.free_coil_torque(), craft.mission.coils.dipole(craft.momentum(), craft.field()))
+  if craft.wheel_set.shortfall(torque, 0.1).length() > 1e-13 * torque.length() { return }
+  craft.steer(craft.view().direction, until: 100ms)
+  expect is_near(craft.dipole, dipole, 1e-6 * dipole.length() + 1e-9)
+}
+
+// The field is oblique, so the coils can't slow the roll without turning the craft some other way.
+test "the coils hold nothing back from a roll that the wheels are missing, full or too weak for" {
+  var mission = Mission { ..quiet_mission([]), wheels: three_wheels(), initial_rate: z_axis * 0.03 }
+  mission.coils.max_dipole = vec3(50.0, 50.0, 50.0)
+  mission.environment.field.samples[0].tesla = vec3(1e-5, 2e-5, 2e-5)
+  mission.wheels[0].initial_momentum = 0.2
+  match each(0..3) {
+    0 => mission.wheels.truncate(each(0, 1, 2))
+    1 => mission.wheels[2].initial_momentum = 0.2
+    else => for edit wheel in mission.wheels { wheel.max_torque = 1e-6 }
+  }
+
+  var craft = Craft.new(mission, none)
+  dipole = mission.coils.dipole(craft.momentum(), craft.field())
+  craft.steer(z_axis, until: 100ms)
+  expect craft.dipole == dipole and dipole != zero
 }
 
 test "a steady torque holds the camera off by the torque over the stiffness" {
