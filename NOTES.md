@@ -82,6 +82,7 @@
 - Wheels that spin against each other are slowed with a time constant of a minute, with no torque on
   the craft. That goes only as fast as every wheel's limits allow.
 - The field is taken to change little within a step, as in any orbit.
-- The coils shed the whole craft's momentum, and work during turns too.
+- The coils work during turns too. When they're held back, they make the dipole that's nearest to the
+  one that they wanted. If wheels that are nearly in one plane can't cancel even that, they make none.
 - A trace's row gives the state at the end of a step, and the commands during that step.
 - With `--trace`, the warnings of a dead axis and of a flight that stops go to standard error.

@@ -150,6 +150,13 @@ real place can be some 20 km from where the model has it. Daylight and cloud are
 orbit is a circle that never changes. It adds no torque or field, so it's for you to give
 disturbances and a field table that suit it.
 
+The coils push against the field to shed the whole craft's momentum, and the wheels cancel their
+torque. While the wheels have the craft in hand, even in a turn, the coils hold back any torque that
+would overfill a wheel, be too much for the wheels, or start the craft turning about a dead axis.
+They shed what they can without that, which can leave a wheel just full. They hold nothing back from
+a craft that's rolling or tumbling. That's one with more momentum about its dead axes, or past its
+wheels' room, than 1% of what they store, or one that they couldn't stop in `unload_time_s`.
+
 The field is taken to change little within a step, as it does in any orbit. The step doesn't shorten
 for the table's samples, so a table that swings within one gives the wrong shedding, with no
 warning. For such a table, set `max_step_s` well under the time between its samples.
@@ -226,6 +233,7 @@ Only tested, besides those:
 - That figures from all over the file's ranges don't crash a flight, or outrun its step.
 - Dead axes, against exact arithmetic, on both sides of the limit, and for rounded figures.
 - That a roll that the wheels can't stop doesn't spoil the pointing, for bodies of any shape.
+- That the coils start no craft at rest turning, and hold back no more than that takes.
 - The controller, the choice of a step, the sharing of torque and the slowing of opposed wheels.
 - Reading the file, the exit codes, and the trace with its warnings.
 

@@ -22,3 +22,22 @@ test "coils keep to their limits, and never add momentum" (
 
   expect dipole.cross(tesla).dot(stored) <= 1e-20
 }
+
+test "coils that are held back keep to their limits and their bounds, and never add momentum" (
+  limits: GridPoint,
+  momentum: GridPoint,
+  field: GridPoint,
+  barred: List<GridPoint>,
+) {
+  coils = Coils { max_dipole: limits.vector().abs(), unload_time: 100s }
+  (stored, tesla) = (momentum.vector() * 0.005, field.vector() * 1e-5)
+  bounds = barred.map(way => Bound { normal: way.vector().normalize_or_zero(), most: 0.0 })
+  dipole = coils.dipole_within(bounds, stored, tesla, tesla)
+  for axis in 0..3 {
+    expect dipole.component(axis).abs() <= coils.max_dipole.component(axis)
+  }
+
+  for bound in bounds { expect bound.normal.dot(dipole.cross(tesla)) <= 1e-15 }
+  expect dipole.cross(tesla).dot(stored) <= 1e-20
+  if barred.is_empty() { expect is_near(dipole, coils.dipole(stored, tesla), 1e-9) }
+}

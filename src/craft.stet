@@ -7,6 +7,7 @@ import ./envelope { Envelope }
 import ./geometry { Vector, zero }
 import ./mission { Mission }
 import ./orbit { Subject }
+import ./shedding { Situation, shedding_dipole }
 import ./spin { Moment }
 import ./steering { without_dead_axes, without_missing_roll }
 import ./wheel_set { WheelSet }
@@ -103,7 +104,8 @@ fn steady_step(mission: Mission, wheel_set: WheelSet) -> Duration? {
 
 // Returns how long the next step may be, or none if the craft moves too fast to follow.
 pub fn Craft.longest_step(self, may_use_coils: Bool = true) -> Duration? {
-  // The dipole is held for the whole step, however the field grows meanwhile.
+  // The dipole is held for the whole step, however the field grows meanwhile. One that's held back
+  // makes no more torque than the wheels, which the steady step allows for.
   dipole = if may_use_coils { @mission.coils.dipole(@momentum(), @field()) } else { zero }
   coil_torque = dipole.length() * @strongest_field
   longest = try step_for((coil_torque / @mission.inertia.least).sqrt(), try @steady_step)
@@ -146,17 +148,34 @@ pub fn Craft.advance(edit self, to: Duration, aim: Subject, may_use_coils: Bool)
       and identical(environment, @mission.environment)
   }
 
-  (momentum, field) = (@momentum(), @field())
-  @dipole = if may_use_coils { @mission.coils.dipole(momentum, field) } else { zero }
+  shedding = if may_use_coils { @shedding_until(to) } else { Shedding {} }
+  @dipole = shedding.dipole
 
   // The wheels cancel the coils' torque, which is how they slow down while the craft holds still.
-  torque = @steering_torque(aim, to, momentum) - @dipole.cross(field)
-  stored_before = @wheel_set.stored()
   seconds = (to - @time).float_seconds()
-  @wheel_set.drive(-@fitted(torque, seconds), seconds)
+  torque = @fitted(@steering_torque(aim, to, @momentum()) - shedding.torque, seconds)
+  stored_before = @wheel_set.stored()
+  @wheel_set.drive(-torque, seconds)
   step = Step { from: @time, to, stored_before, stored_after: @wheel_set.stored(), dipole: @dipole }
   @motion = @motion.after(step, @mission.inertia, @mission.environment)
   @time = to
+}
+
+// What the coils do during a step, in the body frame. `torque` is the mean.
+data Shedding { dipole: Vector = zero, torque: Vector = zero }
+
+fn Craft.shedding_until(self, to: Duration) -> Shedding {
+  now = Situation {
+    inertia: @mission.inertia,
+    rate: @rate(),
+    momentum: @momentum(),
+    field: @field(),
+    mean_field: @motion.to_body(@mission.environment.field.mean(@time, to)),
+    seconds: (to - @time).float_seconds(),
+  }
+
+  dipole = shedding_dipole(@mission.coils, now, @wheel_set, @controller.envelope)
+  Shedding { dipole, torque: dipole.cross(now.mean_field) }
 }
 
 // Returns the torque to ask of the wheels in this one's place, so that a roll that they can't stop

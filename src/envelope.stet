@@ -1,11 +1,13 @@
 // The torques that a set of wheels can make. They fill a polyhedron, each of whose faces is
 // parallel to two of the wheels' axes.
 import math
+import ./bounds { Bound }
 import ./geometry { Vector }
 import ./wheel_set { WheelSet }
 
-// Two opposite faces, and their distance from the center.
-data Faces { normal: Vector, torque: F64 }
+// Two opposite faces, and their distance from the center. The momenta that the wheels can store
+// fill a polyhedron whose faces lie the same ways.
+data Faces { normal: Vector, torque: F64, momentum: F64 }
 
 pub type Envelope { faces: List<Faces> }
 
@@ -17,7 +19,8 @@ pub fn Envelope.of(set: WheelSet) -> Envelope {
   faces = normals.filter_map(across => {
     normal = try across.normalize()
     torque = math.sum_of(wheels, wheel => wheel.axis.dot(normal).abs() * wheel.max_torque)
-    Faces { normal, torque }
+    momentum = math.sum_of(wheels, wheel => wheel.axis.dot(normal).abs() * wheel.max_momentum)
+    Faces { normal, torque, momentum }
   })
 
   Envelope { faces }
@@ -48,4 +51,28 @@ pub fn Envelope.multiple(self, torque: Vector) -> F64 {
   }
 
   least
+}
+
+// Returns how far this momentum is past what the wheels can store, or 0 if it isn't.
+pub fn Envelope.overflow(self, momentum: Vector) -> F64 {
+  var most = 0.0
+  for faces in @faces {
+    most = max(most, faces.normal.dot(momentum).abs() - faces.momentum)
+  }
+
+  most
+}
+
+// Returns the bounds on an outside torque that the wheels can take up for this long. They also keep
+// the room to bring the craft to rest, when they'd store all of its `momentum`.
+pub fn Envelope.bounds(self, set: WheelSet, momentum: Vector, seconds: F64) -> List<Bound> {
+  var bounds = List<Bound>()
+  for faces in @faces {
+    for normal in [faces.normal, -faces.normal] {
+      room = max(faces.momentum - normal.dot(momentum), 0.0)
+      bounds.push(Bound { normal, most: min(set.most_torque(normal, seconds), room / seconds) })
+    }
+  }
+
+  bounds
 }

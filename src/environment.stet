@@ -33,6 +33,11 @@ pub fn Field.at(self, time: Duration) -> Vector {
   before.tesla.mix(after.tesla, fraction)
 }
 
+// By Simpson's rule, which is how a step's torque is added up too.
+pub fn Field.mean(self, from: Duration, to: Duration) -> Vector {
+  (@at(from) + @at(from + (to - from) / 2) * 4.0 + @at(to)) / 6.0
+}
+
 pub type Frame = body | inertial
 
 // Scales a torque by sin(2π t / period + phase).

@@ -19,6 +19,13 @@ pub spec fn is_exactly(value: Vector, expected: Vector) -> Bool {
     and (value.z == expected.z or value.z.is_nan())
 }
 
+// Returns what's left of v once its parts along some perpendicular unit vectors are taken away.
+pub fn without(axes: [Vector], v: Vector) -> Vector {
+  var rest = v
+  for axis in axes { rest -= axis * axis.dot(rest) }
+  rest
+}
+
 // An eigenvalue of a symmetric matrix, and its unit eigenvector.
 pub data Principal { value: F64, axis: Vector }
 

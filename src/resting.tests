@@ -38,7 +38,9 @@ pub fn Resting.mission(self, length: Duration) -> Mission {
   var mission = Mission { ..quiet_mission([]), inertia: @shape.inertia() }
   mission.camera = @camera.vector().normalize() else z_axis
   mission.initial_attitude = Quat.from_rotation_vector(@facing.vector())
-  mission.targets = [target_at(length, length + 1s, mission.initial_attitude.rotate(mission.camera))]
+  mission.targets = [
+    target_at(length, length + 1s, mission.initial_attitude.rotate(mission.camera)),
+  ]
 
   // The wheels are sized to suit the craft.
   size = mission.inertia.least
@@ -52,7 +54,11 @@ pub fn Resting.mission(self, length: Duration) -> Mission {
     }
   })
 
-  mission.coils = Coils { max_dipole: (vec3(3.0, 3.0, 3.0) - @coils.vector().abs()) * (size * 3.0), unload_time: 100s }
+  mission.coils = Coils {
+    max_dipole: (vec3(3.0, 3.0, 3.0) - @coils.vector().abs()) * (size * 3.0),
+    unload_time: 100s,
+  }
+
   mission.environment.field = Field {
     samples: [
       FieldSample { time: 0s, tesla: @field.vector() * 1e-5 },

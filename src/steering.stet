@@ -2,7 +2,7 @@
 // aside, since a craft with products of inertia doesn't turn about the axis of its torque.
 import extra/space { Mat3 }
 import ./body { Inertia }
-import ./geometry { Matrix, Vector, outer_product, zero }
+import ./geometry { Matrix, Vector, outer_product, without }
 
 // Returns the matrix that takes a torque to one with no part about the dead axes, which are
 // perpendicular unit vectors. It gives up the roll first, which leaves the camera's acceleration as
@@ -14,8 +14,7 @@ pub fn without_dead_axes(dead_axes: [Vector], inertia: Inertia, camera: Vector) 
   }
 
   roll = inertia.matrix.apply(camera)
-  var dead_part = zero
-  for dead in dead_axes { dead_part += dead * dead.dot(roll) }
+  dead_part = roll - without(dead_axes, roll)
   if dead_part.length() < least_dead_share * roll.length() { return fit }
   fit.times(cancel(dead_part, by: roll))
 }

@@ -70,6 +70,29 @@ pub fn WheelSet.shortfall(self, torque: Vector, seconds: Positive) -> Vector {
   missing
 }
 
+// Whether the wheels can make this torque for this long, with none standing in for another.
+pub fn WheelSet.makes_plainly(self, torque: Vector, seconds: Positive) -> Bool {
+  @span.dead_axes.is_empty() and @wheels.all(wheel => {
+    share = @span.share(wheel.design.axis, torque)
+    wheel.has_failed
+      or (share.abs() <= wheel.design.max_torque
+        and (wheel.momentum + share * seconds).abs() <= wheel.design.max_momentum)
+  })
+}
+
+// Returns the most torque along this unit vector that the wheels can keep up for this long.
+pub fn WheelSet.most_torque(self, direction: Vector, seconds: Positive) -> F64 {
+  var total = 0.0
+  for wheel in @wheels {
+    if wheel.has_failed { continue }
+    (low, high) = wheel.torque_range(seconds)
+    lean = wheel.design.axis.dot(direction)
+    total += max(lean * low, lean * high)
+  }
+
+  total
+}
+
 // Whether any working wheel could be full after this long.
 pub fn WheelSet.may_fill_in(self, seconds: Positive) -> Bool {
   @wheels.any(

@@ -8,7 +8,7 @@ fly_with_vega() {
   sed "s/{\"name\": \"Pleiades\",/$vega & \"give_up\": $1,/" "$(dirname "$0")/../examples/day.json" > mission.json
   "$PROGRAM" mission.json > out
   sed -n '/^Wheel D failed/,/^$/p' out > without_d
-  grep -q '^Pleiades  *50000  *62000 .*missed: drifted off at 61180.1 s$' without_d
+  grep -q '^Pleiades  *50000  *62000 .*missed: drifted off at 61180 s$' without_d
 }
 
 fly_with_vega false
