@@ -477,6 +477,13 @@ test "a picture survives the coils in the example day's field" {
   expect flight.verdicts() == [:captured] and flight.final_stored < 0.055
 }
 
+test "two wheels don't push an oblique camera off its target as the coils slow them" {
+  var mission = with_coils(three_wheel_day(600s, 610s, stored: 0.36))
+  mission.camera = vec3(2.0, 2.0, 1.0) / 3.0
+  mission.targets = [target_at(600s, 610s, mission.camera)]
+  expect fly(mission, each(0, 1, 2)).verdicts() == [:captured]
+}
+
 // The exposure runs nearly from one horizon to the other.
 test "the example day's craft follows a pass straight overhead to 0.005°, with any wheel failed" {
   var mission = read_mission(example_day)
