@@ -8,6 +8,7 @@ import ./exposure { Verdict }
 import ./geometry { x_axis, y_axis, z_axis }
 import ./mission_file { read_mission }
 import ./orbit { Orbit }
+import ./resting { Resting }
 import ./samples {
   GridPoint, Small, giving_up, is_near, quiet_mission, spot_below, target_at, target_on,
   three_wheels, wheel_on,
@@ -482,6 +483,18 @@ test "two wheels don't push an oblique camera off its target as the coils slow t
   mission.camera = vec3(2.0, 2.0, 1.0) / 3.0
   mission.targets = [target_at(600s, 610s, mission.camera)]
   expect fly(mission, each(0, 1, 2)).verdicts() == [:captured]
+}
+
+test "with no disturbance, no wheels or coils push a craft at rest off its direction" (
+  resting: Resting,
+) {
+  mission = resting.mission(10m)
+  flight = fly_watched(mission, none, (craft, _) => {
+    expect craft.view().error(mission.direction_to(mission.targets[0].subject, 0s)).to_degrees()
+      < 0.001
+  })
+
+  expect flight.verdicts() == [:captured]
 }
 
 // The exposure runs nearly from one horizon to the other.
