@@ -21,6 +21,8 @@
     captured.
 11. A mission in which no picture is given up gives the same output as without `give_up`, as fast.
 12. With no torque on it, a craft's wobble neither fades nor grows enough to change a clear verdict.
+13. With no disturbance, neither the wheels nor the coils push a craft that's at rest on a fixed
+    direction off it, beyond the drift that README.md gives.
 
 ## Other rules that a user would notice
 - An `orbit`, a `direction` or a `ground` of `null` counts as left out.
@@ -56,6 +58,8 @@
 - A miss by pointing or roll is timed at the start of the step in which it happened. In an
   exposure's first step, it's reported as off target, or rolling, at the start. The first step that
   breaks either limit gives the reason, and if it breaks both, the reason is the pointing.
+- A craft counts as at rest on its direction within 0.000006°. One that's left there, as README.md
+  describes, gets no nearer.
 - A wheel that fails has stopped before the day begins. The jolt of one that runs down during the
   day isn't simulated.
 - When the wheels can't make all of the torque, all of it is scaled down, so stopping a roll may

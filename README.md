@@ -157,6 +157,13 @@ They shed what they can without that, which can leave a wheel just full. They ho
 a craft that's rolling or tumbling. That's one with more momentum about its dead axes, or past its
 wheels' room, than 1% of what they store, or one that they couldn't stop in `unload_time_s`.
 
+With no disturbances, a craft that's at rest on a fixed direction stays there. If its wheels have a
+dead axis, or no room or torque to spare, they then only keep it from turning, since correcting an
+error could make it grow. **A small drift remains in a changing field,** because the coils hold
+their dipole for a whole step. With the examples' inertia, coils and field, and the usual step of
+0.1 s, it's under 0.001° in a day. It grows with the coils' torque and the square of the step, and
+is greater in a lighter craft.
+
 The field is taken to change little within a step, as it does in any orbit. The step doesn't shorten
 for the table's samples, so a table that swings within one gives the wrong shedding, with no
 warning. For such a table, set `max_step_s` well under the time between its samples.
@@ -234,6 +241,7 @@ Only tested, besides those:
 - Dead axes, against exact arithmetic, on both sides of the limit, and for rounded figures.
 - That a roll that the wheels can't stop doesn't spoil the pointing, for bodies of any shape.
 - That the coils start no craft at rest turning, and hold back no more than that takes.
+- That with no disturbances, a craft at rest stays within 0.001° of its direction for ten minutes.
 - The controller, the choice of a step, the sharing of torque and the slowing of opposed wheels.
 - Reading the file, the exit codes, and the trace with its warnings.
 

@@ -21,6 +21,7 @@ pub type Craft {
   pub readonly motion: Motion,
   pub readonly wheel_set: WheelSet,
   pub readonly dipole: Vector = zero,  // What the coils made during the latest step.
+  rest: Rest? = none,
 }
   // So the limits that each wheel keeps to are the mission's.
   claim @wheel_set.wheels.size == @mission.wheels.size
@@ -150,10 +151,16 @@ pub fn Craft.advance(edit self, to: Duration, aim: Subject, may_use_coils: Bool)
 
   shedding = if may_use_coils { @shedding_until(to) } else { Shedding {} }
   @dipole = shedding.dipole
+  seconds = (to - @time).float_seconds()
+  @rest = @next_rest(aim, shedding, seconds)
 
   // The wheels cancel the coils' torque, which is how they slow down while the craft holds still.
-  seconds = (to - @time).float_seconds()
-  torque = @fitted(@steering_torque(aim, to, @momentum()) - shedding.torque, seconds)
+  torque = if @rest?.is_left == true {
+    @controller.damping_torque(@rate()) - shedding.torque
+  } else {
+    @fitted(@steering_torque(aim, to, @momentum()) - shedding.torque, seconds)
+  }
+
   stored_before = @wheel_set.stored()
   @wheel_set.drive(-torque, seconds)
   step = Step { from: @time, to, stored_before, stored_after: @wheel_set.stored(), dipole: @dipole }
@@ -176,6 +183,26 @@ fn Craft.shedding_until(self, to: Duration) -> Shedding {
 
   dipole = shedding_dipole(@mission.coils, now, @wheel_set, @controller.envelope)
   Shedding { dipole, torque: dipole.cross(now.mean_field) }
+}
+
+// The craft has come to rest on this direction, and nothing will disturb it. If it's left there,
+// the wheels only keep it from turning.
+data Rest { direction: Vector, is_left: Bool }
+
+// Wheels with a dead axis, or with no room or torque to spare, can make an error grow by correcting
+// it, since each turn moves some momentum to where they can't hold it. So from then on, a craft
+// that's at rest is left as it is, until it has another aim.
+fn Craft.next_rest(self, aim: Subject, shedding: Shedding, seconds: F64) -> Rest? {
+  :direction(direction) = aim else return none
+  if @rest is some(rest) and rest.direction == direction {
+    if rest.is_left { return rest }
+  } else if @mission.environment.disturbances.any(disturbance => disturbance.torque != zero)
+      or not @controller.is_at_rest_on(@motion.to_body(direction), @rate()) {
+    return none
+  }
+
+  has_torque_to_spare = @wheel_set.makes_plainly(shedding.torque * 2.0, seconds)
+  Rest { direction, is_left: @wheel_set.may_fill_in(seconds) or not has_torque_to_spare }
 }
 
 // Returns the torque to ask of the wheels in this one's place, so that a roll that they can't stop

@@ -325,6 +325,17 @@ test "the coils hold nothing back from a roll that the wheels are missing, full 
   expect craft.dipole == dipole and dipole != zero
 }
 
+test "a craft that's been left at rest still turns to its next target" {
+  var mission = Mission { ..quiet_mission([]), wheels: three_wheels() }
+  mission.wheels[1].initial_momentum = 0.05
+  var craft = Craft.new(mission, 0)
+  craft.steer(z_axis, until: 1s)
+  expect craft.rest == Rest { direction: z_axis, is_left: true }
+  next = vec3(each(1e-5, 1.0), 0.0, 1.0).normalize_or_zero()
+  craft.steer(next, until: 200s)
+  expect craft.view().error(next) < 1e-7
+}
+
 test "a steady torque holds the camera off by the torque over the stiffness" {
   var mission = quiet_mission([])
   mission.environment.disturbances = [Disturbance { torque: x_axis * 1e-4, frame: :body }]

@@ -10,7 +10,7 @@ import ./mission_file { read_mission }
 import ./orbit { Orbit }
 import ./resting { Resting }
 import ./samples {
-  GridPoint, Small, giving_up, is_near, quiet_mission, spot_below, target_at, target_on,
+  GridPoint, Shape, Small, giving_up, is_near, quiet_mission, spot_below, target_at, target_on,
   three_wheels, wheel_on,
 }
 import ./wheel { WheelDesign }
@@ -483,6 +483,18 @@ test "two wheels don't push an oblique camera off its target as the coils slow t
   mission.camera = vec3(2.0, 2.0, 1.0) / 3.0
   mission.targets = [target_at(600s, 610s, mission.camera)]
   expect fly(mission, each(0, 1, 2)).verdicts() == [:captured]
+}
+
+// With this slender a body, the wheel's torque turns it about quite another axis.
+test "one wheel doesn't push a rod off its target, though it stores nothing" {
+  var mission = quiet_mission([])
+  mission.inertia =
+    Shape { spreads: [:sliver, :sliver], turned: GridPoint { x: 0, y: 1, z: 3 } }.inertia()
+  mission.camera = vec3(1.0, 2.0, 0.0).normalize_or_zero()
+  mission.initial_attitude = Quat.from_rotation_vector(y_axis * 3.0)
+  mission.wheels = [wheel_on("Y", y_axis)]
+  mission.targets = [target_at(600s, 610s, mission.initial_attitude.rotate(mission.camera))]
+  expect fly(mission, none).exposures[0].worst_error < 1e-9
 }
 
 test "with no disturbance, no wheels or coils push a craft at rest off its direction" (
