@@ -310,6 +310,18 @@ test "no mix of disturbances hides a peak inside a step" (swings: [Swing; 3]) {
   for angle in angles { expect angle.abs() <= worst_error + 1e-15 }
 }
 
+// The target lies along the momentum, so the camera circles it at atan(6 / 228).
+test "a wobble's worst error is its true size" {
+  target = target_at(0s, 30s, vec3(6.0, 0.0, 228.0).normalize_or_zero())
+  var mission = quiet_mission([giving_up(Target { ..target, tolerance: F64(1.6).to_radians() })])
+  mission.inertia = Inertia.new(Mat3.from_scale(vec3(2.0, 2.0, 3.8)))
+  mission.wheels = []
+  mission.initial_rate = vec3(3.0, 0.0, 60.0) * F64(1.0).to_radians()
+  flight = fly(mission, none)
+  expect flight.verdicts() == [:captured]
+  expect 0.0 <= flight.exposures[0].worst_error - F64(6.0 / 228.0).atan() < 1e-7
+}
+
 // One exposure of what the camera first sees, by a craft that starts with this roll.
 fn rolling_mission(camera: Vector, roll: F64, max_roll: F64, length: Duration) -> Mission {
   attitude = Quat.from_rotation_vector(vec3(1.0, 2.0, 3.0))
