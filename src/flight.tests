@@ -7,12 +7,13 @@ import ./environment { Disturbance, Field, FieldSample, Wave }
 import ./exposure { Verdict }
 import ./geometry { x_axis, y_axis, z_axis }
 import ./mission_file { read_mission }
-import ./orbit { Orbit }
+import ./orbit { Orbit, Subject }
 import ./resting { Resting }
 import ./samples {
-  GridPoint, Shape, Small, giving_up, is_near, quiet_mission, spot_below, target_at, target_on,
-  three_wheels, wheel_on,
+  GridPoint, Pass, Shape, Small, giving_up, is_near, quiet_mission, spot_below, target_at,
+  target_on, three_wheels, wheel_on,
 }
+import ./tumbles { Scaled, Tumble, short_steps, substeps }
 import ./wheel { WheelDesign }
 
 fn Flight.verdicts(self) -> List<Verdict> { @exposures.map(exposure => exposure.verdict()) }
@@ -320,6 +321,45 @@ test "a wobble's worst error is its true size" {
   flight = fly(mission, none)
   expect flight.verdicts() == [:captured]
   expect 0.0 <= flight.exposures[0].worst_error - F64(6.0 / 228.0).atan() < 1e-7
+}
+
+// The target is a spot if there's a pass. It starts `aside` from the camera. A steady torque is
+// then added that brings the camera back toward where it began, so that the step's ends show
+// little.
+test "the worst error is never too low, nor too high by over 2% and 0.001°, in any tumble" (
+  tumble: Tumble,
+  aside: Scaled,
+  pass: Pass?,
+) {
+  var mission = Mission { ..tumble.mission(), orbit: pass?.orbit() }
+  subject: Subject = if pass is some(over) { :ground(over.spot()) } else { :direction(x_axis) }
+  mission.initial_attitude = Quat.rotation_between(
+    mission.camera + aside.vector(),
+    mission.direction_to(subject, 0s),
+  ) else return
+  for _ in 0..3 {
+    mission.targets = [Target { ..target_at(0s, 1h, x_axis), subject }]
+    mission.targets[0].end =
+      Craft.new(mission, none).longest_step(may_use_coils: false) else panic("it's slow")
+    before = Craft.new(mission, none).moment()
+    var after = before
+    found =
+      fly_watched(mission, none, (craft, _) => { after = craft.moment() }).exposures[0].worst_error
+    moments = short_steps(before, after, mission)
+    cameras = moments.map(at => at.motion.attitude.rotate(mission.camera))
+    var truth = 0.0
+    for index, at in moments {
+      truth = max(truth, angle_between(cameras[index], mission.direction_to(subject, at.time)))
+    }
+
+    // The long step doesn't end quite where the short ones do.
+    slack = (after.motion.attitude.rotate(mission.camera) - cameras[substeps]).length() + 1e-13
+    expect truth - slack <= found <= truth * 1.02 + F64(0.001).to_radians()
+
+    turn = before.motion.attitude.inverse().times(after.motion.attitude).to_rotation_vector()
+    torque = mission.inertia.matrix.apply(turn) * (-2.0 / after.time.float_seconds().powi(2))
+    mission.environment.disturbances.push(Disturbance { torque, frame: :body })
+  }
 }
 
 // One exposure of what the camera first sees, by a craft that starts with this roll.

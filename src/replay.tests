@@ -188,6 +188,9 @@ const substeps = 20
 // The model's own error is well under this, in radians and in N·m·s.
 const slack = 1e-6
 
+// A worst error may be too high by 2% and 0.001°.
+fn most_shown(true_error: F64) -> F64 { true_error * 1.02 + F64(0.001).to_radians() }
+
 // The allowance for a peak of roll is well under this, in radians a second.
 const roll_allowance = 1e-5
 
@@ -283,9 +286,8 @@ test "a flight's commands, replayed in a separate model, keep every promise" (
 
   expect mission.targets.map(target => target.end).max() == from
 
-  // The allowance between steps is at most half of a step's path, at under 0.05 rad/s.
   for index, exposure in flight.exposures {
-    expect true_worst[index] - slack <= exposure.worst_error <= true_worst[index] + 0.0025
+    expect true_worst[index] - slack <= exposure.worst_error <= most_shown(true_worst[index])
     if flight.has_captured(index) {
       expect true_worst[index] <= exposure.target.tolerance + slack
     }
@@ -293,7 +295,7 @@ test "a flight's commands, replayed in a separate model, keep every promise" (
     if ends[index] != exposure.target.end {
       expect exposure.target.may_give_up and not flight.has_captured(index)
       limit = exposure.target.max_roll else F64.infinity()
-      expect true_worst[index] + 0.0025 > exposure.target.tolerance
+      expect most_shown(true_worst[index]) > exposure.target.tolerance
         or true_rolls[index].any(((_, roll)) => roll > limit - roll_allowance)
     }
 

@@ -43,7 +43,7 @@ pub type Scale = Int where -4 <= it <= 0
 // A vector of any direction, whose size may be anywhere in five powers of ten.
 pub data Scaled { point: GridPoint, scale: Scale }
 
-fn Scaled.vector(self) -> Vector { @point.vector() * F64(10.0).powi(@scale) }
+pub fn Scaled.vector(self) -> Vector { @point.vector() * F64(10.0).powi(@scale) }
 
 pub data Push { torque: Scaled, is_inertial: Bool, period_ms: PeriodMs?, phase: Small }
 
