@@ -23,6 +23,8 @@
 12. With no torque on it, a craft's wobble neither fades nor grows enough to change a clear verdict.
 13. With no disturbance, neither the wheels nor the coils push a craft that's at rest on a fixed
     direction off it, beyond the drift that README.md gives.
+14. A picture is never missed for pointing if the camera stayed within its tolerance with 2% plus
+    0.001° to spare.
 
 ## Other rules that a user would notice
 - An `orbit`, a `direction` or a `ground` of `null` counts as left out.
@@ -46,10 +48,8 @@
 - An error exactly at the tolerance is on target. The verdict goes by the full figures, and the
   report rounds them to 0.0001°, so a miss can show an error that looks equal to its tolerance.
 - To a target that's straight behind the camera, the craft takes a way that avoids its dead axes.
-- The worst error errs on the high side, by an allowance for what happens between two steps. That
-  takes the camera's velocity to follow a parabola during a step, and adds the most that the
-  disturbances could bend it from one. For a spot, it goes by the gap between the camera and the
-  line to the spot, so following isn't counted as error.
+- The worst error from a direction can be up to 0.0009° too high while the camera moves slowly.
+  Otherwise, and from a spot, it's too high by too little to show.
 - Roll isn't pointing error. The controller stops any roll that it can, and aims for no angle. A
   target's roll limit changes verdicts, counts and survival, and nothing else, unless the picture
   is given up for it.

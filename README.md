@@ -27,6 +27,9 @@ shows why it needs the fourth wheel: without A, wheel C fills up. A trace is one
 the pointing error, the coils' dipole and each wheel's torque and momentum. Its warnings go to
 standard error.
 
+"Worst error" covers every moment of the exposure, between the steps too. It's never too low, and
+may be too high by at most 2% plus 0.001°.
+
 The exit code is 0 if the output was printed, whatever was missed, 2 for bad input or options, and 3
 if output was lost.
 
@@ -183,9 +186,9 @@ The proofs are about the mission as it was read, and the craft as it's simulated
 reaches a result. Two gaps are shared by the rules below:
 - **That the simulated craft moves as a real one would is only tested.**
 - **Pictures are judged by readings.** A step's reading is its worst pointing error and roll, with an
-  allowance for a peak between its ends. That the allowance is big enough, and that a camera that's
-  on target gets its picture, are only tested. It can add about a tenth to the error of a spinning
-  craft, so a picture that's just within its limits can be missed, or given up.
+  allowance for a peak between its ends. That the allowance is big enough, and that it adds at most 2%
+  plus 0.001° to the error, are only tested. A picture that's nearer than that to its tolerance can
+  be missed, or given up.
 
 Proved:
 - **Capture.** A target is captured exactly when it's found to be in view, and its whole exposure
@@ -230,7 +233,8 @@ Only tested, besides those:
 - Flights of up to ten seconds at low rates, whose commands are replayed in a separate model of
   Euler's equations with shorter steps. It checks the attitude, the momentum, the wheels' limits,
   the verdicts on roll and view, when pictures are given up, and that no worst error, from a
-  direction or a spot, is under the model's by more than 1e-6 rad.
+  direction or a spot, is under the model's by more than 1e-6 rad, or over it by more than 2% plus
+  0.001°.
 - That a flight that gives pictures up takes the same steps as one with them cut short by hand.
 - The orbit, the line to a spot and the time at which the view is lost, against a separate model.
 - That the camera follows a spot without lag, and within `max_slew_deg_s`.

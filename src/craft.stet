@@ -241,43 +241,44 @@ pub fn Craft.moment(self) -> Moment {
 }
 
 // Where the camera points, and how it's sweeping across the sky. Both are in the inertial frame.
-// `snap` is the most that the disturbances can add to the direction's fourth derivative.
-pub data View { time: Duration, direction: Vector, velocity: Vector, snap: F64 = 0.0 }
+pub data View { time: Duration, direction: Vector, velocity: Vector }
 
-pub fn Craft.view(self) -> View {
+pub fn Craft.view(self) -> View { View.of(@moment(), @mission) }
+
+pub fn View.of(moment: Moment, mission: Mission) -> View {
   View {
-    time: @time,
-    direction: @motion.attitude.rotate(@mission.camera),
-    velocity: @motion.attitude.rotate(@rate().cross(@mission.camera)),
-    snap: @disturbances_snap(),
+    time: moment.time,
+    direction: moment.motion.attitude.rotate(mission.camera),
+    velocity: moment.motion.attitude.rotate(moment.rate(mission).cross(mission.camera)),
   }
-}
-
-// A torque swings at its own frequency. A spin adds up to twice its rate to that, since it turns
-// both the torque and the body that the torque acts on.
-fn Craft.disturbances_snap(self) -> F64 {
-  spin = @fastest_spin()
-  math.sum_of(
-    @mission.environment.disturbances,
-    disturbance => disturbance.torque.length() * (disturbance.frequency() + 2.0 * spin).powi(2),
-  ) / @mission.inertia.least
 }
 
 pub fn View.error(self, target: Vector) -> F64 { angle_between(@direction, target) }
 
-// Returns the greatest error at any moment of a step, and not just at its ends. The camera has to
-// get from the first error out to the greatest and back to the last, within the path that it
-// travels.
-pub fn View.worst_error_until(self, later: View, target: Vector) -> F64 {
-  (first, last) = (@error(target), later.error(target))
-  peak = (first + last + @longest_path_to(later)) / 2.0 + @unseen_stray_until(later)
-  min(max(max(first, last), peak), math.pi)
+// A worst error may be too high by 0.001° and 2%. This keeps within that, even once it's rounded.
+const most_excess = F64(0.0009).to_radians()
+
+// Returns the quick bound below, if it's near enough to the truth or is under `known`.
+pub fn View.close_error_until(self, later: View, target: Vector, snap: F64, known: F64) -> F64? {
+  bound = @worst_error_until(later, target, snap)
+  if bound <= known or bound <= max(@error(target), later.error(target)) + most_excess {
+    bound
+  } else {
+    none
+  }
 }
 
-// The two ends only show the cubic that joins them. This is Hermite's bound on how far the camera
-// can be from that, as when it goes out and comes back to rest within the step.
-fn View.unseen_stray_until(self, later: View) -> F64 {
-  max(@snap, later.snap) * (later.time - @time).float_seconds().powi(4) / 384.0
+// Returns a bound on the error at any moment of a step, and not just at its ends. The camera has to
+// get from the first error out to the greatest and back to the last, within the path that it
+// travels. `snap` is the most that its direction's fourth derivative can be.
+fn View.worst_error_until(self, later: View, target: Vector, snap: F64 = 0.0) -> F64 {
+  (first, last) = (@error(target), later.error(target))
+
+  // The two ends only show the cubic that joins them. This is Hermite's bound on how far the camera
+  // can be from that, as when it goes out and comes back to rest within the step.
+  unseen = snap * (later.time - @time).float_seconds().powi(4) / 384.0
+  peak = (first + last + @longest_path_to(later)) / 2.0 + unseen
+  min(max(max(first, last), peak), math.pi)
 }
 
 // If the velocity changed linearly, the camera would be fastest at one end of the step. But a

@@ -13,7 +13,7 @@ import ./samples {
   GridPoint, Pass, Shape, Small, giving_up, is_near, quiet_mission, spot_below, target_at,
   target_on, three_wheels, wheel_on,
 }
-import ./tumbles { Scaled, Tumble, short_steps, substeps }
+import ./tumbles { Push, Scaled, Tumble, short_steps, substeps }
 import ./wheel { WheelDesign }
 
 fn Flight.verdicts(self) -> List<Verdict> { @exposures.map(exposure => exposure.verdict()) }
@@ -311,6 +311,22 @@ test "no mix of disturbances hides a peak inside a step" (swings: [Swing; 3]) {
   for angle in angles { expect angle.abs() <= worst_error + 1e-15 }
 }
 
+// The torque swings the camera out and back as the craft rolls, and the step's ends hardly show it.
+test "a peak isn't missed when a roll bends the camera's way within a step" {
+  still = Scaled { point: GridPoint { x: 0, y: 0, z: 0 }, scale: 0 }
+  push = Push { torque: still, is_inertial: false, period_ms: none, phase: 0 }
+  diagonal = GridPoint { x: -1, y: -1, z: -1 }
+  tumble = Tumble {
+    is_skewed: false,
+    camera: diagonal,
+    rate: Scaled { point: diagonal, scale: -2 },
+    levels: none,
+    pushes: [push, push],
+  }
+
+  expect_worst_error_close(tumble, still, none)
+}
+
 // The target lies along the momentum, so the camera circles it at atan(6 / 228).
 test "a wobble's worst error is its true size" {
   target = target_at(0s, 30s, vec3(6.0, 0.0, 228.0).normalize_or_zero())
@@ -326,11 +342,7 @@ test "a wobble's worst error is its true size" {
 // The target is a spot if there's a pass. It starts `aside` from the camera. A steady torque is
 // then added that brings the camera back toward where it began, so that the step's ends show
 // little.
-test "the worst error is never too low, nor too high by over 2% and 0.001°, in any tumble" (
-  tumble: Tumble,
-  aside: Scaled,
-  pass: Pass?,
-) {
+fn expect_worst_error_close(tumble: Tumble, aside: Scaled, pass: Pass?) {
   var mission = Mission { ..tumble.mission(), orbit: pass?.orbit() }
   subject: Subject = if pass is some(over) { :ground(over.spot()) } else { :direction(x_axis) }
   mission.initial_attitude = Quat.rotation_between(
@@ -360,6 +372,14 @@ test "the worst error is never too low, nor too high by over 2% and 0.001°, in 
     torque = mission.inertia.matrix.apply(turn) * (-2.0 / after.time.float_seconds().powi(2))
     mission.environment.disturbances.push(Disturbance { torque, frame: :body })
   }
+}
+
+test "the worst error is never too low, nor too high by over 2% and 0.001°, in any tumble" (
+  tumble: Tumble,
+  aside: Scaled,
+  pass: Pass?,
+) {
+  expect_worst_error_close(tumble, aside, pass)
 }
 
 // One exposure of what the camera first sees, by a craft that starts with this roll.

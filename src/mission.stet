@@ -4,7 +4,7 @@ import ./coils { Coils }
 import ./control { Tuning }
 import ./environment { Environment }
 import ./exposure { Target }
-import ./geometry { Rotation, Vector }
+import ./geometry { Rotation, Vector, zero }
 import ./orbit { Orbit, Sightline, Spot, Subject }
 import ./wheel { WheelDesign }
 
@@ -35,6 +35,13 @@ pub fn Mission.day_end(self) -> Duration {
 pub fn Mission.sightline(self, spot: Spot, time: Duration) -> Sightline {
   orbit = @orbit else panic("a mission that looks at the ground has an orbit")
   orbit.sightline(spot, time)
+}
+
+pub fn Mission.line_to(self, subject: Subject, time: Duration) -> Sightline {
+  match subject {
+    :direction(direction) => Sightline { direction, velocity: zero, snap: 0.0 }
+    :ground(spot) => @sightline(spot, time)
+  }
 }
 
 // Returns where the camera has to point at this time, in the inertial frame.

@@ -1,5 +1,5 @@
 // How the craft is turning at the ends of a step, and how fast that could change between them.
-import ./body { Motion }
+import ./body { Motion, Step }
 import ./geometry { Vector, zero }
 import ./mission { Mission }
 
@@ -8,6 +8,15 @@ pub data Moment { time: Duration, motion: Motion, stored: Vector }
 
 // In the body frame.
 pub fn Moment.rate(self, mission: Mission) -> Vector { @motion.rate(mission.inertia, @stored) }
+
+// Returns the craft in the middle of a step with the coils off, which lasts 2 µs or more.
+pub fn Moment.halfway_to(self, later: Moment, mission: Mission) -> Moment {
+  time = @time + (later.time - @time) / 2
+  fraction = (time - @time).float_seconds() / (later.time - @time).float_seconds()
+  stored = @stored.mix(later.stored, fraction)
+  step = Step { from: @time, to: time, stored_before: @stored, stored_after: stored, dipole: zero }
+  Moment { time, motion: @motion.after(step, mission.inertia, mission.environment), stored }
+}
 
 pub data Spin {
   roll: F64,          // The rate about the camera's axis, with its sign.

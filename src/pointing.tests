@@ -2,7 +2,7 @@ import math { pi, tau }
 import extra/space { Quat }
 import ./environment { Disturbance, Wave }
 import ./geometry { x_axis, y_axis, z_axis }
-import ./orbit { Orbit }
+import ./orbit { Orbit, Spot }
 import ./samples { GridPoint, Pass, quiet_mission, spot_below }
 import ./tumbles { Tumble, first_step, short_steps, substeps }
 
@@ -35,7 +35,7 @@ test "the worst error from a spot is never under the true one, and is near it, i
     (before, after) = first_step(mission, x_axis)
     moments = short_steps(before, after, mission)
     truth = true_worst(moments, pass.spot(), mission)
-    found = worst_tracking_error(before, after, pass.spot(), mission)
+    found = worst_error(before, after, :ground(pass.spot()), mission)
 
     // The long step doesn't end quite where the short ones do.
     slack = (after.camera(mission) - moments[substeps].camera(mission)).length() + 1e-13
@@ -71,7 +71,7 @@ fn worst_in_first_step(camera: Vector, rate: Vector, disturbances: [Disturbance]
 
   mission.environment.disturbances = copy disturbances
   (before, after) = first_step(mission, x_axis)
-  worst_tracking_error(before, after, spot_below(equatorial, 0s), mission)
+  worst_error(before, after, :ground(spot_below(equatorial, 0s)), mission)
 }
 
 const following = equatorial.sightline(spot_below(equatorial, 0s), 0s).rate()
@@ -89,7 +89,7 @@ test "a spot that passes straight behind the camera during a step is half a turn
 }
 
 // The steady torque cancels the wave's mean, so the camera ends the step on the spot and at its
-// rate. In the middle it's 9.4e-7 rad off.
+// rate. In the middle it's 9.3645e-7 rad off.
 test "a camera that leaves the spot and comes back within a step is seen to" {
   half_step = tau / 3.2 * 0.05
   wave = Wave { period: 3.2s, phase: tau / 4.0 - half_step }
@@ -97,5 +97,5 @@ test "a camera that leaves the spot and comes back within a step is seen to" {
     Disturbance { torque: z_axis * 1.4, frame: :body, wave },
     Disturbance { torque: z_axis * (-1.4 * half_step.sin() / half_step), frame: :body },
   ]
-  expect worst_in_first_step(-x_axis, following, pushes) > 9.4e-7
+  expect worst_in_first_step(-x_axis, following, pushes) > 9.3645e-7
 }
