@@ -106,8 +106,9 @@ pub fn Motion.after(self, step: Step, inertia: Inertia, environment: Environment
 // How much of its size a wobble may gain or lose in a second. That's a part in 10,000 in a day.
 const most_fading = 1e-4 / 86_400.0
 
-// A craft that turns less than this in a step, in radians, has no wobble to speak of.
-const negligible_turn = 1e-10
+// If a craft turns less than this in a step, in radians, any wobble that could fade is too small to
+// show in a report.
+const negligible_turn = 2e-8
 
 // A fourth-order step changes a wobble's size by about the sixth power of its phase, over 144. That
 // has the same sign in every step, so it adds up.
