@@ -527,6 +527,13 @@ test "an hour under a torque about the camera is captured, even without the roll
   expect fly(mission, each(none, 0, 1, 2)).verdicts() == [:captured]
 }
 
+test "that hour is captured too if the roll wheel is too weak to stop the roll" {
+  var mission = three_wheel_day(0s, 1h, stored: 0.0)
+  mission.wheels[2].max_torque = 1e-6
+  mission.environment.disturbances = [Disturbance { torque: z_axis * 1e-5, frame: :body }]
+  expect fly(mission, none).exposures[0].worst_error.to_degrees() < 0.001
+}
+
 fn with_coils(mission: Mission) -> Mission {
   Mission {
     ..mission,
