@@ -72,7 +72,7 @@ test "with a dead axis, the camera reaches any target to which the wheels have a
 }
 
 // The ways that wheels can be unable to stop a roll about z.
-type Handicap = no_roll_wheel | full_roll_wheel | leaning_pair | one_leaning_wheel
+type Handicap = no_roll_wheel | full_roll_wheel | weak_roll_wheel | leaning_pair | one_leaning_wheel
 
 // The wheels are strong and roomy, but for their handicap. The lone wheel has no say about y, so
 // its craft gets an inertia with which a roll needs no torque.
@@ -82,7 +82,7 @@ fn rolling_craft(shape: Shape, handicap: Handicap, roll: F64) -> Mission {
   along_roll = mission.inertia.matrix.apply(z_axis).normalize_or_zero()
   axes: List<Vector> = match handicap {
     :no_roll_wheel => [x_axis, y_axis]
-    :full_roll_wheel => [x_axis, y_axis, z_axis]
+    :full_roll_wheel | :weak_roll_wheel => [x_axis, y_axis, z_axis]
     :leaning_pair => [along_roll.cross(x_axis), along_roll.cross(y_axis) + along_roll]
     :one_leaning_wheel => [x_axis + z_axis]
   }
@@ -90,6 +90,7 @@ fn rolling_craft(shape: Shape, handicap: Handicap, roll: F64) -> Mission {
   mission.wheels =
     axes.map(axis => WheelDesign { ..wheel_on("", axis), max_torque: 0.05, max_momentum: 0.1 })
   if handicap is :full_roll_wheel { mission.wheels[2].initial_momentum = F64(0.1).copysign(roll) }
+  if handicap is :weak_roll_wheel { mission.wheels[2].max_torque = 1e-6 }
   mission
 }
 
@@ -98,8 +99,15 @@ test "a roll that the wheels can't stop doesn't spoil the pointing, whatever the
   shape: Shape,
   handicap: Handicap,
   roll: Small,
+  is_pushed: Bool,
 ) {
-  var craft = Craft.new(rolling_craft(shape, handicap, F64(roll) * 0.005), none)
+  var mission = rolling_craft(shape, handicap, F64(roll) * 0.005)
+  if is_pushed and handicap is not :one_leaning_wheel {
+    torque = vec3(2e-6, 0.0, 2e-6) * mission.inertia.least
+    mission.environment.disturbances = [Disturbance { torque, frame: :body }]
+  }
+
+  var craft = Craft.new(mission, none)
   while craft.time < 60s {
     craft.steer(z_axis, until: craft.time + 1s)
     expect craft.view().error(z_axis).to_degrees() < 0.003
