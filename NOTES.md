@@ -62,10 +62,10 @@
   describes, gets no nearer.
 - A wheel that fails has stopped before the day begins. The jolt of one that runs down during the
   day isn't simulated.
-- When the wheels can't make all of the torque, all of it is scaled down, so stopping a roll may
-  cost a picture. A craft whose roll wheel is full or very weak can miss one that it captures once
-  that wheel has failed. Full wheels leave a roll alone only if they lack room about an axis within
-  30° of the camera's.
+- A roll gives way to the pointing if all that the wheels lack is room or torque about an axis
+  within 30° of the camera's. Otherwise, as in a hard turn, all of the torque is scaled down, so
+  stopping a roll may cost a picture. A craft whose roll wheel is full or very weak can then miss
+  one that it captures once that wheel has failed.
 - A craft with a dead axis is still flown, with whatever torque its wheels can make, so it may
   capture a target. It tries only the shortest way, and may miss one that it could reach by rolling
   first.

@@ -178,7 +178,8 @@ always under it when their unit axes are typed to two decimals, but more may nee
 
 The wheels leave alone a roll that they can't stop, and hold the camera on target as it rolls. That's
 so when a twentieth or more of the torque for a roll would be about dead axes, or when the wheels
-are full about the camera's axis. With a dead axis that's oblique to the camera, the craft also
+are full about the camera's axis. If they're only weak about it, they slow the roll with what they
+have. With a dead axis that's oblique to the camera, the craft also
 rolls to reach its target and to stay on it.
 
 ## What's proved, and what's tested

@@ -4,12 +4,13 @@ import extra/space { Mat3, Quat }
 import ./body { Inertia }
 import ./envelope { Envelope }
 import ./geometry { Matrix, Vector, zero }
+import ./steering { without_missing_roll }
 
 // `bandwidth` is the natural frequency with which the camera settles. Both are in radians a second.
 pub data Tuning { bandwidth: F64, max_slew_rate: F64? = none }
 
-// `camera` and `dead_axes` are unit vectors in the body frame.
-// `fit` takes a torque to the one that the wheels make in its place, which has no part about those.
+// `camera` and `dead_axes` are unit vectors in the body frame. `fit` takes a torque to the one that
+// the wheels make in its place, which has no part about a dead axis.
 pub data Controller {
   tuning: Tuning,
   inertia: Inertia,
@@ -87,8 +88,17 @@ fn Controller.without_roll(self, turn: Vector) -> Vector { turn - @camera * turn
 fn Controller.rate_gain(self) -> F64 { 2.0 * @tuning.bandwidth }
 
 fn Controller.torque_for(self, acceleration: Vector, rate: Vector, momentum: Vector) -> Vector {
-  torque = @inertia.matrix.apply(acceleration)
-  torque * min(@multiple(torque), 1.0) + rate.cross(momentum)
+  @within_envelope(@inertia.matrix.apply(acceleration)) + rate.cross(momentum)
+}
+
+// If it's only stopping a roll that the wheels are too weak for, that's what gives way. Otherwise
+// all of the torque is scaled down.
+fn Controller.within_envelope(self, torque: Vector) -> Vector {
+  multiple = @multiple(torque)
+  if multiple >= 1.0 { return torque }
+  live = @fit.apply(torque)
+  rolling = without_missing_roll(live, @envelope.excess(live), @inertia, @camera)
+  if @multiple(rolling) >= 1.0 - negligible { rolling } else { torque * multiple }
 }
 
 // Returns how many times over the wheels could make what stands in for this torque.
@@ -104,7 +114,7 @@ fn Controller.wanted_rate(self, target: Vector, momentum: Vector, max_rate: F64?
   axis * if max_rate is some(limit) { min(speed, limit) } else { speed }
 }
 
-// An angle under this, in radians, is only rounding.
+// An angle in radians or a ratio that's under this is only rounding.
 const negligible = 1e-9
 
 // Returns a rotation vector. To a target that's straight behind, every way is as short, so this

@@ -2,7 +2,7 @@
 // parallel to two of the wheels' axes.
 import math
 import ./bounds { Bound }
-import ./geometry { Vector }
+import ./geometry { Vector, zero }
 import ./wheel_set { WheelSet }
 
 // Two opposite faces, and their distance from the center. The momenta that the wheels can store
@@ -51,6 +51,13 @@ pub fn Envelope.multiple(self, torque: Vector) -> F64 {
   }
 
   least
+}
+
+// Returns the part of this torque that's past the face that limits it most, or zero if none does.
+pub fn Envelope.excess(self, torque: Vector) -> Vector {
+  faces = @faces.min_by(faces => faces.torque / faces.normal.dot(torque).abs()) else return zero
+  along = faces.normal.dot(torque)
+  faces.normal * (along - along.clamp(-faces.torque, faces.torque))
 }
 
 // Returns how far this momentum is past what the wheels can store, or 0 if it isn't.

@@ -23,7 +23,7 @@ pub fn without_dead_axes(dead_axes: [Vector], inertia: Inertia, camera: Vector) 
 // give such a roll up would take over twenty times the torque that it stands in for.
 const least_dead_share = 0.05
 
-// Returns the torque with as much roll given up as takes away `missing`, the part that full wheels
+// Returns the torque with as much roll given up as takes away `missing`, the part that the wheels
 // can't make. That's only if it's about the camera's axis, to within 30°.
 pub fn without_missing_roll(
   torque: Vector,
