@@ -1,9 +1,10 @@
 # Notes
 
 ## Open question
-- Should the coils shed after a picture is given up, if another is being taken? The ticket on giving
-  up has them shed until the exposure would have ended, but rule 6 has them off. The rule wins: they
-  stay off during any exposure that hasn't been given up, even one that's already missed.
+- Should the coils leave some room in a wheel? They hold back only what would overfill one, so they
+  can leave it just full. A disturbance or a turn that needs that wheel can then cost a picture,
+  above all in an exposure, when the coils are off. A margin would slow the shedding, which the
+  ticket on wrong verdicts rules out, so there's none.
 
 ## Rules that must always hold
 1. A picture counts as captured only if the camera stayed on target, and within any roll limit that
@@ -12,7 +13,7 @@
 3. A failed wheel is never commanded, and no wheel is driven past its limits.
 4. If my wheels can't turn the craft about all three axes, by the limit in README.md, I'm told so.
 5. A picture is said to survive the loss of a wheel only if it was captured without each of them.
-6. The coils are off while a picture is being taken.
+6. The coils are off during any exposure that hasn't been given up, even one that's already missed.
 7. Momentum never comes from nowhere: only the disturbances and the coils change the total.
 8. A picture is never captured if its target was out of view at any moment of its exposure.
 9. A picture of the ground counts as captured only if the camera stayed on the moving spot for its
@@ -67,8 +68,8 @@
   stopping a roll may cost a picture. A craft whose roll wheel is full or very weak can then miss
   one that it captures once that wheel has failed.
 - A craft with a dead axis is still flown, with whatever torque its wheels can make, so it may
-  capture a target. It tries only the shortest way, and may miss one that it could reach by rolling
-  first.
+  capture a target. If that axis lies across the camera, or two are dead, it tries only the shortest
+  way, and may miss one that it could reach by rolling first.
 - While some wheels are at their limits, the rest stand in for them about any axis that isn't dead,
   if together they lean toward it by about a tenth of a degree or more.
 - A flight's step shortens to suit the controller, the disturbances, the spin, and the torque that

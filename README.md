@@ -121,7 +121,7 @@ wheel D, this would free the last 820 s of Pleiades.
 - The camera turns to the next target at once. With none left, it keeps to the one that it last
   served. The day lasts as long as before.
 - The coils shed momentum as they do between targets, **except while another picture is being
-  taken**.
+  taken**, even one that's already missed.
 - The verdict is that of any miss in that step, and "End s" is still the planned end. "Worst error"
   covers only the time until it was given up, and is shown even if the flight stops later.
 - In the trace, it stops counting as `exposing` after that step, and `target` is what the camera
@@ -171,16 +171,19 @@ The field is taken to change little within a step, as it does in any orbit. The 
 for the table's samples, so a table that swings within one gives the wrong shedding, with no
 warning. For such a table, set `max_step_s` well under the time between its samples.
 
+**Once a turn fills a wheel, later verdicts can depend on `max_step_s`,** with no warning. If a
+flight's peak wheel momentum is 100%, fly it again with another step before you trust them.
+
 An axis is **dead** if the root sum of squares of the working wheels' unit axes along it is under
 0.0175, which is about a degree. The report warns of it, and the craft is flown without trying to
 turn about it. A weak but real axis under that limit is dead too. Up to four wheels in one plane are
 always under it when their unit axes are typed to two decimals, but more may need a third decimal.
 
-The wheels leave alone a roll that they can't stop, and hold the camera on target as it rolls. That's
-so when a twentieth or more of the torque for a roll would be about dead axes, or when the wheels
-are full about the camera's axis. If they're only weak about it, they slow the roll with what they
-have. With a dead axis that's oblique to the camera, the craft also
-rolls to reach its target and to stay on it.
+The wheels leave alone a roll that they can't stop, and hold the camera on target as it rolls.
+That's so when a twentieth or more of the torque for a roll would be about dead axes, or when the
+wheels are full about the camera's axis. If they're only weak about it, they slow the roll with what
+they have. With a dead axis that's oblique to the camera, the craft also rolls to reach its target
+and to stay on it.
 
 ## What's proved, and what's tested
 The proofs are about the mission as it was read, and the craft as it's simulated, in every run that

@@ -1,5 +1,8 @@
 # Reviews
 
+Both bugs below have since been fixed. So have the first review's question 2, and the second's 1 and
+2. The owner settled the other questions as the program stood.
+
 ## 2027-01-07, after giving up a picture (41ed9bc)
 
 ### Bug: a spinning craft's wobble fades by itself, and a picture that's off target is captured
