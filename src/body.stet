@@ -58,7 +58,7 @@ pub data Step {
   dipole: Vector,
 } where from < to
 
-pub fn Step.seconds(self) -> F64 { (@to - @from).float_seconds() }
+fn Step.seconds(self) -> F64 { (@to - @from).float_seconds() }
 
 // The actuators at one moment of a step.
 data Stage { time: Duration, stored: Vector, dipole: Vector }

@@ -19,14 +19,8 @@ pub fn worst_error(
   (first, last) = (gap(before, subject, mission), gap(after, subject, mission))
   at_ends = max(first.angle, last.angle)
   (bound, good_enough) = (bound_between(first, last, mission), max(known, just_over(at_ends)))
-  max(
-    at_ends,
-    if bound > good_enough {
-      peak_between(first, last, subject, mission, good_enough)
-    } else {
-      bound
-    },
-  )
+  if not (bound > good_enough) { return max(at_ends, bound) }
+  max(at_ends, peak_between(first, last, subject, mission, good_enough))
 }
 
 // The craft's place inside a step is worked out afresh, to well within this many radians.
