@@ -98,7 +98,16 @@ fn Controller.within_envelope(self, torque: Vector) -> Vector {
   if multiple >= 1.0 { return torque }
   live = @fit.apply(torque)
   rolling = without_missing_roll(live, @envelope.excess(live), @inertia, @camera)
-  if @multiple(rolling) >= 1.0 - negligible { rolling } else { torque * multiple }
+  asks_less_roll = @roll_acceleration(rolling) <= @roll_acceleration(live)
+  if asks_less_roll and @multiple(rolling) >= 1.0 - negligible {
+    rolling
+  } else {
+    torque * multiple
+  }
+}
+
+fn Controller.roll_acceleration(self, torque: Vector) -> F64 {
+  @inertia.inverse.apply(torque).dot(@camera).abs()
 }
 
 // Returns how many times over the wheels could make what stands in for this torque.

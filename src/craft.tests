@@ -71,6 +71,19 @@ test "with a dead axis, the camera reaches any target to which the wheels have a
   expect craft.view().error(direction) < 1e-6
 }
 
+// The dead axis lies across the camera, so a roll would take the target out of the wheels' reach.
+test "two wheels that are 30° apart don't roll the craft to hurry a turn" {
+  var mission = quiet_mission([])
+  mission.inertia = Inertia.new(Mat3.from_scale(vec3(2.0, 2.0, 2.0)))
+  mission.camera = vec3(-2.0, -2.0, 0.0).normalize_or_zero()
+  mission.wheels = [wheel_on("A", vec3(2.0, -2.0, 4.0)), wheel_on("B", vec3(0.0, -2.0, 2.0))]
+  for edit wheel in mission.wheels { wheel.max_momentum = 1.0 }
+  direction = mission.wheels[0].axis.cross(mission.camera)
+  var craft = Craft.new(mission, none)
+  craft.steer(direction, until: 200s)
+  expect craft.view().error(direction) < 1e-6
+}
+
 // The ways that wheels can be unable to stop a roll about z.
 type Handicap = no_roll_wheel | full_roll_wheel | weak_roll_wheel | leaning_pair | one_leaning_wheel
 
