@@ -156,9 +156,12 @@ disturbances and a field table that suit it.
 The coils push against the field to shed the whole craft's momentum, and the wheels cancel their
 torque. While the wheels have the craft in hand, even in a turn, the coils hold back any torque that
 would overfill a wheel, be too much for the wheels, or start the craft turning about a dead axis.
-They shed what they can without that, which can leave a wheel just full. They hold nothing back from
-a craft that's rolling or tumbling. That's one with more momentum about its dead axes, or past its
-wheels' room, than 1% of what they store, or one that they couldn't stop in `unload_time_s`.
+They shed what they can without that. They hold nothing back from a craft that's rolling or
+tumbling. That's one with more momentum about its dead axes, or past its wheels' room, than 1% of
+what they store, or one that they couldn't stop in `unload_time_s`.
+
+**The coils leave no margin in a wheel.** They can leave one just full, so that a disturbance or a
+turn can then cost a picture, even one that's captured with no coils.
 
 With no disturbances, a craft that's at rest on a fixed direction stays there. If its wheels have a
 dead axis, or no room or torque to spare, they then only keep it from turning, since correcting an
