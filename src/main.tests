@@ -1,6 +1,6 @@
 // These tests run the real main on a simulated machine.
 import csv
-import server/scenarios { CommandResult, run_command, start_command }
+import server/scenarios { CommandResult, run_command, start_command, write_file }
 import ./samples { small_file }
 
 fn with_tool(scene: fn()) {
@@ -80,6 +80,16 @@ test "a roll that no wheel can stop doesn't push the camera off" with scenarios 
   })
 }
 
+const weak_roll_wheel_file: Str = embed "../test/weak_roll_wheel.json"
+const weak_roll_wheel_report: Str = embed "../test/weak_roll_wheel_report.txt"
+
+test "a roll wheel that's too weak doesn't push the camera off" with scenarios {
+  with_tool(() => {
+    expect run_command("-", input: weak_roll_wheel_file)
+      == CommandResult { stdout: weak_roll_wheel_report }
+  })
+}
+
 const full_wheels_file: Str = embed "../test/full_wheels.json"
 const full_wheels_report: Str = embed "../test/full_wheels_report.txt"
 
@@ -96,6 +106,32 @@ test "the coils shed just what they can without turning the craft about a dead a
     with scenarios {
   with_tool(() => {
     expect run_command("-", input: dead_axis_file) == CommandResult { stdout: dead_axis_report }
+  })
+}
+
+const oblique_file: Str = embed "../test/oblique.json"
+const oblique_report: Str = embed "../test/oblique_report.txt"
+
+test "an oblique camera stays on target as the coils slow the wheels" with scenarios {
+  with_tool(() => {
+    expect run_command("-", input: oblique_file) == CommandResult { stdout: oblique_report }
+  })
+}
+
+const repeating_field_file: Str = embed "../test/repeating_field.json"
+const repeating_field_report: Str = embed "../test/repeating_field_report.txt"
+
+test "the coils go on shedding in a field table that repeats" with scenarios {
+  with_tool(() => {
+    expect run_command("-", input: repeating_field_file)
+      == CommandResult { stdout: repeating_field_report }
+  })
+}
+
+test "a field table that ends before the day does is refused" with scenarios {
+  with_tool(() => {
+    expect run_command("-", input: repeating_field_file.replace(`"repeats": true, `, ""))
+      == refusal("field.samples must repeat, or reach the end of the last exposure at 310s")
   })
 }
 
@@ -125,6 +161,68 @@ fn adrift_table(captured: Int, lines: [Str]) -> CommandResult {
     + "WARNING: the wheels can't turn the craft about all three axes. They make no torque at all.\n"
     + "{lines.join("\n")}\n"
   CommandResult { stdout }
+}
+
+// The craft starts with its camera along x, and the torque turns it at 0.0005 rad/s².
+test "a mission in a named file starts at its attitude, and is turned by an inertial torque"
+    with scenarios {
+  with_tool(() => {
+    write_file(
+      "plans/day.json",
+      """
+        \{
+          "inertia_kg_m2": [[2, 0, 0], [0, 2, 0], [0, 0, 2]],
+          "wheels": [],
+          "coils": \{"max_dipole_am2": [0, 0, 0]},
+          "field": \{"samples": [\{"time_s": 0, "nanotesla": [0, 30000, 0]}]},
+          "initial_attitude": \{"w": 1, "x": 0, "y": 1, "z": 0},
+          "disturbances": [\{"torque_nm": [0, 0, 0.001], "frame": "inertial"}],
+          "targets": [
+            \{"name": "Early", "start_s": 0, "exposure_s": 5, "direction": [1, 0, 0], "tolerance_deg": 1},
+            \{"name": "Long", "start_s": 0, "exposure_s": 10, "direction": [1, 0, 0], "tolerance_deg": 1}
+          ]
+        }
+        """,
+    )
+    expect run_command("plans/day.json") == adrift_report(1, [
+      "Early         0      5       1.0000         0.3582  captured",
+      "Long          0     10       1.0000         1.4325  missed: drifted off at 8.3 s",
+    ])
+  })
+}
+
+test "a limit on slew makes the camera late for a target" with scenarios {
+  with_tool(() => {
+    members = """
+      "wheels": [\{"name": "Y", "axis": [0, 1, 0], "max_torque_nm": 0.01, "max_momentum_nms": 0.2}],
+      "coils": \{"max_dipole_am2": [0, 0, 0]},
+      "control": \{"max_slew_deg_s": 1},
+      "targets": [
+        \{"name": "Soon", "start_s": 60, "exposure_s": 5, "direction": [1, 0, 0], "tolerance_deg": 0.1},
+        \{"name": "Later", "start_s": 150, "exposure_s": 5, "direction": [1, 0, 0], "tolerance_deg": 0.1}
+      ]
+      """
+    expect run_sphere(members) == printed([
+      "All wheels working: 1 of 2 captured",
+      "WARNING: the wheels can't turn the craft about all three axes. They make torque only about body axis [0, 1, 0].",
+      "Target  Start s  End s  Tolerance °  Worst error °  Verdict",
+      "Soon         60     65       0.1000        31.8744  missed: off target at the start",
+      "Later       150    155       0.1000         0.0000  captured",
+      "Peak wheel momentum: Y 17%. Stored at the end: 0.0000 N·m·s.",
+      "",
+      "Wheel Y failed: 0 of 2 captured",
+      "WARNING: the wheels can't turn the craft about all three axes. They make no torque at all.",
+      "Target  Start s  End s  Tolerance °  Worst error °  Verdict",
+      "Soon         60     65       0.1000        90.0000  missed: off target at the start",
+      "Later       150    155       0.1000        90.0000  missed: off target at the start",
+      "",
+      "Pictures that survive the loss of any one wheel: 0 of 2",
+      "Target  All wheels  No Y    Survives",
+      "Soon    missed      missed  no",
+      "Later   captured    missed  no",
+      "WARNING: the craft can't turn about all three axes without any one of: Y.",
+    ])
+  })
 }
 
 test "roll is about the camera's axis, either way round, and pointing is blamed first"
@@ -595,6 +693,25 @@ test "a run that stops says so, and still lists every target" with scenarios {
   })
 }
 
+// That's 200.7 rad/s.
+test "a spin that's just over the limit stops the run" with scenarios {
+  with_tool(() => {
+    members = """
+      "initial_rate_deg_s": [0, 0, 11500],
+      "targets": [
+        \{"name": "Star", "start_s": 0, "exposure_s": 10, "direction": [0, 0, 1], "tolerance_deg": 0.1}
+      ]
+      """
+    expect run_adrift(members) == printed([
+      "All wheels working: 0 of 1 captured",
+      "WARNING: the wheels can't turn the craft about all three axes. They make no torque at all.",
+      "WARNING: the run stopped at 0 s, as the craft moves too fast to follow.",
+      "Target  Start s  End s  Tolerance °  Worst error °  Verdict",
+      "Star          0     10       0.1000              -  missed: the run had stopped",
+    ])
+  })
+}
+
 data TraceRow {
   time_s: F64,
   target: Text,
@@ -630,6 +747,29 @@ test "a trace shows a failed wheel idle, and the coils off during each exposure"
 
     expect rows.any(row => row.y_torque != 0.0)
     expect rows[50].target == "Abeam" and rows[50].error_deg.is_near(90.0, 0.01)
+  })
+}
+
+test "a trace shows no momentum in a failed wheel, whatever it started with" with scenarios {
+  with_tool(() => {
+    members = """
+      "wheels": [
+        \{"name": "X", "axis": [1, 0, 0], "max_torque_nm": 0.01, "max_momentum_nms": 0.2, "initial_momentum_nms": 0.125},
+        \{"name": "Z", "axis": [0, 0, 1], "max_torque_nm": 0.01, "max_momentum_nms": 0.2, "initial_momentum_nms": 0.125}
+      ],
+      "coils": \{"max_dipole_am2": [0, 0, 0]},
+      "targets": [
+        \{"name": "Star", "start_s": 1, "exposure_s": 1, "direction": [0, 0, 1], "tolerance_deg": 0.1}
+      ]
+      """
+    rows = [
+      "time_s,target,exposing,error_deg,rate_deg_s,dipole_x_am2,dipole_y_am2,dipole_z_am2,X_torque_nm,X_momentum_nms,Z_torque_nm,Z_momentum_nms",
+      "0.1,Star,0,0,0,0,0,0,0,0,0,0.125",
+      "1,Star,0,0,0,0,0,0,0,0,0,0.125",
+      "2,Star,1,0,0,0,0,0,0,0,0,0.125",
+    ]
+    warning = "wheelday: WARNING: the wheels can't turn the craft about all three axes. They make torque only about body axis [0, 0, 1].\n"
+    expect run_sphere(members, "- --trace 1s --failed X") == printed(rows, stderr: warning)
   })
 }
 
