@@ -3,11 +3,11 @@ import extra/space { Mat3, Quat }
 import ./body { Inertia }
 import ./environment { Disturbance, FieldSample, Wave }
 import ./geometry { principal_axes, x_axis, y_axis, z_axis }
-import ./orbit { Orbit, Spot }
+import ./orbit { Spot }
 import ./resting { Resting }
 import ./samples {
-  GridPoint, Pass, Shape, Small, is_near, quiet_mission, spot_below, target_at, target_on,
-  three_wheels, wheel_on,
+  FailedWheel, GridPoint, Pass, Shape, Small, equatorial, is_near, quiet_mission, spot_below,
+  target_at, target_on, three_wheels, wheel_on,
 }
 import ./wheel { WheelDesign }
 
@@ -21,7 +21,6 @@ fn Craft.steer(edit self, aim: Vector, until: Duration) {
   }
 }
 
-type FailedWheel = Int where 0 <= it <= 3
 type QuarterTurns = Int where -1 <= it <= 2
 
 test "the camera settles on any target, with any one wheel failed, and keeps its momentum" (
@@ -478,8 +477,7 @@ test "the camera settles on any spot and follows it with no lag or roll, with an
 
 // The spot is straight below at 300 s, when the line to it turns at 0.0143 rad/s.
 fn overhead_pass() -> (Mission, Spot) {
-  orbit = Orbit { altitude: 500.0, inclination: 0.0 }
-  (Mission { ..quiet_mission([]), orbit }, spot_below(orbit, 300s))
+  (Mission { ..quiet_mission([]), orbit: equatorial }, spot_below(equatorial, 300s))
 }
 
 test "a slew limit that's just over a spot's rate slows the turn to it, and costs no lag" {

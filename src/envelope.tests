@@ -1,6 +1,6 @@
 import vectors { vec3 }
 import ./geometry { x_axis, y_axis, z_axis, zero }
-import ./samples { FlatWheel, GridPoint, four_wheels, three_wheels }
+import ./samples { FlatAxis, GridPoint, SampleWheel, four_wheels, three_wheels }
 
 test "three perpendicular wheels make a cube" {
   envelope = Envelope.of(WheelSet.new(three_wheels(), none))
@@ -28,11 +28,11 @@ test "a dead axis doesn't limit the others" {
 }
 
 test "torque about a dead axis never changes what the wheels can make of the rest" (
-  wheels: List<FlatWheel>,
+  wheels: List<SampleWheel<FlatAxis>>,
   turned: GridPoint,
   torque: GridPoint,
 ) {
-  designs = wheels.filter_map(wheel => wheel.design(turned))
+  designs = wheels.filter_map(wheel => wheel.design(turned.vector()))
   set = WheelSet.new(designs, none)
   envelope = Envelope.of(set)
 

@@ -10,10 +10,10 @@ import ./mission_file { read_mission }
 import ./orbit { Orbit, Subject }
 import ./resting { Resting }
 import ./samples {
-  GridPoint, Pass, Shape, Small, giving_up, is_near, quiet_mission, spot_below, target_at,
-  target_on, three_wheels, wheel_on,
+  FailedWheel, GridPoint, Pass, Shape, Small, equatorial, giving_up, is_near, quiet_mission,
+  spot_below, target_at, target_on, three_wheels, wheel_on,
 }
-import ./tumbles { Push, Scaled, Tumble, short_steps, substeps }
+import ./tumbles { PeriodMs, Push, Scaled, Tumble, short_steps, substeps }
 import ./wheel { WheelDesign }
 
 fn Flight.verdicts(self) -> List<Verdict> { @exposures.map(exposure => exposure.verdict()) }
@@ -114,12 +114,11 @@ test "a wheel that has failed doesn't stop the flight, however strong it was" {
 }
 
 type Exponent = Int where -9 <= it <= 9
-type Position = Int where 0 <= it <= 3
 
 fn ten_to(power: Int) -> F64 { F64(10.0).powi(power) }
 
 test "a flight with a failed wheel is that of a craft that never had it" (
-  position: Position,
+  position: FailedWheel,
   axis: GridPoint,
   torque: Exponent,
   momentum: Exponent,
@@ -231,8 +230,6 @@ test "whatever the figures, a flight ends, and takes no step that's too long to 
 }
 
 // With no wheels, a torque of T cos(ωt) swings the craft out to 2T / Iω² and back.
-type PeriodMs = Int where 40 <= it <= 5000
-
 test "the worst error is never under the true peak, wherever the steps fall" (period_ms: PeriodMs) {
   wave = Wave { period: 1ms * period_ms, phase: tau / 4.0 }
   var mission = quiet_mission([target_at(0s, wave.period, z_axis)])
@@ -534,9 +531,10 @@ test "that hour is captured too if the roll wheel is too weak to stop the roll" 
   expect fly(mission, none).exposures[0].worst_error.to_degrees() < 0.001
 }
 
-fn with_coils(mission: Mission) -> Mission {
+// The same craft as a sphere with coils, which have ten minutes to shed momentum.
+fn sphere_with_coils(stored: F64) -> Mission {
   Mission {
-    ..mission,
+    ..three_wheel_day(600s, 610s, stored),
     inertia: Inertia.new(Mat3.from_scale(vec3(2.0, 2.0, 2.0))),
     coils: Coils { max_dipole: vec3(5.0, 5.0, 5.0), unload_time: 300s },
   }
@@ -544,7 +542,7 @@ fn with_coils(mission: Mission) -> Mission {
 
 // X can take 0.04 N·m·s more. The torque is across the field, so Y and Z then shed 0.04 × 30 / 22.
 test "the coils stop shedding when a wheel is full, and the picture is captured" {
-  var mission = with_coils(three_wheel_day(600s, 610s, stored: 0.36))
+  var mission = sphere_with_coils(stored: 0.36)
   mission.environment.field.samples = [FieldSample { time: 0s, tesla: vec3(3e-5, 1.1e-5, 1.1e-5) }]
   flight = fly(mission, none)
   expect flight.verdicts() == [:captured]
@@ -553,12 +551,12 @@ test "the coils stop shedding when a wheel is full, and the picture is captured"
 }
 
 test "a picture survives the coils in the example day's field" {
-  flight = fly(with_coils(three_wheel_day(600s, 610s, stored: 0.04)), each(none, 0, 1, 2))
+  flight = fly(sphere_with_coils(stored: 0.04), each(none, 0, 1, 2))
   expect flight.verdicts() == [:captured] and flight.final_stored < 0.055
 }
 
 test "two wheels don't push an oblique camera off its target as the coils slow them" {
-  var mission = with_coils(three_wheel_day(600s, 610s, stored: 0.36))
+  var mission = sphere_with_coils(stored: 0.36)
   mission.camera = vec3(2.0, 2.0, 1.0) / 3.0
   mission.targets = [target_at(600s, 610s, mission.camera)]
   expect fly(mission, each(0, 1, 2)).verdicts() == [:captured]
@@ -617,7 +615,7 @@ test "being out of view is the verdict, even if the pointing, the roll or the fl
     target_at(346.6315s, 400s, -y_axis),
     target_at(346.632s, 400s, -y_axis),
   ])
-  mission.orbit = Orbit { altitude: 500.0, inclination: 0.0 }
+  mission.orbit = equatorial
   mission.initial_rate = z_axis * each(0.01, 300.0)
   mission.max_step = each(70ms, 1h)
   flight = fly(mission, each(none, 0))
@@ -710,7 +708,7 @@ test "the view doesn't give a picture up, and is the verdict even if it's lost a
     Target { ..target_at(0s, 400s, -x_axis), tolerance: math.pi },
   ]
   var mission = quiet_mission(targets.map(giving_up))
-  mission.orbit = Orbit { altitude: 500.0, inclination: 0.0 }
+  mission.orbit = equatorial
   flight = fly(mission, none)
   expect flight.verdicts() == [:left_view(346.631s), :hidden, :left_view(346.631s), :hidden]
   expect flight.ends() == [100ms, 100ms, 400s, 400s]

@@ -1,8 +1,6 @@
 import math { pi, tau }
 import ./geometry { x_axis, y_axis }
-import ./samples { Pass, is_near }
-
-const equatorial = Orbit { altitude: 500.0, inclination: 0.0 }
+import ./samples { Pass, equatorial, is_near }
 
 expect (tau / equatorial.rate()).is_near(5676.978, 0.001)
 

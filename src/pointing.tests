@@ -2,8 +2,8 @@ import math { pi, tau }
 import extra/space { Quat }
 import ./environment { Disturbance, Wave }
 import ./geometry { x_axis, y_axis, z_axis }
-import ./orbit { Orbit, Spot }
-import ./samples { GridPoint, Pass, quiet_mission, spot_below }
+import ./orbit { Spot }
+import ./samples { GridPoint, Pass, equatorial, quiet_mission, spot_below }
 import ./tumbles { Tumble, first_step, short_steps, substeps }
 
 fn Moment.camera(self, mission: Mission) -> Vector { @motion.attitude.rotate(mission.camera) }
@@ -56,8 +56,6 @@ test "the worst error from a spot is never under the true one, and is near it, i
     mission.environment.disturbances.push(Disturbance { torque, frame: :body })
   }
 }
-
-const equatorial = Orbit { altitude: 500.0, inclination: 0.0 }
 
 // The craft has no wheels, and the spot starts straight below it, along -x.
 fn worst_in_first_step(camera: Vector, rate: Vector, disturbances: [Disturbance] = []) -> F64 {

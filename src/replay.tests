@@ -13,7 +13,7 @@ import ./geometry { Matrix, Vector, x_axis, y_axis, z_axis, zero }
 import ./globe { craft_position, spot_position, view_margin }
 import ./mission { Mission }
 import ./orbit { Subject }
-import ./samples { GridPoint, Pass, Small, is_near, quiet_mission, target_at }
+import ./samples { FailedWheel, GridPoint, Pass, Small, filled, is_near, quiet_mission, target_at }
 
 // `frame` has the body's axes in the inertial frame. `wheels` has each wheel's momentum.
 data Model { seconds: F64, frame: Matrix, rate: Vector, wheels: List<F64> }
@@ -90,7 +90,6 @@ fn Model.error(self, mission: Mission, subject: Subject) -> F64 {
 
 fn Model.roll(self, mission: Mission) -> F64 { @rate.dot(mission.camera).abs() }
 
-type FailedWheel = Int where 0 <= it <= 3
 type Tenths = Int where 0 <= it <= 50
 
 // `toward` is how far the target is from where the camera starts, in hundredths of a radian.
@@ -127,9 +126,7 @@ fn Day.mission(self) -> Mission {
   mission.camera = @camera.vector().normalize() else x_axis
   mission.initial_attitude = Quat.from_rotation_vector(@turned.vector())
   mission.initial_rate = @rate.vector() * 0.003
-  for index, edit wheel in mission.wheels {
-    wheel.initial_momentum = F64(@levels[index]) / 3.0 * wheel.max_momentum
-  }
+  for index, edit wheel in mission.wheels { wheel = filled(wheel, @levels[index]) }
 
   mission.coils.max_dipole = vec3(10.0, 20.0, 30.0)
   mission.environment.field = Field {

@@ -5,21 +5,8 @@ import ./coils { Coils }
 import ./environment { Field, FieldSample }
 import ./geometry { z_axis }
 import ./mission { Mission }
-import ./samples { FlatWheel, GridPoint, Shape, Small, quiet_mission, target_at, wheel_on }
+import ./samples { AnyAxis, GridPoint, SampleWheel, Shape, quiet_mission, target_at }
 import ./wheel { WheelDesign }
-
-// `level` is in thirds of the wheel's greatest momentum, so it's often full.
-pub type AnyWheel = flat(FlatWheel) | free(axis: GridPoint, level: Small)
-
-fn AnyWheel.design(self) -> WheelDesign? {
-  match self {
-    :flat(wheel) => wheel.design(GridPoint { x: 0, y: 0, z: 0 })
-    :free(axis, level) => {
-      wheel = wheel_on("", try axis.vector().normalize())
-      WheelDesign { ..wheel, initial_momentum: F64(level) / 3.0 * wheel.max_momentum }
-    }
-  }
-}
 
 // A field that changes does so in half an hour, as fast as in a low orbit. Weak wheels have less
 // torque than the coils.
@@ -27,7 +14,7 @@ pub data Resting {
   shape: Shape,
   camera: GridPoint,
   facing: GridPoint,
-  wheels: [AnyWheel?; 4],
+  wheels: [SampleWheel<AnyAxis>?; 4],
   has_weak_wheels: Bool,
   coils: GridPoint,
   field: GridPoint,

@@ -52,16 +52,44 @@ pub fn wheel_on(name: Str, axis: Vector) -> WheelDesign {
   }
 }
 
-// A wheel that's nearly in the plane of x and y. `lean` is out of it, in thousandths of a radian,
-// and `level` is in thirds of the wheel's greatest momentum.
-pub data FlatWheel { x: Small, y: Small, lean: Lean, level: Small }
+// `level` is in thirds of the wheel's greatest momentum, so a drawn wheel is often full.
+pub fn filled(wheel: WheelDesign, level: Small) -> WheelDesign {
+  WheelDesign { ..wheel, initial_momentum: F64(level) / 3.0 * wheel.max_momentum }
+}
+
+// A way to draw a wheel's axis.
+pub trait Axis { direction(self) -> Vector? }
+
+pub GridPoint is Axis {
+  fn direction(self) -> Vector? { @vector().normalize() }
+}
+
+// An axis that's nearly in the plane of x and y. `lean` is out of it, in thousandths of a radian.
+pub data FlatAxis { x: Small, y: Small, lean: Lean }
 pub type Lean = Int where -20 <= it <= 20
 
-// `turned` is the rotation vector by which the plane is mounted.
-pub fn FlatWheel.design(self, turned: GridPoint) -> WheelDesign? {
-  axis = (try vec3(F64(@x), F64(@y), 0.0).normalize()) + z_axis * (F64(@lean) * 0.001)
-  wheel = wheel_on("", Quat.from_rotation_vector(turned.vector()).rotate(axis))
-  WheelDesign { ..wheel, initial_momentum: F64(@level) / 3.0 * wheel.max_momentum }
+pub FlatAxis is Axis {
+  fn direction(self) -> Vector? {
+    (try vec3(F64(@x), F64(@y), 0.0).normalize()) + z_axis * (F64(@lean) * 0.001)
+  }
+}
+
+pub type AnyAxis = flat(FlatAxis) | free(GridPoint)
+
+pub AnyAxis is Axis {
+  fn direction(self) -> Vector? {
+    match self {
+      :flat(axis) => axis.direction()
+      :free(axis) => axis.direction()
+    }
+  }
+}
+
+pub data SampleWheel<A: Axis> { axis: A, level: Small }
+
+// `turned` is the rotation vector by which the wheel is mounted.
+pub fn SampleWheel.design(self, turned: Vector = zero) -> WheelDesign? {
+  filled(wheel_on("", Quat.from_rotation_vector(turned).rotate(try @axis.direction())), @level)
 }
 
 pub fn three_wheels() -> List<WheelDesign> {
@@ -69,6 +97,9 @@ pub fn three_wheels() -> List<WheelDesign> {
 }
 
 pub fn four_wheels() -> List<WheelDesign> { three_wheels() + [wheel_on("S", vec3(1.0, 1.0, 1.0))] }
+
+// The position of one of four wheels.
+pub type FailedWheel = Int where 0 <= it <= 3
 
 // A craft at rest with four wheels and no coils, whose camera looks along z. Nothing disturbs it.
 pub fn quiet_mission(targets: [Target]) -> Mission {
@@ -99,6 +130,8 @@ pub fn target_on(start: Duration, end: Duration, spot: Spot) -> Target {
 }
 
 pub fn giving_up(target: Target) -> Target { Target { ..target, may_give_up: true } }
+
+pub const equatorial = Orbit { altitude: 500.0, inclination: 0.0 }
 
 pub table Height | altitude: F64 {
   lowest         | 100.0

@@ -6,7 +6,7 @@ import ./craft { Craft }
 import ./environment { Disturbance, Wave }
 import ./geometry { Vector, z_axis, zero }
 import ./mission { Mission }
-import ./samples { GridPoint, Small, quiet_mission }
+import ./samples { GridPoint, Small, filled, quiet_mission }
 import ./spin { Moment }
 
 // Flies one step, as long as the craft allows, and returns its two ends.
@@ -67,9 +67,7 @@ pub fn Tumble.mission(self) -> Mission {
   mission.initial_rate = @rate.vector()
   mission.max_step = 1h
   if @levels is some(levels) {
-    for index, edit wheel in mission.wheels {
-      wheel.initial_momentum = F64(levels[index]) / 3.0 * wheel.max_momentum
-    }
+    for index, edit wheel in mission.wheels { wheel = filled(wheel, levels[index]) }
   } else {
     mission.wheels = []
   }

@@ -1,9 +1,7 @@
 import ./geometry { x_axis, y_axis, z_axis }
 import ./globe { view_margin }
 import ./orbit { Spot }
-import ./samples { GridPoint, Pass, radians }
-
-const equatorial = Orbit { altitude: 500.0, inclination: 0.0 }
+import ./samples { GridPoint, Pass, equatorial, radians }
 
 // This craft goes round as fast as the Earth does.
 const synchronous = Orbit { altitude: 35_786.035_931_157, inclination: 0.0 }

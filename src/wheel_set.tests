@@ -1,7 +1,10 @@
 import math
 import vectors { vec3 }
 import ./geometry { x_axis, y_axis, z_axis }
-import ./samples { FlatWheel, GridPoint, Small, four_wheels, is_near, three_wheels, wheel_on }
+import ./samples {
+  FailedWheel, FlatAxis, GridPoint, SampleWheel, filled, four_wheels, is_near, three_wheels,
+  wheel_on,
+}
 
 // Drives the wheels for a second, and returns the torque that they made.
 fn WheelSet.made(edit self, torque: Vector) -> Vector {
@@ -76,18 +79,18 @@ test "opposed wheels slow with a time constant of a minute, and a long step does
 }
 
 test "wheels that are asked for no torque make none, about a dead axis either" (
-  wheels: List<FlatWheel>,
+  wheels: List<SampleWheel<FlatAxis>>,
   turned: GridPoint,
 ) {
-  var set = WheelSet.new(wheels.filter_map(wheel => wheel.design(turned)), none)
+  var set = WheelSet.new(wheels.filter_map(wheel => wheel.design(turned.vector())), none)
   for _ in 0..3 { expect is_near(set.made(zero), zero, 1e-12) }
 }
 
 test "wheels that store nothing between them are slowed, even if they have a dead axis" (
-  wheels: List<FlatWheel>,
+  wheels: List<SampleWheel<FlatAxis>>,
   turned: GridPoint,
 ) {
-  forward = wheels.filter_map(wheel => wheel.design(turned))
+  forward = wheels.filter_map(wheel => wheel.design(turned.vector()))
   backward =
     forward.map(wheel => WheelDesign { ..wheel, initial_momentum: -wheel.initial_momentum })
   var set = WheelSet.new(forward + backward, none)
@@ -96,8 +99,6 @@ test "wheels that store nothing between them are slowed, even if they have a dea
     expect wheel.momentum.is_near(wheel.design.initial_momentum / 2.0, 1e-9)
   }
 }
-
-type FailedWheel = Int where 0 <= it <= 3
 
 test "whatever is asked, the limits hold and a failed wheel stays still" (
   torques: List<GridPoint>,
@@ -117,22 +118,22 @@ test "whatever is asked, the limits hold and a failed wheel stays still" (
   }
 }
 
-// `level` is in thirds of the wheel's greatest momentum, so it's often full.
-data SampleWheel { axis: GridPoint, strength: Strength, level: Small }
 type Strength = Int where 1 <= it <= 4
 
 // The torque is the nearest possible one exactly when every wheel that could bring it nearer is at
 // its limit.
 test "no torque is left unmade that some wheel had room for" (
-  wheels: [SampleWheel; 5],
+  wheels: [(SampleWheel<GridPoint>, Strength); 5],
   torque: GridPoint,
 ) {
-  designs = wheels.filter_map(wheel => WheelDesign {
-    name: "",
-    axis: try wheel.axis.vector().normalize(),
-    max_torque: F64(wheel.strength) * 0.25,
-    max_momentum: 3.0,
-    initial_momentum: F64(wheel.level),
+  designs = wheels.filter_map(((wheel, strength)) => {
+    large = WheelDesign {
+      ..try wheel.design(),
+      max_torque: F64(strength) * 0.25,
+      max_momentum: 3.0,
+    }
+
+    filled(large, wheel.level)
   })
 
   var set = WheelSet.new(designs, none)
