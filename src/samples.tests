@@ -203,3 +203,6 @@ pub const small_file = """
     ]
   }
   """
+
+// A steady torque fills wheel X during an exposure, unless the spare wheel works.
+pub const drift_file: Str = embed "../test/drift.json"
