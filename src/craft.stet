@@ -1,14 +1,13 @@
 // The craft in flight: its controller, wheels and body, taken forward a step at a time.
 import math
-import extra/space { angle_between }
 import ./body { Motion, Step }
 import ./control { Controller, Sweep }
 import ./envelope { Envelope }
 import ./geometry { Vector, zero }
 import ./mission { Mission }
+import ./moment { Moment, View }
 import ./orbit { Subject }
 import ./shedding { Situation, shedding_dipole }
-import ./spin { Moment }
 import ./steering { without_dead_axes, without_missing_roll }
 import ./wheel_set { WheelSet }
 
@@ -240,53 +239,4 @@ pub fn Craft.moment(self) -> Moment {
   Moment { time: @time, motion: @motion, stored: @wheel_set.stored() }
 }
 
-// Where the camera points, and how it's sweeping across the sky. Both are in the inertial frame.
-pub data View { time: Duration, direction: Vector, velocity: Vector }
-
-pub fn Craft.view(self) -> View { View.of(@moment(), @mission) }
-
-pub fn View.of(moment: Moment, mission: Mission) -> View {
-  View {
-    time: moment.time,
-    direction: moment.motion.attitude.rotate(mission.camera),
-    velocity: moment.motion.attitude.rotate(moment.rate(mission).cross(mission.camera)),
-  }
-}
-
-pub fn View.error(self, target: Vector) -> F64 { angle_between(@direction, target) }
-
-// A worst error may be too high by 0.001° and 2%. This keeps within that, even once it's rounded.
-const most_excess = F64(0.0009).to_radians()
-
-// Returns the quick bound below, if it's near enough to the truth or is under `known`.
-pub fn View.close_error_until(self, later: View, target: Vector, snap: F64, known: F64) -> F64? {
-  bound = @worst_error_until(later, target, snap)
-  if bound <= known or bound <= max(@error(target), later.error(target)) + most_excess {
-    bound
-  } else {
-    none
-  }
-}
-
-// Returns a bound on the error at any moment of a step, and not just at its ends. The camera has to
-// get from the first error out to the greatest and back to the last, within the path that it
-// travels. `snap` is the most that its direction's fourth derivative can be.
-fn View.worst_error_until(self, later: View, target: Vector, snap: F64 = 0.0) -> F64 {
-  (first, last) = (@error(target), later.error(target))
-
-  // The two ends only show the cubic that joins them. This is Hermite's bound on how far the camera
-  // can be from that, as when it goes out and comes back to rest within the step.
-  unseen = snap * (later.time - @time).float_seconds().powi(4) / 384.0
-  peak = (first + last + @longest_path_to(later)) / 2.0 + unseen
-  min(max(max(first, last), peak), math.pi)
-}
-
-// If the velocity changed linearly, the camera would be fastest at one end of the step. But a
-// torque that changes bends it into a parabola, which adds at most as much to the path as it moved
-// the end.
-fn View.longest_path_to(self, later: View) -> F64 {
-  seconds = (later.time - @time).float_seconds()
-  linear_end = @direction + (@velocity + later.velocity) * (seconds / 2.0)
-  max(@velocity.length(), later.velocity.length()) * seconds
-    + (later.direction - linear_end).length()
-}
+pub fn Craft.view(self) -> View { @moment().view(@mission) }

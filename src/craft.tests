@@ -365,32 +365,6 @@ test "a steady torque holds the camera off by the torque over the stiffness" {
   expect is_near(craft.wheel_set.stored(), x_axis * 0.01, 1e-9)
 }
 
-test "an error that peaks between two steps is seen" {
-  // The camera leaves at 0.1 rad/s and comes back a second later, so it strays 0.025 rad.
-  leaving = View { time: 0s, direction: z_axis, velocity: x_axis * 0.1 }
-  back = View { ..leaving, time: 1s, velocity: x_axis * -0.1 }
-  expect leaving.worst_error_until(back, z_axis) >= 0.025
-}
-
-test "the allowance between steps goes by the faster end, and stops at half a turn" {
-  (first_speed, last_speed) = each((0.1, 0.0), (0.0, 0.1))
-  first = View { time: 0s, direction: z_axis, velocity: x_axis * first_speed }
-  last = View { time: 1s, direction: z_axis, velocity: x_axis * last_speed }
-
-  // The path is 0.1 at the faster speed, and 0.05 more since it ends that far from a linear one's
-  // end.
-  expect first.worst_error_until(last, z_axis).is_near(0.15 / 2.0, 1e-15)
-  expect first.worst_error_until(last, -z_axis) == math.pi
-}
-
-test "the worst error is never under either end's, even if the camera is still at both" {
-  (on, off) = (
-    View { time: 0s, direction: z_axis, velocity: zero },
-    View { time: 1s, direction: x_axis, velocity: zero },
-  )
-  expect on.worst_error_until(off, each(z_axis, x_axis)).is_near(math.pi / 2.0, 1e-15)
-}
-
 test "the step shortens for a fast controller, disturbance or spin" {
   var mission = quiet_mission([])
   expect Craft.new(mission, none).longest_step() == 100ms

@@ -1,12 +1,11 @@
 // One run through the day's targets, with all wheels working or with one failed.
 import math
 import extra/space { angle_between }
-import ./craft { Craft, View }
-import ./exposure { Exposure, Reading, Target, Window }
+import ./craft { Craft }
+import ./exposure { Exposure, Target, Window }
 import ./geometry { Vector, zero }
+import ./measure { Leg }
 import ./mission { Mission }
-import ./pointing { camera_snap, worst_error }
-import ./roll { worst_roll }
 import ./schedule { Stretch, stretch_from }
 import ./visibility { stays_clear }
 import ./wheel_set { WheelSet }
@@ -281,11 +280,10 @@ fn fly_step(
     exposures[index].target.start < to and is_unfinished(exposures[index], craft.time)
   }
 
-  moment_before = craft.moment()
+  before = craft.moment()
   craft.advance(to, aim: targets[stretch.aim].subject, may_use_coils: stretch.exposing.is_empty())
   if stretch.exposing.is_empty() { return }
-  (before, after) = (View.of(moment_before, craft.mission), craft.view())
-  snap = camera_snap(moment_before, craft.moment(), craft.mission)
+  leg = Leg.new(before, craft.moment(), craft.mission)
   for done, index in stretch.exposing {
     invariant every at, target in targets {
       if stretch.exposing[..done].has(at) {
@@ -306,26 +304,7 @@ fn fly_step(
       }
     }
 
-    // An error that's under the worst so far changes nothing, so it needn't be found exactly.
-    (subject, known) = (targets[index].subject, exposures[index].worst_error)
-    quick = if subject is :direction(direction) {
-      before.close_error_until(after, direction, snap, known)
-    } else {
-      none
-    }
-
-    error = quick else worst_error(moment_before, craft.moment(), subject, craft.mission, known)
-
-    var reading = Reading { from: before.time, to: after.time, error }
-    if targets[index].max_roll is not none {
-      reading.roll = worst_roll(moment_before, craft.moment(), craft.mission)
-      prove if targets[index].allows_roll(reading.roll) {
-        is_within_roll(old craft, targets[index])
-      }
-
-      prove if targets[index].allows_roll(reading.roll) { is_within_roll(craft, targets[index]) }
-    }
-
+    reading = leg.reading(targets[index], known: exposures[index].worst_error)
     exposures[index].record(reading)
   }
 }

@@ -1,6 +1,10 @@
+// The limit on roll.
 import math { tau }
 import ./environment { Disturbance, Wave }
 import ./geometry { x_axis, z_axis }
+import ./measure { Leg }
+import ./mission { Mission }
+import ./moment { Moment }
 import ./samples { quiet_mission }
 import ./tumbles { PeriodMs, Tumble, first_step, short_steps, substeps }
 
@@ -18,7 +22,7 @@ test "the worst roll is never under the true one, and is near it, however the cr
     (before, after) = first_step(mission, x_axis)
     rolls = short_steps(before, after, mission).map(moment => moment.roll(mission))
     truth = rolls.map(roll => roll.abs()).max() else panic("there are some")
-    found = worst_roll(before, after, mission)
+    found = Leg.new(before, after, mission).worst_roll()
 
     // The long step doesn't end quite where the short ones do.
     seconds = (after.time - before.time).float_seconds()
@@ -58,5 +62,5 @@ test "a roll that comes and goes within a step isn't missed" (periods_ms: [Perio
 
   (before, after) = first_step(mission, z_axis)
   expect after.time == mission.max_step and after.roll(mission).abs() <= peak.abs() * 1e-3 + 1e-15
-  expect worst_roll(before, after, mission) >= peak.abs()
+  expect Leg.new(before, after, mission).worst_roll() >= peak.abs()
 }

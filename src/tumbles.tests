@@ -6,8 +6,8 @@ import ./craft { Craft }
 import ./environment { Disturbance, Wave }
 import ./geometry { Vector, z_axis, zero }
 import ./mission { Mission }
+import ./moment { Moment }
 import ./samples { GridPoint, Small, filled, quiet_mission }
-import ./spin { Moment }
 
 // Flies one step, as long as the craft allows, and returns its two ends.
 pub fn first_step(mission: Mission, aim: Vector) -> (Moment, Moment) {

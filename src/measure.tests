@@ -1,10 +1,35 @@
 import math { pi, tau }
-import extra/space { Quat }
+import extra/space { Quat, angle_between }
 import ./environment { Disturbance, Wave }
-import ./geometry { x_axis, y_axis, z_axis }
+import ./geometry { x_axis, y_axis, z_axis, zero }
 import ./orbit { Spot }
 import ./samples { GridPoint, Pass, equatorial, quiet_mission, spot_below }
 import ./tumbles { Tumble, first_step, short_steps, substeps }
+
+test "an error that peaks between two steps is seen" {
+  // The camera leaves at 0.1 rad/s and comes back a second later, so it strays 0.025 rad.
+  leaving = View { direction: z_axis, velocity: x_axis * 0.1 }
+  back = View { ..leaving, velocity: x_axis * -0.1 }
+  expect quick_bound(leaving, back, z_axis, seconds: 1.0, snap: 0.0) >= 0.025
+}
+
+test "the allowance between steps goes by the faster end, and stops at half a turn" {
+  (first_speed, last_speed) = each((0.1, 0.0), (0.0, 0.1))
+  first = View { direction: z_axis, velocity: x_axis * first_speed }
+  last = View { direction: z_axis, velocity: x_axis * last_speed }
+
+  // The path is 0.1 at the faster speed, and 0.05 more since it ends that far from a linear one's
+  // end.
+  expect quick_bound(first, last, z_axis, seconds: 1.0, snap: 0.0).is_near(0.15 / 2.0, 1e-15)
+  expect quick_bound(first, last, -z_axis, seconds: 1.0, snap: 0.0) == math.pi
+}
+
+test "the worst error is never under either end's, even if the camera is still at both" {
+  (on, off) =
+    (View { direction: z_axis, velocity: zero }, View { direction: x_axis, velocity: zero })
+  expect quick_bound(on, off, each(z_axis, x_axis), seconds: 1.0, snap: 0.0)
+    .is_near(math.pi / 2.0, 1e-15)
+}
 
 fn Moment.camera(self, mission: Mission) -> Vector { @motion.attitude.rotate(mission.camera) }
 
@@ -35,7 +60,7 @@ test "the worst error from a spot is never under the true one, and is near it, i
     (before, after) = first_step(mission, x_axis)
     moments = short_steps(before, after, mission)
     truth = true_worst(moments, pass.spot(), mission)
-    found = worst_error(before, after, :ground(pass.spot()), mission)
+    found = Leg.new(before, after, mission).worst_error(:ground(pass.spot()))
 
     // The long step doesn't end quite where the short ones do.
     slack = (after.camera(mission) - moments[substeps].camera(mission)).length() + 1e-13
@@ -69,7 +94,7 @@ fn worst_in_first_step(camera: Vector, rate: Vector, disturbances: [Disturbance]
 
   mission.environment.disturbances = copy disturbances
   (before, after) = first_step(mission, x_axis)
-  worst_error(before, after, :ground(spot_below(equatorial, 0s)), mission)
+  Leg.new(before, after, mission).worst_error(:ground(spot_below(equatorial, 0s)))
 }
 
 const following = equatorial.sightline(spot_below(equatorial, 0s), 0s).rate()
