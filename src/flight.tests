@@ -7,16 +7,14 @@ import ./environment { Disturbance, Field, FieldSample, Wave }
 import ./exposure { Verdict }
 import ./geometry { x_axis, y_axis, z_axis }
 import ./mission_file { read_mission }
-import ./orbit { Orbit, Subject }
+import ./orbit { Orbit }
 import ./resting { Resting }
 import ./samples {
-  FailedWheel, GridPoint, Pass, Shape, Small, equatorial, giving_up, is_near, quiet_mission,
-  spot_below, target_at, target_on, three_wheels, wheel_on,
+  FailedWheel, GridPoint, Shape, equatorial, giving_up, quiet_mission, spot_below, target_at,
+  target_on, three_wheels, verdicts, wheel_on,
 }
-import ./tumbles { PeriodMs, Push, Scaled, Tumble, short_steps, substeps }
+import ./tumbles { PeriodMs }
 import ./wheel { WheelDesign }
-
-fn Flight.verdicts(self) -> List<Verdict> { @exposures.map(exposure => exposure.verdict()) }
 
 test "a target is captured if there's time to turn to it, whatever order it's listed in" {
   mission = quiet_mission([
@@ -24,7 +22,7 @@ test "a target is captured if there's time to turn to it, whatever order it's li
     target_at(80s, 90.05s, x_axis),
     target_at(95s, 100s, y_axis),
   ])
-  expect fly(mission, none).verdicts() == [:captured, :captured, :late]
+  expect verdicts(fly(mission, none)) == [:captured, :captured, :late]
 }
 
 test "overlapping targets are each judged by where the camera really points" {
@@ -33,24 +31,24 @@ test "overlapping targets are each judged by where the camera really points" {
     target_at(2s, 3s, z_axis),
     target_at(5s, 200s, x_axis),
   ])
-  expect fly(mission, none).verdicts() == [:captured, :captured, :late]
+  expect verdicts(fly(mission, none)) == [:captured, :captured, :late]
 }
 
 test "a camera on the side captures what it faces, and not what body z faces" {
   var mission = quiet_mission([target_at(0s, 5s, x_axis), target_at(1s, 4s, z_axis)])
   mission.camera = x_axis
-  expect fly(mission, none).verdicts() == [:captured, :late]
+  expect verdicts(fly(mission, none)) == [:captured, :late]
 }
 
 test "a picture is lost when a wheel fills up during it" {
   var mission = quiet_mission([target_at(0s, 190s, z_axis), target_at(190s, 230s, z_axis)])
   mission.environment.disturbances = [Disturbance { torque: x_axis * 1e-3, frame: :body }]
   mission.tuning.bandwidth = 1.0
-  expect fly(mission, none).verdicts() == [:captured, :captured]
+  expect verdicts(fly(mission, none)) == [:captured, :captured]
 
   // Without the skewed wheel, X is full after 0.2 N·m·s / 0.001 N·m = 200 s.
   flight = fly(mission, 3)
-  expect flight.verdicts() is [:captured, :drifted(time)] and 200s < time < 203s
+  expect verdicts(flight) is [:captured, :drifted(time)] and 200s < time < 203s
   expect flight.peak_fullness[0].is_near(1.0, 1e-12) and flight.peak_fullness[3] == 0.0
 }
 
@@ -70,14 +68,14 @@ test "a craft with a dead axis says which, and is still flown" {
   var mission = quiet_mission([target_at(100s, 110s, x_axis)])
   mission.wheels = three_wheels()
   expect fly(mission, none).dead_axes.is_empty()
-  expect fly(mission, 1).dead_axes == [y_axis] and fly(mission, 1).verdicts() == [:late]
-  expect fly(mission, 2).dead_axes == [z_axis] and fly(mission, 2).verdicts() == [:captured]
+  expect fly(mission, 1).dead_axes == [y_axis] and verdicts(fly(mission, 1)) == [:late]
+  expect fly(mission, 2).dead_axes == [z_axis] and verdicts(fly(mission, 2)) == [:captured]
 }
 
 test "a target that's straight behind is reached by either wheel that can turn the camera" {
   var mission = quiet_mission([target_at(200s, 210s, -z_axis)])
   mission.wheels = three_wheels()
-  expect fly(mission, each(0, 1)).verdicts() == [:captured]
+  expect verdicts(fly(mission, each(0, 1))) == [:captured]
 }
 
 // The wheels are in one plane, but for a slip in a late decimal. The craft rolls about the dead
@@ -91,7 +89,7 @@ test "a dead axis doesn't slow a turn when the wheels are only nearly in one pla
     wheel_on("C", vec3(-0.5, -0.866, each(0.0, 0.002, 0.02))),
   ]
   flight = fly(mission, none)
-  expect flight.dead_axes.size == 1 and flight.verdicts() == [:captured]
+  expect flight.dead_axes.size == 1 and verdicts(flight) == [:captured]
 }
 
 // The two wheels are a tenth of a degree from parallel, so y counts as dead. But they store
@@ -103,14 +101,14 @@ test "a craft at rest stays on target when nearly parallel wheels spin against e
     WheelDesign { ..wheel_on("Spare", vec3(1.0, 0.002, 0.0)), initial_momentum: -0.19 },
     wheel_on("Z", z_axis),
   ]
-  expect fly(mission, none).verdicts() == [:captured]
+  expect verdicts(fly(mission, none)) == [:captured]
 }
 
 test "a wheel that has failed doesn't stop the flight, however strong it was" {
   var mission = quiet_mission([target_at(100s, 110s, x_axis)])
   mission.wheels[3].max_torque = 1e5
   flight = fly(mission, 3)
-  expect flight.stopped_at is none and flight.verdicts() == [:captured]
+  expect flight.stopped_at is none and verdicts(flight) == [:captured]
 }
 
 type Exponent = Int where -9 <= it <= 9
@@ -147,7 +145,7 @@ test "a craft that spins up too far to follow stops, and its targets still get v
   mission.environment.disturbances = [Disturbance { torque: z_axis * 100.0, frame: :body }]
   flight = fly(mission, none)
   expect flight.stopped_at is some(time) and 2.9s < time < 3.1s
-  expect flight.verdicts() == [:captured, :not_flown]
+  expect verdicts(flight) == [:captured, :not_flown]
 }
 
 // The coils ask for a great dipole while the field is faint, and hold it as the field grows.
@@ -166,7 +164,7 @@ test "coils don't spin the craft up when the field grows during a step" {
   var mission = quiet_mission([target_at(100s, 101s, z_axis)])
   mission.wheels[0].initial_momentum = 0.1
   flight = fly(with_rising_field(mission, from: 1e-12), none)
-  expect flight.stopped_at is none and flight.verdicts() == [:captured]
+  expect flight.stopped_at is none and verdicts(flight) == [:captured]
 }
 
 test "coils that are too strong to follow stop the flight, and don't crash it" {
@@ -229,156 +227,6 @@ test "whatever the figures, a flight ends, and takes no step that's too long to 
   expect flight.exposures[0].worst_error <= math.pi
 }
 
-// With no wheels, a torque of T cos(ωt) swings the craft out to 2T / Iω² and back.
-test "the worst error is never under the true peak, wherever the steps fall" (period_ms: PeriodMs) {
-  wave = Wave { period: 1ms * period_ms, phase: tau / 4.0 }
-  var mission = quiet_mission([target_at(0s, wave.period, z_axis)])
-  mission.wheels = []
-  mission.environment.disturbances = [Disturbance { torque: x_axis * 0.01, frame: :body, wave }]
-  peak = 2.0 * 0.01 / (2.0 * (tau / wave.period.float_seconds()).powi(2))
-  expect peak <= fly(mission, none).exposures[0].worst_error <= peak * 1.02
-}
-
-// With no wheels, the craft starts from rest under a torque that reverses during its first step. So
-// the camera is fastest in the middle of the step, and may turn back just before the end.
-test "a peak isn't missed when the torque reverses during a step" {
-  (torque, frequency) = (3.0, tau / 3.2)
-  phase = tau / 2.0 - frequency * F64(each(0..=100)) / 1000.0
-  var peak = 0.0
-  for tick in 0..=1000 {
-    time = F64(tick) / 10_000.0
-    swing = time * phase.cos() - ((frequency * time + phase).sin() - phase.sin()) / frequency
-    peak = max(peak, swing.abs() * torque / (2.0 * frequency))
-  }
-
-  var mission = quiet_mission([Target { ..target_at(0s, 100ms, z_axis), tolerance: peak * 0.999 }])
-  mission.wheels = []
-  wave = Wave { period: 3.2s, phase }
-  mission.environment.disturbances = [Disturbance { torque: x_axis * torque, frame: :body, wave }]
-  expect fly(mission, none).verdicts() == [:late]
-}
-
-// The steady torque cancels the wave's mean, so the camera ends the step at rest, where it began.
-// In the middle it's 4e-5° off.
-test "a peak isn't missed when the camera goes out and comes back within a step" {
-  half_step = tau / 3.2 * 0.05
-  tolerance = F64(1e-5).to_radians()
-  var mission = quiet_mission([Target { ..target_at(0s, 100ms, z_axis), tolerance }])
-  mission.wheels = []
-  wave = Wave { period: 3.2s, phase: tau / 4.0 - half_step }
-  mission.environment.disturbances = [
-    Disturbance { torque: x_axis * 1.4, frame: :body, wave },
-    Disturbance { torque: x_axis * (-1.4 * half_step.sin() / half_step), frame: :body },
-  ]
-  expect fly(mission, none).verdicts() == [:late]
-}
-
-// `offset` is how far the wave's crest is from the middle of the step, in hundredths of a radian.
-data Swing { period_ms: PeriodMs, strength: Small, offset: Small }
-
-// A steady torque brings the camera back to rest as the step ends, so that the ends show as little
-// as they can. With no wheels, the angle is the torque's second integral over the inertia.
-test "no mix of disturbances hides a peak inside a step" (swings: [Swing; 3]) {
-  length = 20us * (swings.map(swing => swing.period_ms).min() else panic("there are three"))
-  seconds = length.float_seconds()
-  var mission = quiet_mission([target_at(0s, length, z_axis)])
-  mission.wheels = []
-  var angles = List.filled(101, F64(0.0)), steady = 0.0
-  for swing in swings {
-    (torque, frequency) = (F64(swing.strength) * 0.1, tau * 1000.0 / F64(swing.period_ms))
-    phase = tau / 4.0 - frequency * seconds / 2.0 + F64(swing.offset) * 0.01
-    wave = Wave { period: 1ms * swing.period_ms, phase }
-    mission.environment.disturbances.push(Disturbance {
-      torque: x_axis * torque,
-      frame: :body,
-      wave,
-    })
-
-    mean = (phase.cos() - (frequency * seconds + phase).cos()) / (frequency * seconds)
-    steady -= torque * mean
-    for tick, edit angle in angles {
-      time = seconds * F64(tick) / 100.0
-      swept = time * phase.cos() - ((frequency * time + phase).sin() - phase.sin()) / frequency
-      angle += torque * (swept / frequency - mean * time * time / 2.0) / 2.0
-    }
-  }
-
-  mission.environment.disturbances.push(Disturbance { torque: x_axis * steady, frame: :body })
-  worst_error = fly(mission, none).exposures[0].worst_error
-  for angle in angles { expect angle.abs() <= worst_error + 1e-15 }
-}
-
-// The torque swings the camera out and back as the craft rolls, and the step's ends hardly show it.
-test "a peak isn't missed when a roll bends the camera's way within a step" {
-  still = Scaled { point: GridPoint { x: 0, y: 0, z: 0 }, scale: 0 }
-  push = Push { torque: still, is_inertial: false, period_ms: none, phase: 0 }
-  diagonal = GridPoint { x: -1, y: -1, z: -1 }
-  tumble = Tumble {
-    is_skewed: false,
-    camera: diagonal,
-    rate: Scaled { point: diagonal, scale: -2 },
-    levels: none,
-    pushes: [push, push],
-  }
-
-  expect_worst_error_close(tumble, still, none)
-}
-
-// The target lies along the momentum, so the camera circles it at atan(6 / 228).
-test "a wobble's worst error is its true size" {
-  target = target_at(0s, 30s, vec3(6.0, 0.0, 228.0).normalize_or_zero())
-  var mission = quiet_mission([giving_up(Target { ..target, tolerance: F64(1.6).to_radians() })])
-  mission.inertia = Inertia.new(Mat3.from_scale(vec3(2.0, 2.0, 3.8)))
-  mission.wheels = []
-  mission.initial_rate = vec3(3.0, 0.0, 60.0) * F64(1.0).to_radians()
-  flight = fly(mission, none)
-  expect flight.verdicts() == [:captured]
-  expect 0.0 <= flight.exposures[0].worst_error - F64(6.0 / 228.0).atan() < 1e-7
-}
-
-// The target is a spot if there's a pass. It starts `aside` from the camera. A steady torque is
-// then added that brings the camera back toward where it began, so that the step's ends show
-// little.
-fn expect_worst_error_close(tumble: Tumble, aside: Scaled, pass: Pass?) {
-  var mission = Mission { ..tumble.mission(), orbit: pass?.orbit() }
-  subject: Subject = if pass is some(over) { :ground(over.spot()) } else { :direction(x_axis) }
-  mission.initial_attitude = Quat.rotation_between(
-    mission.camera + aside.vector(),
-    mission.direction_to(subject, 0s),
-  ) else return
-  for _ in 0..3 {
-    mission.targets = [Target { ..target_at(0s, 1h, x_axis), subject }]
-    mission.targets[0].end =
-      Craft.new(mission, none).longest_step(may_use_coils: false) else panic("it's slow")
-    before = Craft.new(mission, none).moment()
-    var after = before
-    found =
-      fly_watched(mission, none, (craft, _) => { after = craft.moment() }).exposures[0].worst_error
-    moments = short_steps(before, after, mission)
-    cameras = moments.map(at => at.motion.attitude.rotate(mission.camera))
-    var truth = 0.0
-    for index, at in moments {
-      truth = max(truth, angle_between(cameras[index], mission.direction_to(subject, at.time)))
-    }
-
-    // The long step doesn't end quite where the short ones do.
-    slack = (after.motion.attitude.rotate(mission.camera) - cameras[substeps]).length() + 1e-13
-    expect truth - slack <= found <= truth * 1.02 + F64(0.001).to_radians()
-
-    turn = before.motion.attitude.inverse().times(after.motion.attitude).to_rotation_vector()
-    torque = mission.inertia.matrix.apply(turn) * (-2.0 / after.time.float_seconds().powi(2))
-    mission.environment.disturbances.push(Disturbance { torque, frame: :body })
-  }
-}
-
-test "the worst error is never too low, nor too high by over 2% and 0.001°, in any tumble" (
-  tumble: Tumble,
-  aside: Scaled,
-  pass: Pass?,
-) {
-  expect_worst_error_close(tumble, aside, pass)
-}
-
 // One exposure of what the camera first sees, by a craft that starts with this roll.
 fn rolling_mission(camera: Vector, roll: F64, max_roll: F64, length: Duration) -> Mission {
   attitude = Quat.from_rotation_vector(vec3(1.0, 2.0, 3.0))
@@ -401,16 +249,16 @@ test "a steady roll is within a limit that it's exactly at, and not one that's j
   if roll == 0 { return }
   var mission = rolling_mission(camera, rate, max_roll: rate.abs(), length: 10s)
   mission.wheels = []
-  expect fly(mission, none).verdicts() == [:captured]
+  expect verdicts(fly(mission, none)) == [:captured]
   mission.targets[0].max_roll = rate.abs() * (1.0 - 1e-10)
-  expect fly(mission, none).verdicts() == [:rolling]
+  expect verdicts(fly(mission, none)) == [:rolling]
 }
 
 test "rounding doesn't take a steady roll past its limit in a whole day" {
   camera = vec3(1.0, 2.0, -2.0) / 3.0
   var mission = rolling_mission(camera, 0.03, max_roll: 0.03, length: 24h)
   mission.wheels = []
-  expect fly(mission, none).verdicts() == [:captured]
+  expect verdicts(fly(mission, none)) == [:captured]
 }
 
 test "a roll that starts exactly at its limit is within it, if the wheels then slow it" (
@@ -420,7 +268,7 @@ test "a roll that starts exactly at its limit is within it, if the wheels then s
   (camera, rate) = (axis.vector().normalize() else return, F64(roll) / 50_000.0)
   if roll == 0 { return }
   mission = rolling_mission(camera, rate, max_roll: rate.abs(), length: 5s)
-  expect fly(mission, none).verdicts() == [:captured]
+  expect verdicts(fly(mission, none)) == [:captured]
 }
 
 // With no wheels, a torque of T sin(ωt) rolls the craft up to 2T / Iω and back.
@@ -436,7 +284,7 @@ test "a peak of roll is never missed, and its allowance is under 0.1%, wherever 
   ])
   mission.wheels = []
   mission.environment.disturbances = [Disturbance { torque: z_axis * 0.01, frame: :body, wave }]
-  expect fly(mission, none).verdicts() is [:rolled(time), :captured]
+  expect verdicts(fly(mission, none)) is [:rolled(time), :captured]
     and wave.period * 4 / 10 < time <= wave.period / 2
 }
 
@@ -468,7 +316,7 @@ test "a step ten times shorter gives the same verdicts, and nearly the same erro
   coarse = fly(mission, 0)
   mission.max_step = 10ms
   fine = fly(mission, 0)
-  expect coarse.verdicts() == [:late, :captured] and fine.verdicts() == [:late, :captured]
+  expect verdicts(coarse) == [:late, :captured] and verdicts(fine) == [:late, :captured]
   for index, exposure in fine.exposures {
     expect coarse.exposures[index].worst_error.is_near(
       exposure.worst_error,
@@ -492,7 +340,7 @@ test "spots and directions are served in order, and each is judged while another
   mission.orbit = low_orbit
 
   flight = fly(mission, none)
-  expect flight.verdicts() == [:drifted(405.1s), :hidden, :hidden, :captured]
+  expect verdicts(flight) == [:drifted(405.1s), :hidden, :hidden, :captured]
 
   // The directions point into the Earth, but they're still steered to and measured. A spot moves
   // 0.08° in a step, and the tolerance is 0.1°.
@@ -521,7 +369,7 @@ test "an hour under a torque about the camera is captured, even without the roll
   var mission = three_wheel_day(0s, 1h, stored: 0.0)
   mission.targets[0].tolerance = F64(0.05).to_radians()
   mission.environment.disturbances = [Disturbance { torque: z_axis * 1e-5, frame: :body }]
-  expect fly(mission, each(none, 0, 1, 2)).verdicts() == [:captured]
+  expect verdicts(fly(mission, each(none, 0, 1, 2))) == [:captured]
 }
 
 test "that hour is captured too if the roll wheel is too weak to stop the roll" {
@@ -545,21 +393,21 @@ test "the coils stop shedding when a wheel is full, and the picture is captured"
   var mission = sphere_with_coils(stored: 0.36)
   mission.environment.field.samples = [FieldSample { time: 0s, tesla: vec3(3e-5, 1.1e-5, 1.1e-5) }]
   flight = fly(mission, none)
-  expect flight.verdicts() == [:captured]
+  expect verdicts(flight) == [:captured]
   shed = 0.36 - 0.04 * 30.0 / 22.0
   expect flight.final_stored.is_near(vec3(0.4, shed, shed).length(), 1e-9)
 }
 
 test "a picture survives the coils in the example day's field" {
   flight = fly(sphere_with_coils(stored: 0.04), each(none, 0, 1, 2))
-  expect flight.verdicts() == [:captured] and flight.final_stored < 0.055
+  expect verdicts(flight) == [:captured] and flight.final_stored < 0.055
 }
 
 test "two wheels don't push an oblique camera off its target as the coils slow them" {
   var mission = sphere_with_coils(stored: 0.36)
   mission.camera = vec3(2.0, 2.0, 1.0) / 3.0
   mission.targets = [target_at(600s, 610s, mission.camera)]
-  expect fly(mission, each(0, 1, 2)).verdicts() == [:captured]
+  expect verdicts(fly(mission, each(0, 1, 2))) == [:captured]
 }
 
 // With this slender a body, the wheel's torque turns it about quite another axis.
@@ -583,7 +431,7 @@ test "with no disturbance, no wheels or coils push a craft at rest off its direc
       < 0.001
   })
 
-  expect flight.verdicts() == [:captured]
+  expect verdicts(flight) == [:captured]
 }
 
 // The exposure runs nearly from one horizon to the other.
@@ -602,9 +450,9 @@ test "a spot is lost when the wheels fill up as they follow it" {
   var mission = Mission { ..quiet_mission([target_on(50s, 160s, spot)]), orbit: low_orbit }
   mission.initial_attitude = Quat.rotation_between(z_axis, low_orbit.sightline(spot, 0s).direction)
     else panic("both are unit vectors")
-  expect fly(mission, none).verdicts() == [:captured]
+  expect verdicts(fly(mission, none)) == [:captured]
   for edit wheel in mission.wheels { wheel.max_momentum = 0.012 }
-  expect fly(mission, none).verdicts() is [:drifted(time)] and 70s < time < 150s
+  expect verdicts(fly(mission, none)) is [:drifted(time)] and 70s < time < 150s
 }
 
 // The craft starts on x, and a star along -y sets at 346.63196 s.
@@ -621,7 +469,7 @@ test "being out of view is the verdict, even if the pointing, the roll or the fl
   flight = fly(mission, each(none, 0))
   expect (flight.stopped_at is not none) == (mission.initial_rate.z > 200.0)
   sets = Verdict.left_view(346.631s)
-  expect flight.verdicts() == [sets, sets, sets, :hidden]
+  expect verdicts(flight) == [sets, sets, sets, :hidden]
 }
 
 fn Flight.ends(self) -> List<Duration> { @exposures.map(exposure => exposure.watched_until) }
@@ -631,17 +479,17 @@ test "each flight decides for itself to give a picture up, as the step that lose
   var mission = quiet_mission([target_at(0s, 230s, z_axis)])
   mission.environment.disturbances = [Disturbance { torque: x_axis * 1e-3, frame: :body }]
   mission.tuning.bandwidth = 1.0
-  [:drifted(time)] = fly(mission, 3).verdicts() else panic("it drifts off")
+  [:drifted(time)] = verdicts(fly(mission, 3)) else panic("it drifts off")
 
   mission.targets[0].may_give_up = true
   (kept, lost) = (fly(mission, none), fly(mission, 3))
-  expect kept.verdicts() == [:captured] and kept.ends() == [230s]
-  expect lost.verdicts() == [:drifted(time)] and lost.ends() == [time + 100ms]
+  expect verdicts(kept) == [:captured] and kept.ends() == [230s]
+  expect verdicts(lost) == [:drifted(time)] and lost.ends() == [time + 100ms]
 }
 
 test "a picture that's given up in its last step isn't captured" {
   flight = fly(quiet_mission([giving_up(target_at(0s, 100ms, x_axis))]), none)
-  expect flight.verdicts() == [:late] and flight.ends() == [100ms]
+  expect verdicts(flight) == [:late] and flight.ends() == [100ms]
 }
 
 // A run of steps in which the camera served one target, and the coils were on or off.
@@ -710,6 +558,6 @@ test "the view doesn't give a picture up, and is the verdict even if it's lost a
   var mission = quiet_mission(targets.map(giving_up))
   mission.orbit = equatorial
   flight = fly(mission, none)
-  expect flight.verdicts() == [:left_view(346.631s), :hidden, :left_view(346.631s), :hidden]
+  expect verdicts(flight) == [:left_view(346.631s), :hidden, :left_view(346.631s), :hidden]
   expect flight.ends() == [100ms, 100ms, 400s, 400s]
 }

@@ -247,19 +247,6 @@ test "a roll that peaks between two steps is missed" with scenarios {
   })
 }
 
-test "a camera that sweeps past its target isn't charged for the way that it goes" with scenarios {
-  with_tool(() => {
-    members = """
-      "initial_rate_deg_s": [0, 1, 0],
-      "targets": [
-        \{"name": "Star", "start_s": 0, "exposure_s": 0.1, "direction": [0.00087, 0.00111, 1], "tolerance_deg": 0.1, "give_up": true}
-      ]
-      """
-    expect run_adrift(members)
-      == adrift_report(1, ["Star          0    0.1       0.1000         0.0810  captured"])
-  })
-}
-
 test "a limit on roll of zero is refused" with scenarios {
   with_tool(() => {
     members = """

@@ -1,11 +1,12 @@
-// Generated values that several modules' tests use.
+// Values, generated and fixed, and helpers that several modules' tests use.
 import vectors { vec3 }
 import extra/space { Mat3, Quat }
 import ./body { Inertia }
 import ./coils { Coils }
 import ./control { Tuning }
 import ./environment { Environment, Field, FieldSample }
-import ./exposure { Target }
+import ./exposure { Target, Verdict }
+import ./flight { Flight }
 import ./geometry { Vector, outer_square, x_axis, y_axis, z_axis, zero }
 import ./mission { Mission }
 import ./orbit { Orbit, Spot }
@@ -130,6 +131,10 @@ pub fn target_on(start: Duration, end: Duration, spot: Spot) -> Target {
 }
 
 pub fn giving_up(target: Target) -> Target { Target { ..target, may_give_up: true } }
+
+pub fn verdicts(flight: Flight) -> List<Verdict> {
+  flight.exposures.map(exposure => exposure.verdict())
+}
 
 pub const equatorial = Orbit { altitude: 500.0, inclination: 0.0 }
 
