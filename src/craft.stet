@@ -1,5 +1,4 @@
 // The craft in flight: its controller, wheels and body, taken forward a step at a time.
-import math
 import ./body { Motion, Step }
 import ./control { Controller, Sweep }
 import ./envelope { Envelope }
@@ -9,13 +8,13 @@ import ./moment { Moment, View }
 import ./orbit { Subject }
 import ./shedding { Situation, shedding_dipole }
 import ./steering { without_dead_axes, without_missing_roll }
+import ./step_length { StepLimit }
 import ./wheel_set { WheelSet }
 
 pub type Craft {
   pub readonly mission: read Mission,
   controller: Controller,
-  steady_step: Duration?,
-  strongest_field: F64,
+  step_limit: StepLimit,
   pub readonly time: Duration,
   pub readonly motion: Motion,
   pub readonly wheel_set: WheelSet,
@@ -55,8 +54,7 @@ pub fn Craft.new(mission: Mission, failed: Int?) -> Craft {
   Craft {
     mission,
     controller,
-    steady_step: steady_step(mission, wheel_set),
-    strongest_field: mission.environment.field.strongest(),
+    step_limit: StepLimit.new(mission, wheel_set),
     time: 0s,
     motion,
     wheel_set,
@@ -68,58 +66,9 @@ pub fn Craft.rate(self) -> Vector { @motion.rate(@mission.inertia, @wheel_set.st
 fn Craft.momentum(self) -> Vector { @motion.to_body(@motion.momentum) }
 fn Craft.field(self) -> Vector { @motion.to_body(@mission.environment.field.at(@time)) }
 
-// No turn, wobble or oscillation may get further than this in one step, in radians.
-const most_phase = 0.2
-
-// If the motion needs a shorter step than this, it's too fast to follow.
-const least_step = 1ms
-
-// Returns a step for motion at up to this many radians a second, or none if that's too fast.
-fn step_for(frequency: F64, longest: Duration) -> Duration? {
-  seconds = most_phase / frequency
-  if seconds >= longest.float_seconds() { return longest }
-  step = try Duration.from_float_seconds(seconds)
-  if step >= least_step { step } else { none }
-}
-
-// The line to a spot may turn only this far in a step, so that its part of the allowance between
-// steps is too small to show in a report.
-const most_sweep = 0.02
-
-// The longest step that suits the controller, the coils, the disturbances, the greatest
-// acceleration and any spots on the ground.
-fn steady_step(mission: Mission, wheel_set: WheelSet) -> Duration? {
-  disturbances = mission.environment.disturbances
-  torque = math.sum_of(wheel_set.working(), wheel => wheel.max_torque)
-    + math.sum_of(disturbances, disturbance => disturbance.torque.length())
-  var frequency = max(2.0 * mission.tuning.bandwidth, (torque / mission.inertia.least).sqrt())
-  frequency = max(frequency, 1.0 / mission.coils.unload_time.float_seconds())
-  for disturbance in disturbances { frequency = max(frequency, disturbance.frequency()) }
-  if mission.orbit is some(orbit) and mission.targets.any(target => target.subject is :ground(_)) {
-    frequency = max(frequency, orbit.sightline_pace() * (most_phase / most_sweep))
-  }
-
-  step_for(frequency, mission.max_step)
-}
-
 // Returns how long the next step may be, or none if the craft moves too fast to follow.
 pub fn Craft.longest_step(self, may_use_coils: Bool = true) -> Duration? {
-  // The dipole is held for the whole step, however the field grows meanwhile. One that's held back
-  // makes no more torque than the wheels, which the steady step allows for.
-  dipole = if may_use_coils { @mission.coils.dipole(@momentum(), @field()) } else { zero }
-  coil_torque = dipole.length() * @strongest_field
-  longest = try step_for((coil_torque / @mission.inertia.least).sqrt(), try @steady_step)
-  step_for(@fastest_spin(), longest) else step_for(@spin_by_energy(), min(longest, least_step))
-}
-
-fn Craft.fastest_spin(self) -> F64 { @motion.fastest_spin(@mission.inertia, @wheel_set.stored()) }
-
-// A slender craft hasn't the energy to put all its momentum on its lightest axis. So it can still
-// be followed in the least step, if this is slow enough.
-fn Craft.spin_by_energy(self) -> F64 {
-  (rate, inertia) = (@rate(), @mission.inertia)
-  (rate.dot(inertia.matrix.apply(rate)) / inertia.least).sqrt()
-    + 2.0 * @wheel_set.stored().length() / inertia.least
+  @step_limit.longest(@moment(), @mission, may_use_coils)
 }
 
 // Flies until this time, steering the camera toward a subject.

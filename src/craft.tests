@@ -1,13 +1,14 @@
+import math
 import vectors { vec3 }
 import extra/space { Mat3, Quat }
 import ./body { Inertia }
-import ./environment { Disturbance, FieldSample, Wave }
+import ./environment { Disturbance, FieldSample }
 import ./geometry { principal_axes, x_axis, y_axis, z_axis }
 import ./orbit { Spot }
 import ./resting { Resting }
 import ./samples {
   FailedWheel, GridPoint, Pass, Shape, Small, equatorial, is_near, quiet_mission, spot_below,
-  target_at, target_on, three_wheels, wheel_on,
+  three_wheels, wheel_on,
 }
 import ./wheel { WheelDesign }
 
@@ -243,7 +244,8 @@ test "with no torque, no wobble changes at a pace of a part in 1,000 a day" (spi
   }
 
   seconds = craft.time.float_seconds()
-  wheels_work = 1e-12 * F64(mission.wheels.size) * craft.fastest_spin() * seconds
+  fastest = craft.motion.fastest_spin(mission.inertia, craft.wheel_set.stored())
+  wheels_work = 1e-12 * F64(mission.wheels.size) * fastest * seconds
   allowed = 1e-3 * (seconds / 86_400.0) * swing * (swing / scale)
   expect (craft.energy() - energy).abs() <= allowed + wheels_work + 1e-12 * energy
 }
@@ -365,53 +367,6 @@ test "a steady torque holds the camera off by the torque over the stiffness" {
   expect is_near(craft.wheel_set.stored(), x_axis * 0.01, 1e-9)
 }
 
-test "the step shortens for a fast controller, disturbance or spin" {
-  var mission = quiet_mission([])
-  expect Craft.new(mission, none).longest_step() == 100ms
-  mission.tuning.bandwidth = 2.0
-  expect Craft.new(mission, none).longest_step() == 50ms
-  wave = Wave { period: 314.16ms, phase: 0.0 }
-  mission.environment.disturbances = [Disturbance { torque: y_axis * 1e-4, frame: :body, wave }]
-  expect Craft.new(mission, none).longest_step() == 10ms
-  mission.initial_rate = z_axis * 100.0
-  expect Craft.new(mission, none).longest_step() == 2ms
-  mission.initial_rate = z_axis * 201.0
-  expect Craft.new(mission, none).longest_step() is none
-}
-
-// The coils make 1e5 A·m², which in the table's strongest field would be 150 N·m.
-test "the step shortens for what the coils could do as the field grows, unless they're off" {
-  var mission = quiet_mission([])
-  mission.wheels[0].initial_momentum = 0.1
-  mission.coils.max_dipole = z_axis * 1e5
-  mission.environment.field.samples = [
-    FieldSample { time: 0s, tesla: y_axis * 1e-9 },
-    FieldSample { time: 1s, tesla: y_axis * 1.5e-3 },
-  ]
-  craft = Craft.new(mission, none)
-  expect craft.longest_step() == 20ms and craft.longest_step(may_use_coils: false) == 100ms
-}
-
-// The lightest axis has 1.5 kg·m², so 150 N·m turns it at 100 rad/s², and 15 N·m·s at 10 rad/s.
-test "the step shortens for a great torque, much stored momentum or quick coils" {
-  var strong = quiet_mission([])
-  for edit wheel in strong.wheels { wheel.max_torque = 25.0 }
-  strong.environment.disturbances = [Disturbance { torque: y_axis * 50.0, frame: :body }]
-  expect Craft.new(strong, none).longest_step() == 20ms
-
-  // The total and the wheels' own momentum each count, since they could come to oppose each other.
-  var loaded = quiet_mission([])
-  loaded.wheels[0].max_momentum = 7.5
-  loaded.wheels[0].initial_momentum = 7.5
-  expect Craft.new(loaded, none).longest_step() == 20ms
-
-  var shedding = quiet_mission([])
-  shedding.max_step = 1m
-  shedding.tuning.bandwidth = 0.01
-  shedding.coils.unload_time = 2s
-  expect Craft.new(shedding, none).longest_step() == 400ms
-}
-
 // The greatest error and rate at the end of any step.
 data Followed { error: F64 = 0.0, rate: F64 = 0.0 }
 
@@ -496,15 +451,4 @@ test "a roll that the wheels can't stop doesn't make the camera lag" {
   var craft = Craft.new(mission, 2)
   _ = craft.follow(spot, until: 200s)
   expect craft.follow(spot, until: 300s).error < 1e-5 and craft.rate().z > 0.019
-}
-
-test "the step shortens for a spot on the ground, and not for an orbit alone" {
-  var (mission, spot) = overhead_pass()
-  mission.wheels = []
-  mission.max_step = 10s
-  mission.tuning.bandwidth = 0.001
-  mission.targets = [target_at(0s, 1s, z_axis)]
-  expect Craft.new(mission, none).longest_step() == 10s
-  mission.targets.push(target_on(1s, 2s, spot))
-  expect Craft.new(mission, none).longest_step() is some(step) and 1.2s < step < 1.25s
 }

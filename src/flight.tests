@@ -3,15 +3,15 @@ import vectors { vec3 }
 import extra/space { Mat3, Quat }
 import ./body { Inertia }
 import ./coils { Coils }
-import ./environment { Disturbance, Field, FieldSample, Wave }
+import ./environment { Disturbance, FieldSample, Wave }
 import ./exposure { Verdict }
 import ./geometry { x_axis, y_axis, z_axis }
 import ./mission_file { read_mission }
 import ./orbit { Orbit }
 import ./resting { Resting }
 import ./samples {
-  FailedWheel, GridPoint, Shape, equatorial, giving_up, quiet_mission, spot_below, target_at,
-  target_on, three_wheels, verdicts, wheel_on,
+  Exponent, FailedWheel, GridPoint, Shape, equatorial, giving_up, quiet_mission, spot_below,
+  target_at, target_on, ten_to, three_wheels, verdicts, wheel_on,
 }
 import ./tumbles { PeriodMs }
 import ./wheel { WheelDesign }
@@ -104,17 +104,6 @@ test "a craft at rest stays on target when nearly parallel wheels spin against e
   expect verdicts(fly(mission, none)) == [:captured]
 }
 
-test "a wheel that has failed doesn't stop the flight, however strong it was" {
-  var mission = quiet_mission([target_at(100s, 110s, x_axis)])
-  mission.wheels[3].max_torque = 1e5
-  flight = fly(mission, 3)
-  expect flight.stopped_at is none and verdicts(flight) == [:captured]
-}
-
-type Exponent = Int where -9 <= it <= 9
-
-fn ten_to(power: Int) -> F64 { F64(10.0).powi(power) }
-
 test "a flight with a failed wheel is that of a craft that never had it" (
   position: FailedWheel,
   axis: GridPoint,
@@ -138,93 +127,6 @@ test "a flight with a failed wheel is that of a craft that never had it" (
   expect flight.stopped_at == expected.stopped_at and flight.dead_axes == expected.dead_axes
   expect flight.exposures[0].worst_error == expected.exposures[0].worst_error
   expect flight.final_stored == expected.final_stored
-}
-
-test "a craft that spins up too far to follow stops, and its targets still get verdicts" {
-  var mission = quiet_mission([target_at(0s, 1s, z_axis), target_at(100s, 101s, z_axis)])
-  mission.environment.disturbances = [Disturbance { torque: z_axis * 100.0, frame: :body }]
-  flight = fly(mission, none)
-  expect flight.stopped_at is some(time) and 2.9s < time < 3.1s
-  expect verdicts(flight) == [:captured, :not_flown]
-}
-
-// The coils ask for a great dipole while the field is faint, and hold it as the field grows.
-fn with_rising_field(take mission: Mission, from: F64) -> Mission {
-  var rising = mission
-  rising.coils.max_dipole = vec3(1e9, 1e9, 1e9)
-  rising.environment.field.samples = [
-    FieldSample { time: 0s, tesla: y_axis * from },
-    FieldSample { time: 100ms, tesla: y_axis * 3e-5 },
-    FieldSample { time: 1h, tesla: y_axis * 3e-5 },
-  ]
-  rising
-}
-
-test "coils don't spin the craft up when the field grows during a step" {
-  var mission = quiet_mission([target_at(100s, 101s, z_axis)])
-  mission.wheels[0].initial_momentum = 0.1
-  flight = fly(with_rising_field(mission, from: 1e-12), none)
-  expect flight.stopped_at is none and verdicts(flight) == [:captured]
-}
-
-test "coils that are too strong to follow stop the flight, and don't crash it" {
-  var mission = quiet_mission([target_at(1s, 2s, z_axis)])
-  mission.inertia = Inertia.new(Mat3.from_scale(vec3(1e-100, 1e-100, 1e-100)))
-  mission.wheels = []
-  mission.initial_rate = x_axis * 0.01
-  expect fly(with_rising_field(mission, from: 1e-118), none).stopped_at == 0s
-}
-
-// These are powers of ten, from all over what a file may hold.
-type Tiny = Int where -100 <= it <= 9
-
-data Extremes {
-  inertia: Tiny,
-  wheel: (Exponent, Exponent)?,
-  push: Tiny?,
-  dipole: Tiny,
-  nanotesla: [Tiny; 2],
-  rate: GridPoint,
-}
-
-fn Extremes.mission(self) -> Mission {
-  var mission = quiet_mission([target_at(200ms, 250ms, x_axis)])
-  mission.inertia = Inertia.new(Mat3.from_scale(vec3(0.8, 1.0, 0.6) * ten_to(@inertia)))
-  mission.initial_rate = @rate.vector() * 0.1
-  mission.wheels = []
-  if @wheel is some((torque, momentum)) {
-    (max_torque, max_momentum) = (ten_to(torque), ten_to(momentum))
-    mission.wheels.push(WheelDesign { name: "Y", axis: y_axis, max_torque, max_momentum })
-  }
-
-  if @push is some(push) {
-    mission.environment.disturbances = [Disturbance { torque: z_axis * ten_to(push), frame: :body }]
-  }
-
-  mission.coils.max_dipole = vec3(1.0, 1.0, 1.0) * ten_to(@dipole)
-  mission.environment.field = Field {
-    samples: [
-      FieldSample { time: 0s, tesla: y_axis * ten_to(@nanotesla[0] - 9) },
-      FieldSample { time: 70ms, tesla: z_axis * ten_to(@nanotesla[1] - 9) },
-    ],
-    repeats: true,
-  }
-
-  mission
-}
-
-// A step allows 0.2 rad for the spin that it starts with, and 0.04 rad each for what the coils and
-// the other torques add.
-test "whatever the figures, a flight ends, and takes no step that's too long to follow" (
-  extremes: Extremes,
-) {
-  var from = 0s
-  flight = fly_watched(extremes.mission(), none, (craft, _) => {
-    expect craft.rate().length() * (craft.time - from).float_seconds() <= 0.28
-    from = craft.time
-  })
-
-  expect flight.exposures[0].worst_error <= math.pi
 }
 
 // One exposure of what the camera first sees, by a craft that starts with this roll.
@@ -304,24 +206,6 @@ test "every target is watched from its start to its end, however they're timed" 
   for exposure in flight.exposures {
     expect exposure.watched_until == exposure.target.end
     expect (exposure.verdict() is :captured) == (exposure.worst_error <= exposure.target.tolerance)
-  }
-}
-
-test "a step ten times shorter gives the same verdicts, and nearly the same errors" {
-  var mission = quiet_mission([target_at(20s, 30s, x_axis), target_at(120s, 180s, -y_axis)])
-  mission.wheels[1].initial_momentum = 0.05
-  mission.coils.max_dipole = vec3(5.0, 5.0, 5.0)
-  wave = Wave { period: 20s, phase: 0.0 }
-  mission.environment.disturbances = [Disturbance { torque: x_axis * 2e-4, frame: :body, wave }]
-  coarse = fly(mission, 0)
-  mission.max_step = 10ms
-  fine = fly(mission, 0)
-  expect verdicts(coarse) == [:late, :captured] and verdicts(fine) == [:late, :captured]
-  for index, exposure in fine.exposures {
-    expect coarse.exposures[index].worst_error.is_near(
-      exposure.worst_error,
-      exposure.worst_error * 0.03,
-    )
   }
 }
 

@@ -638,38 +638,6 @@ test "a craft with no wheels gets a warning and a verdict, and no table of survi
   })
 }
 
-test "a run that stops says so, and still lists every target" with scenarios {
-  with_tool(() => {
-    spinning = small_file.replace(`"coils"`, `"initial_rate_deg_s": [0, 0, 20000], "coils"`)
-    expect run_command("-", input: spinning).stdout.lines()[..5] == [
-      "All wheels working: 0 of 2 captured",
-      "WARNING: the run stopped at 0 s, as the craft moves too fast to follow.",
-      "Target  Start s  End s  Tolerance °  Worst error °  Verdict",
-      "Ahead         0      5       0.1000              -  missed: the run had stopped",
-      "Abeam       100  110.5       0.5000              -  missed: the run had stopped",
-    ]
-  })
-}
-
-// That's 200.7 rad/s.
-test "a spin that's just over the limit stops the run" with scenarios {
-  with_tool(() => {
-    members = """
-      "initial_rate_deg_s": [0, 0, 11500],
-      "targets": [
-        \{"name": "Star", "start_s": 0, "exposure_s": 10, "direction": [0, 0, 1], "tolerance_deg": 0.1}
-      ]
-      """
-    expect run_adrift(members) == printed([
-      "All wheels working: 0 of 1 captured",
-      "WARNING: the wheels can't turn the craft about all three axes. They make no torque at all.",
-      "WARNING: the run stopped at 0 s, as the craft moves too fast to follow.",
-      "Target  Start s  End s  Tolerance °  Worst error °  Verdict",
-      "Star          0     10       0.1000              -  missed: the run had stopped",
-    ])
-  })
-}
-
 test "bad input exits with 2, and prints no report" with scenarios {
   with_tool(() => {
     expect run_command("x") == refusal(`"x": no such file or folder`)

@@ -7,8 +7,13 @@ import ./mission { Mission }
 // `stored` is the wheels' momentum, in the body frame.
 pub data Moment { time: Duration, motion: Motion, stored: Vector }
 
-// In the body frame.
+// These are in the body frame. The momentum is the total for the body and its wheels.
 pub fn Moment.rate(self, mission: Mission) -> Vector { @motion.rate(mission.inertia, @stored) }
+pub fn Moment.momentum(self) -> Vector { @motion.to_body(@motion.momentum) }
+
+pub fn Moment.field(self, mission: Mission) -> Vector {
+  @motion.to_body(mission.environment.field.at(@time))
+}
 
 pub fn Moment.seconds_until(self, later: Moment) -> F64 { (later.time - @time).float_seconds() }
 

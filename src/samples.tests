@@ -21,6 +21,10 @@ pub fn GridPoint.vector(self) -> Vector { vec3(F64(@x), F64(@y), F64(@z)) }
 
 pub fn is_near(a: Vector, b: Vector, tolerance: F64) -> Bool { (a - b).length() <= tolerance }
 
+pub type Exponent = Int where -9 <= it <= 9
+
+pub fn ten_to(power: Int) -> F64 { F64(10.0).powi(power) }
+
 // How far a body's mass is spread along one of its principal axes, in kg·m².
 pub table Spread | moment: F64 {
   full           | 1.0

@@ -15,7 +15,7 @@ pub data Spin {
 fn Spin.at(moment: Moment, wheel_torque: Vector, mission: Mission) -> Spin {
   (motion, rate) = (moment.motion, moment.rate(mission))
   outside = mission.environment.torque(moment.time, motion.attitude, zero)
-  momentum_change = motion.to_body(outside) - rate.cross(motion.to_body(motion.momentum))
+  momentum_change = motion.to_body(outside) - rate.cross(moment.momentum())
   torque = momentum_change - wheel_torque
   Spin {
     speed: rate.length(),
