@@ -6,7 +6,7 @@ import ./geometry { Vector, zero }
 import ./mission { Mission }
 import ./moment { Moment, View }
 import ./orbit { Subject }
-import ./shedding { Situation, shedding_dipole }
+import ./shedding { Shedding }
 import ./steering { without_dead_axes, without_missing_roll }
 import ./step_length { StepLimit }
 import ./wheel_set { WheelSet }
@@ -61,10 +61,8 @@ pub fn Craft.new(mission: Mission, failed: Int?) -> Craft {
   }
 }
 
-// These are in the body frame.
+// In the body frame.
 pub fn Craft.rate(self) -> Vector { @motion.rate(@mission.inertia, @wheel_set.stored()) }
-fn Craft.momentum(self) -> Vector { @motion.to_body(@motion.momentum) }
-fn Craft.field(self) -> Vector { @motion.to_body(@mission.environment.field.at(@time)) }
 
 // Returns how long the next step may be, or none if the craft moves too fast to follow.
 pub fn Craft.longest_step(self, may_use_coils: Bool = true) -> Duration? {
@@ -97,40 +95,34 @@ pub fn Craft.advance(edit self, to: Duration, aim: Subject, may_use_coils: Bool)
       and identical(environment, @mission.environment)
   }
 
-  shedding = if may_use_coils { @shedding_until(to) } else { Shedding {} }
+  (now, seconds) = (@moment(), (to - @time).float_seconds())
+  shedding = if may_use_coils {
+    Shedding.until(to, now, @mission, @wheel_set, @controller.envelope)
+  } else {
+    Shedding {}
+  }
+
   @dipole = shedding.dipole
-  seconds = (to - @time).float_seconds()
   @rest = @next_rest(aim, shedding, seconds)
 
   // The wheels cancel the coils' torque, which is how they slow down while the craft holds still.
   torque = if @rest?.is_left == true {
     @controller.damping_torque(@rate()) - shedding.torque
   } else {
-    @fitted(@steering_torque(aim, to, @momentum()) - shedding.torque, seconds)
+    @fitted(@steering_torque(aim, to, now.momentum()) - shedding.torque, seconds)
   }
 
-  stored_before = @wheel_set.stored()
   @wheel_set.drive(-torque, seconds)
-  step = Step { from: @time, to, stored_before, stored_after: @wheel_set.stored(), dipole: @dipole }
+  step = Step {
+    from: @time,
+    to,
+    stored_before: now.stored,
+    stored_after: @wheel_set.stored(),
+    dipole: @dipole,
+  }
+
   @motion = @motion.after(step, @mission.inertia, @mission.environment)
   @time = to
-}
-
-// What the coils do during a step, in the body frame. `torque` is the mean.
-data Shedding { dipole: Vector = zero, torque: Vector = zero }
-
-fn Craft.shedding_until(self, to: Duration) -> Shedding {
-  now = Situation {
-    inertia: @mission.inertia,
-    rate: @rate(),
-    momentum: @momentum(),
-    field: @field(),
-    mean_field: @motion.to_body(@mission.environment.field.mean(@time, to)),
-    seconds: (to - @time).float_seconds(),
-  }
-
-  dipole = shedding_dipole(@mission.coils, now, @wheel_set, @controller.envelope)
-  Shedding { dipole, torque: dipole.cross(now.mean_field) }
 }
 
 // The craft has come to rest on this direction, and nothing will disturb it. If it's left there,

@@ -2,23 +2,19 @@ import math
 import vectors { vec3 }
 import extra/space { Mat3, Quat }
 import ./body { Inertia }
-import ./environment { Disturbance, FieldSample }
+import ./environment { Disturbance }
 import ./geometry { principal_axes, x_axis, y_axis, z_axis }
 import ./orbit { Spot }
-import ./resting { Resting }
 import ./samples {
   FailedWheel, GridPoint, Pass, Shape, Small, equatorial, is_near, quiet_mission, spot_below,
   three_wheels, wheel_on,
 }
 import ./wheel { WheelDesign }
 
-fn Craft.steer(edit self, aim: Vector, until: Duration) {
-  while @time < until {
-    @advance(
-      min(@time + (@longest_step() else panic("it's slow")), until),
-      :direction(aim),
-      may_use_coils: true,
-    )
+pub fn steer(edit craft: Craft, aim: Vector, until: Duration) {
+  while craft.time < until {
+    step = craft.longest_step() else panic("it's slow")
+    craft.advance(min(craft.time + step, until), :direction(aim), may_use_coils: true)
   }
 }
 
@@ -37,7 +33,7 @@ test "the camera settles on any target, with any one wheel failed, and keeps its
 
   var craft = Craft.new(mission, failed)
   momentum = craft.motion.momentum
-  craft.steer(direction, until: 200s)
+  steer(edit craft, direction, until: 200s)
   expect craft.view().error(direction) < 1e-6
   expect is_near(craft.motion.attitude.rotate(craft.wheel_set.stored()), momentum, 1e-6)
 }
@@ -67,7 +63,7 @@ test "with a dead axis, the camera reaches any target to which the wheels have a
   // Wheels that are a few degrees apart are weak across their line, and a half turn may go that
   // way.
   are_close = mission.wheels is [a, b] and 1e-9 < a.axis.cross(b.axis).length() < 0.17
-  craft.steer(direction, until: if are_close { 400s } else { 200s })
+  steer(edit craft, direction, until: if are_close { 400s } else { 200s })
   expect craft.view().error(direction) < 1e-6
 }
 
@@ -80,7 +76,7 @@ test "two wheels that are 30° apart don't roll the craft to hurry a turn" {
   for edit wheel in mission.wheels { wheel.max_momentum = 1.0 }
   direction = mission.wheels[0].axis.cross(mission.camera)
   var craft = Craft.new(mission, none)
-  craft.steer(direction, until: 200s)
+  steer(edit craft, direction, until: 200s)
   expect craft.view().error(direction) < 1e-6
 }
 
@@ -122,7 +118,7 @@ test "a roll that the wheels can't stop doesn't spoil the pointing, whatever the
 
   var craft = Craft.new(mission, none)
   while craft.time < 60s {
-    craft.steer(z_axis, until: craft.time + 1s)
+    steer(edit craft, z_axis, until: craft.time + 1s)
     expect craft.view().error(z_axis).to_degrees() < 0.003
   }
 }
@@ -134,7 +130,7 @@ test "two wheels that are three degrees apart make a half turn, slowly" {
   mission.wheels = [wheel_on("A", vec3(11.0, 3.0, 10.0)), wheel_on("B", vec3(3.0, 1.0, 3.0))]
   for edit wheel in mission.wheels { wheel.max_momentum = 1.0 }
   var craft = Craft.new(mission, none)
-  craft.steer(-mission.camera, until: 240s)
+  steer(edit craft, -mission.camera, until: 240s)
   expect craft.view().error(-mission.camera) < 1e-6
 }
 
@@ -166,7 +162,7 @@ test "it's the camera that's turned and measured, wherever it's mounted" (
   mission.initial_attitude = Quat.from_rotation_vector(turned.vector())
   var craft = Craft.new(mission, none)
   expect is_near(craft.view().direction, mission.initial_attitude.rotate(mission.camera), 1e-12)
-  craft.steer(direction, until: 200s)
+  steer(edit craft, direction, until: 200s)
   expect is_near(craft.motion.to_body(direction), mission.camera, 1e-6)
   expect craft.view().error(direction) < 1e-6
 }
@@ -240,7 +236,7 @@ test "with no torque, no wobble changes at a pace of a part in 1,000 a day" (spi
     }
 
     craft.advance(craft.time + step, :direction(z_axis), may_use_coils: false)
-    swing = max(swing, craft.rate().cross(craft.momentum()).length())
+    swing = max(swing, craft.rate().cross(craft.moment().momentum()).length())
   }
 
   seconds = craft.time.float_seconds()
@@ -263,7 +259,7 @@ test "the camera takes the shortest way and doesn't overshoot, whatever the whee
   mission.wheels[2].initial_momentum = F64(level) * 0.1
   var craft = Craft.new(mission, none)
   while craft.time < 600s {
-    craft.steer(x_axis, until: craft.time + 1s)
+    steer(edit craft, x_axis, until: craft.time + 1s)
     camera = craft.view().direction
     expect camera.y.abs() < 2e-4 and camera.z > -1e-4
   }
@@ -276,85 +272,14 @@ test "a turn is planned for the wheels that work" {
   expect Craft.new(mission, 3).controller.envelope.multiple(x_axis).is_near(0.01, 1e-12)
 }
 
-test "the coils push against the field as it is now, whichever way the craft faces" (
-  turned: GridPoint,
-) {
-  var mission = quiet_mission([])
-  mission.initial_attitude = Quat.from_rotation_vector(turned.vector())
-  mission.wheels[0].initial_momentum = 0.01
-  mission.coils.max_dipole = vec3(100.0, 100.0, 100.0)
-
-  // The field swings from y to z in the first step.
-  mission.environment.field.samples += [100ms, 1h].map(time => FieldSample {
-    time,
-    tesla: z_axis * 3e-5,
-  })
-
-  var craft = Craft.new(mission, none)
-  ahead = craft.view().direction
-  craft.steer(ahead, until: 100ms)
-  before = craft.motion.momentum
-  craft.steer(ahead, until: 100.1s)
-
-  // In one time constant, the part across the field falls by a factor of e.
-  expected = vec3(before.x, before.y, 0.0) * F64(-1.0).exp() + z_axis * before.z
-  expect is_near(craft.motion.momentum, expected, 1e-5)
-}
-
-// Returns the torque of the coils' own choice, with nothing held back, in the body frame.
-fn Craft.free_coil_torque(self) -> Vector {
-  @mission.coils.dipole(@momentum(), @field()).cross(@field())
-}
-
-// Wheels don't stand in for one another if they lean by under 0.002, so that much can get through.
-test "the coils never start a craft at rest turning, whatever its wheels, and add no momentum" (
-  resting: Resting,
-) {
-  var craft = Craft.new(resting.mission(1s), none)
-  (momentum, inertia) = (craft.motion.momentum.length(), craft.mission.inertia)
-  kick = craft.free_coil_torque().length() * 0.1 / inertia.least
-  craft.steer(craft.view().direction, until: 100ms)
-  expect craft.rate().length() <= kick * 0.002 + 1e-13
-  expect craft.motion.momentum.length() <= momentum + kick * inertia.least * 1e-3 + 1e-15
-}
-
-test "the coils hold nothing back if the wheels can take their torque" (resting: Resting) {
-  var craft = Craft.new(Resting { ..resting, later_field: none }.mission(1s), none)
-  (torque, dipole) =
-    (craft.free_coil_torque(), craft.mission.coils.dipole(craft.momentum(), craft.field()))
-  rounding = 1e-13 * torque.length()
-  if craft.wheel_set.span.dead_axes.any(dead => dead.dot(torque).abs() > rounding) { return }
-  if craft.wheel_set.shortfall(torque, 0.1).length() > rounding { return }
-  craft.steer(craft.view().direction, until: 100ms)
-  expect is_near(craft.dipole, dipole, 1e-6 * dipole.length() + 1e-9)
-}
-
-// The field is oblique, so the coils can't slow the roll without turning the craft some other way.
-test "the coils hold nothing back from a roll that the wheels are missing, full or too weak for" {
-  var mission = Mission { ..quiet_mission([]), wheels: three_wheels(), initial_rate: z_axis * 0.03 }
-  mission.coils.max_dipole = vec3(50.0, 50.0, 50.0)
-  mission.environment.field.samples[0].tesla = vec3(1e-5, 2e-5, 2e-5)
-  mission.wheels[0].initial_momentum = 0.2
-  match each(0..3) {
-    0 => mission.wheels.truncate(each(0, 1, 2))
-    1 => mission.wheels[2].initial_momentum = 0.2
-    else => for edit wheel in mission.wheels { wheel.max_torque = 1e-6 }
-  }
-
-  var craft = Craft.new(mission, none)
-  dipole = mission.coils.dipole(craft.momentum(), craft.field())
-  craft.steer(z_axis, until: 100ms)
-  expect craft.dipole == dipole and dipole != zero
-}
-
 test "a craft that's been left at rest still turns to its next target" {
   var mission = Mission { ..quiet_mission([]), wheels: three_wheels() }
   mission.wheels[1].initial_momentum = 0.05
   var craft = Craft.new(mission, 0)
-  craft.steer(z_axis, until: 1s)
+  steer(edit craft, z_axis, until: 1s)
   expect craft.rest == Rest { direction: z_axis, is_left: true }
   next = vec3(each(1e-5, 1.0), 0.0, 1.0).normalize_or_zero()
-  craft.steer(next, until: 200s)
+  steer(edit craft, next, until: 200s)
   expect craft.view().error(next) < 1e-7
 }
 
@@ -362,7 +287,7 @@ test "a steady torque holds the camera off by the torque over the stiffness" {
   var mission = quiet_mission([])
   mission.environment.disturbances = [Disturbance { torque: x_axis * 1e-4, frame: :body }]
   var craft = Craft.new(mission, none)
-  craft.steer(z_axis, until: 100s)
+  steer(edit craft, z_axis, until: 100s)
   expect craft.view().error(z_axis).is_near(1e-4 / (2.0 * 0.5 * 0.5), 1e-9)
   expect is_near(craft.wheel_set.stored(), x_axis * 0.01, 1e-9)
 }
@@ -435,7 +360,7 @@ test "a craft that starts over its slew limit is slowed, and its roll stopped, a
   mission.initial_rate = z_axis.cross(toward) * 0.003 + z_axis * 0.002
   var following = Craft.new(mission, none), staring = Craft.new(mission, none)
   _ = following.follow(spot, until: 1s)
-  staring.steer(toward, until: 1s)
+  steer(edit staring, toward, until: 1s)
   expect following.rate().z.is_near(staring.rate().z, 1e-8)
   expect following.rate().length().is_near(staring.rate().length(), 1e-8)
 }

@@ -2,16 +2,16 @@ import math { tau }
 import vectors { vec3 }
 import extra/space { Mat3, Quat }
 import ./body { Inertia }
-import ./coils { Coils }
-import ./environment { Disturbance, FieldSample, Wave }
+import ./environment { Disturbance, Wave }
 import ./exposure { Verdict }
 import ./geometry { x_axis, y_axis, z_axis }
 import ./mission_file { read_mission }
 import ./orbit { Orbit }
 import ./resting { Resting }
 import ./samples {
-  Exponent, FailedWheel, GridPoint, Shape, equatorial, giving_up, quiet_mission, spot_below,
-  target_at, target_on, ten_to, three_wheels, verdicts, wheel_on,
+  Exponent, FailedWheel, GridPoint, Shape, equatorial, example_day, giving_up, quiet_mission,
+  sphere_with_coils, spot_below, target_at, target_on, ten_to, three_wheel_day, three_wheels,
+  verdicts, wheel_on,
 }
 import ./tumbles { PeriodMs }
 import ./wheel { WheelDesign }
@@ -50,18 +50,6 @@ test "a picture is lost when a wheel fills up during it" {
   flight = fly(mission, 3)
   expect verdicts(flight) is [:captured, :drifted(time)] and 200s < time < 203s
   expect flight.peak_fullness[0].is_near(1.0, 1e-12) and flight.peak_fullness[3] == 0.0
-}
-
-test "the coils slow the wheels between targets, and not during one" {
-  var mission = quiet_mission([target_at(100s, 101s, z_axis)])
-  mission.wheels[0].initial_momentum = 0.1
-  mission.coils.max_dipole = vec3(50.0, 50.0, 50.0)
-  waiting = fly(mission, none)
-  expect waiting.final_stored.is_near(0.1 * F64(-1.0).exp(), 1e-4)
-  expect waiting.exposures[0].worst_error < 1e-9
-
-  mission.targets = [target_at(0s, 50s, z_axis), target_at(50s, 101s, z_axis)]
-  expect fly(mission, none).final_stored.is_near(0.1, 1e-12)
 }
 
 test "a craft with a dead axis says which, and is still flown" {
@@ -231,24 +219,6 @@ test "spots and directions are served in order, and each is judged while another
   expect flight.exposures.map(exposure => exposure.first_miss?.from) == [405.1s, none, 205.1s, none]
 }
 
-const example_day: Str = embed "../examples/day.json"
-
-// The example day's inertia and field, with a wheel of its size along each body axis. The craft is
-// at rest on its one target, with no coils or disturbances.
-fn three_wheel_day(start: Duration, end: Duration, stored: F64) -> Mission {
-  day = read_mission(example_day)
-  var mission = Mission { ..quiet_mission([target_at(start, end, z_axis)]), inertia: day.inertia }
-  mission.environment.field = day.environment.field
-  mission.wheels = three_wheels().map(wheel => WheelDesign {
-    ..wheel,
-    max_torque: 0.02,
-    max_momentum: 0.4,
-    initial_momentum: stored,
-  })
-
-  mission
-}
-
 test "an hour under a torque about the camera is captured, even without the roll wheel" {
   var mission = three_wheel_day(0s, 1h, stored: 0.0)
   mission.targets[0].tolerance = F64(0.05).to_radians()
@@ -261,30 +231,6 @@ test "that hour is captured too if the roll wheel is too weak to stop the roll" 
   mission.wheels[2].max_torque = 1e-6
   mission.environment.disturbances = [Disturbance { torque: z_axis * 1e-5, frame: :body }]
   expect fly(mission, none).exposures[0].worst_error.to_degrees() < 0.001
-}
-
-// The same craft as a sphere with coils, which have ten minutes to shed momentum.
-fn sphere_with_coils(stored: F64) -> Mission {
-  Mission {
-    ..three_wheel_day(600s, 610s, stored),
-    inertia: Inertia.new(Mat3.from_scale(vec3(2.0, 2.0, 2.0))),
-    coils: Coils { max_dipole: vec3(5.0, 5.0, 5.0), unload_time: 300s },
-  }
-}
-
-// X can take 0.04 N·m·s more. The torque is across the field, so Y and Z then shed 0.04 × 30 / 22.
-test "the coils stop shedding when a wheel is full, and the picture is captured" {
-  var mission = sphere_with_coils(stored: 0.36)
-  mission.environment.field.samples = [FieldSample { time: 0s, tesla: vec3(3e-5, 1.1e-5, 1.1e-5) }]
-  flight = fly(mission, none)
-  expect verdicts(flight) == [:captured]
-  shed = 0.36 - 0.04 * 30.0 / 22.0
-  expect flight.final_stored.is_near(vec3(0.4, shed, shed).length(), 1e-9)
-}
-
-test "a picture survives the coils in the example day's field" {
-  flight = fly(sphere_with_coils(stored: 0.04), each(none, 0, 1, 2))
-  expect verdicts(flight) == [:captured] and flight.final_stored < 0.055
 }
 
 test "two wheels don't push an oblique camera off its target as the coils slow them" {

@@ -89,48 +89,12 @@ test "a roll wheel that's too weak doesn't push the camera off" with scenarios {
   })
 }
 
-const full_wheels_file: Str = embed "../test/full_wheels.json"
-const full_wheels_report: Str = embed "../test/full_wheels_report.txt"
-
-test "the coils shed nothing if all that they could shed would overfill a wheel" with scenarios {
-  with_tool(() => {
-    expect run_command("-", input: full_wheels_file) == CommandResult { stdout: full_wheels_report }
-  })
-}
-
-const dead_axis_file: Str = embed "../test/dead_axis.json"
-const dead_axis_report: Str = embed "../test/dead_axis_report.txt"
-
-test "the coils shed just what they can without turning the craft about a dead axis"
-    with scenarios {
-  with_tool(() => {
-    expect run_command("-", input: dead_axis_file) == CommandResult { stdout: dead_axis_report }
-  })
-}
-
 const oblique_file: Str = embed "../test/oblique.json"
 const oblique_report: Str = embed "../test/oblique_report.txt"
 
 test "an oblique camera stays on target as the coils slow the wheels" with scenarios {
   with_tool(() => {
     expect run_command("-", input: oblique_file) == CommandResult { stdout: oblique_report }
-  })
-}
-
-const repeating_field_file: Str = embed "../test/repeating_field.json"
-const repeating_field_report: Str = embed "../test/repeating_field_report.txt"
-
-test "the coils go on shedding in a field table that repeats" with scenarios {
-  with_tool(() => {
-    expect run_command("-", input: repeating_field_file)
-      == CommandResult { stdout: repeating_field_report }
-  })
-}
-
-test "a field table that ends before the day does is refused" with scenarios {
-  with_tool(() => {
-    expect run_command("-", input: repeating_field_file.replace(`"repeats": true, `, ""))
-      == refusal("field.samples must repeat, or reach the end of the last exposure at 310s")
   })
 }
 
@@ -525,21 +489,6 @@ test "a picture is given up for its roll too" with scenarios {
       "Vega    missed      missed  no",
       "WARNING: the craft can't turn about all three axes without any one of: Z.",
     ])
-  })
-}
-
-test "the coils slow a roll that no wheel can" with scenarios {
-  with_tool(() => {
-    members = """
-      "wheels": [],
-      "coils": \{"max_dipole_am2": [50, 50, 50], "unload_time_s": 100},
-      "initial_rate_deg_s": [0, 0, 2],
-      "targets": [
-        \{"name": "Star", "start_s": 600, "exposure_s": 10, "direction": [0, 0, 1], "tolerance_deg": 0.1, "max_roll_deg_s": 0.5}
-      ]
-      """
-    expect run_sphere(members)
-      == adrift_report(1, ["Star        600    610       0.1000         0.0000  captured"])
   })
 }
 

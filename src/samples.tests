@@ -9,6 +9,7 @@ import ./exposure { Target, Verdict }
 import ./flight { Flight }
 import ./geometry { Vector, outer_square, x_axis, y_axis, z_axis, zero }
 import ./mission { Mission }
+import ./mission_file { read_mission }
 import ./orbit { Orbit, Spot }
 import ./wheel { WheelDesign }
 
@@ -189,6 +190,33 @@ pub fn spot_below(orbit: Orbit, time: Duration) -> Spot {
   Spot {
     latitude: up.z.atan2(up.x.hypot(up.y)),
     longitude: up.y.atan2(up.x) - orbit.greenwich - 7.292115e-5 * time.float_seconds(),
+  }
+}
+
+pub const example_day: Str = embed "../examples/day.json"
+
+// The example day's inertia and field, with a wheel of its size along each body axis. The craft is
+// at rest on its one target, with no coils or disturbances.
+pub fn three_wheel_day(start: Duration, end: Duration, stored: F64) -> Mission {
+  day = read_mission(example_day)
+  var mission = Mission { ..quiet_mission([target_at(start, end, z_axis)]), inertia: day.inertia }
+  mission.environment.field = day.environment.field
+  mission.wheels = three_wheels().map(wheel => WheelDesign {
+    ..wheel,
+    max_torque: 0.02,
+    max_momentum: 0.4,
+    initial_momentum: stored,
+  })
+
+  mission
+}
+
+// The same craft as a sphere with coils, which have ten minutes to shed momentum.
+pub fn sphere_with_coils(stored: F64) -> Mission {
+  Mission {
+    ..three_wheel_day(600s, 610s, stored),
+    inertia: Inertia.new(Mat3.from_scale(vec3(2.0, 2.0, 2.0))),
+    coils: Coils { max_dipole: vec3(5.0, 5.0, 5.0), unload_time: 300s },
   }
 }
 

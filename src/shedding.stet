@@ -1,15 +1,40 @@
-// Holds back any of the coils' torque that the wheels couldn't cancel, while they hold the craft
-// steady. All vectors are in the body frame.
+// Chooses what the coils do during a step. They hold back any torque that the wheels couldn't
+// cancel while keeping the craft steady. All vectors are in the body frame.
 import ./body { Inertia }
 import ./bounds { Bound }
 import ./coils { Coils }
 import ./envelope { Envelope }
 import ./geometry { Vector, without, zero }
+import ./mission { Mission }
+import ./moment { Moment }
 import ./wheel_set { WheelSet }
+
+// The dipole is held for the whole step, and `torque` is its mean.
+pub data Shedding { dipole: Vector = zero, torque: Vector = zero }
+
+pub fn Shedding.until(
+  to: Duration,
+  start: Moment,
+  mission: Mission,
+  wheels: WheelSet,
+  envelope: Envelope,
+) -> Shedding {
+  now = Situation {
+    inertia: mission.inertia,
+    rate: start.rate(mission),
+    momentum: start.momentum(),
+    field: start.field(mission),
+    mean_field: start.motion.to_body(mission.environment.field.mean(start.time, to)),
+    seconds: (to - start.time).float_seconds(),
+  }
+
+  dipole = shedding_dipole(mission.coils, now, wheels, envelope)
+  Shedding { dipole, torque: dipole.cross(now.mean_field) }
+}
 
 // `momentum` is the total for the body and its wheels. `field` is as the step begins, and
 // `mean_field` is what the dipole pushes against until it ends.
-pub data Situation {
+data Situation {
   inertia: Inertia,
   rate: Vector,
   momentum: Vector,
@@ -21,13 +46,7 @@ pub data Situation {
 // The body's own momentum.
 fn Situation.turning(self) -> Vector { @inertia.matrix.apply(@rate) }
 
-// Returns the dipole to hold for a step.
-pub fn shedding_dipole(
-  coils: Coils,
-  now: Situation,
-  wheels: WheelSet,
-  envelope: Envelope,
-) -> Vector {
+fn shedding_dipole(coils: Coils, now: Situation, wheels: WheelSet, envelope: Envelope) -> Vector {
   free = coils.dipole(now.momentum, now.field)
   if free == zero
       or now.has_ample_room(free.cross(now.mean_field), wheels, envelope)
