@@ -34,15 +34,6 @@ pub fn Controller.torque(self, target: Vector, rate: Vector, momentum: Vector) -
   @torque_for((wanted - rate) * @rate_gain(), rate, momentum)
 }
 
-// A craft is at rest on its target if it's this near, in radians, and wouldn't go further in the
-// time that it takes to settle. That's too little to show in a report.
-const resting_angle = 1e-7
-
-pub fn Controller.is_at_rest_on(self, target: Vector, rate: Vector) -> Bool {
-  (target - @camera).length() <= resting_angle
-    and rate.length() <= resting_angle * @tuning.bandwidth
-}
-
 // Returns a torque that only slows the craft. Whatever part of it the wheels make takes energy
 // away.
 pub fn Controller.damping_torque(self, rate: Vector) -> Vector {

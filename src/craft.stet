@@ -6,6 +6,7 @@ import ./geometry { Vector, zero }
 import ./mission { Mission }
 import ./moment { Moment, View }
 import ./orbit { Subject }
+import ./resting { Rest }
 import ./shedding { Shedding }
 import ./steering { without_dead_axes, without_missing_roll }
 import ./step_length { StepLimit }
@@ -19,7 +20,7 @@ pub type Craft {
   pub readonly motion: Motion,
   pub readonly wheel_set: WheelSet,
   pub readonly dipole: Vector = zero,  // What the coils made during the latest step.
-  rest: Rest? = none,
+  pub readonly rest: Rest = :unsettled,
 }
   // So the limits that each wheel keeps to are the mission's.
   claim @wheel_set.wheels.size == @mission.wheels.size
@@ -103,10 +104,10 @@ pub fn Craft.advance(edit self, to: Duration, aim: Subject, may_use_coils: Bool)
   }
 
   @dipole = shedding.dipole
-  @rest = @next_rest(aim, shedding, seconds)
+  @rest = @rest.next(aim, now, @mission, @wheel_set, shedding.torque, seconds)
 
   // The wheels cancel the coils' torque, which is how they slow down while the craft holds still.
-  torque = if @rest?.is_left == true {
+  torque = if @rest is :left_alone(_) {
     @controller.damping_torque(@rate()) - shedding.torque
   } else {
     @fitted(@steering_torque(aim, to, now.momentum()) - shedding.torque, seconds)
@@ -125,31 +126,11 @@ pub fn Craft.advance(edit self, to: Duration, aim: Subject, may_use_coils: Bool)
   @time = to
 }
 
-// The craft has come to rest on this direction, and nothing will disturb it. If it's left there,
-// the wheels only keep it from turning.
-data Rest { direction: Vector, is_left: Bool }
-
-// Wheels with a dead axis, or with no room or torque to spare, can make an error grow by correcting
-// it, since each turn moves some momentum to where they can't hold it. So from then on, a craft
-// that's at rest is left as it is, until it has another aim.
-fn Craft.next_rest(self, aim: Subject, shedding: Shedding, seconds: F64) -> Rest? {
-  :direction(direction) = aim else return none
-  if @rest is some(rest) and rest.direction == direction {
-    if rest.is_left { return rest }
-  } else if @mission.environment.disturbances.any(disturbance => disturbance.torque != zero)
-      or not @controller.is_at_rest_on(@motion.to_body(direction), @rate()) {
-    return none
-  }
-
-  has_torque_to_spare = @wheel_set.makes_plainly(shedding.torque * 2.0, seconds)
-  Rest { direction, is_left: @wheel_set.may_fill_in(seconds) or not has_torque_to_spare }
-}
-
 // Returns the torque to ask of the wheels in this one's place, so that a roll that they can't stop
 // doesn't move the camera.
 fn Craft.fitted(self, torque: Vector, seconds: F64) -> Vector {
   live = @controller.fit.apply(torque)
-  if not @wheel_set.may_fill_in(seconds) { return live }
+  if not @wheel_set.any_could_be_full_after(seconds) { return live }
   without_missing_roll(
     live,
     -@wheel_set.shortfall(-live, seconds),

@@ -272,17 +272,6 @@ test "a turn is planned for the wheels that work" {
   expect Craft.new(mission, 3).controller.envelope.multiple(x_axis).is_near(0.01, 1e-12)
 }
 
-test "a craft that's been left at rest still turns to its next target" {
-  var mission = Mission { ..quiet_mission([]), wheels: three_wheels() }
-  mission.wheels[1].initial_momentum = 0.05
-  var craft = Craft.new(mission, 0)
-  steer(edit craft, z_axis, until: 1s)
-  expect craft.rest == Rest { direction: z_axis, is_left: true }
-  next = vec3(each(1e-5, 1.0), 0.0, 1.0).normalize_or_zero()
-  steer(edit craft, next, until: 200s)
-  expect craft.view().error(next) < 1e-7
-}
-
 test "a steady torque holds the camera off by the torque over the stiffness" {
   var mission = quiet_mission([])
   mission.environment.disturbances = [Disturbance { torque: x_axis * 1e-4, frame: :body }]

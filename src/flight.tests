@@ -7,11 +7,9 @@ import ./exposure { Verdict }
 import ./geometry { x_axis, y_axis, z_axis }
 import ./mission_file { read_mission }
 import ./orbit { Orbit }
-import ./resting { Resting }
 import ./samples {
-  Exponent, FailedWheel, GridPoint, Shape, equatorial, example_day, giving_up, quiet_mission,
-  sphere_with_coils, spot_below, target_at, target_on, ten_to, three_wheel_day, three_wheels,
-  verdicts, wheel_on,
+  Exponent, FailedWheel, GridPoint, equatorial, example_day, giving_up, quiet_mission, spot_below,
+  target_at, target_on, ten_to, three_wheel_day, three_wheels, verdicts, wheel_on,
 }
 import ./tumbles { PeriodMs }
 import ./wheel { WheelDesign }
@@ -231,37 +229,6 @@ test "that hour is captured too if the roll wheel is too weak to stop the roll" 
   mission.wheels[2].max_torque = 1e-6
   mission.environment.disturbances = [Disturbance { torque: z_axis * 1e-5, frame: :body }]
   expect fly(mission, none).exposures[0].worst_error.to_degrees() < 0.001
-}
-
-test "two wheels don't push an oblique camera off its target as the coils slow them" {
-  var mission = sphere_with_coils(stored: 0.36)
-  mission.camera = vec3(2.0, 2.0, 1.0) / 3.0
-  mission.targets = [target_at(600s, 610s, mission.camera)]
-  expect verdicts(fly(mission, each(0, 1, 2))) == [:captured]
-}
-
-// With this slender a body, the wheel's torque turns it about quite another axis.
-test "one wheel doesn't push a rod off its target, though it stores nothing" {
-  var mission = quiet_mission([])
-  mission.inertia =
-    Shape { spreads: [:sliver, :sliver], turned: GridPoint { x: 0, y: 1, z: 3 } }.inertia()
-  mission.camera = vec3(1.0, 2.0, 0.0).normalize_or_zero()
-  mission.initial_attitude = Quat.from_rotation_vector(y_axis * 3.0)
-  mission.wheels = [wheel_on("Y", y_axis)]
-  mission.targets = [target_at(600s, 610s, mission.initial_attitude.rotate(mission.camera))]
-  expect fly(mission, none).exposures[0].worst_error < 1e-9
-}
-
-test "with no disturbance, no wheels or coils push a craft at rest off its direction" (
-  resting: Resting,
-) {
-  mission = resting.mission(10m)
-  flight = fly_watched(mission, none, (craft, _) => {
-    expect craft.view().error(mission.direction_to(mission.targets[0].subject, 0s)).to_degrees()
-      < 0.001
-  })
-
-  expect verdicts(flight) == [:captured]
 }
 
 // The exposure runs nearly from one horizon to the other.

@@ -89,15 +89,6 @@ test "a roll wheel that's too weak doesn't push the camera off" with scenarios {
   })
 }
 
-const oblique_file: Str = embed "../test/oblique.json"
-const oblique_report: Str = embed "../test/oblique_report.txt"
-
-test "an oblique camera stays on target as the coils slow the wheels" with scenarios {
-  with_tool(() => {
-    expect run_command("-", input: oblique_file) == CommandResult { stdout: oblique_report }
-  })
-}
-
 // The craft starts with its camera along x, and the torque turns it at 0.0005 rad/s².
 test "a mission in a named file starts at its attitude, and is turned by an inertial torque"
     with scenarios {

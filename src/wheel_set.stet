@@ -70,7 +70,8 @@ pub fn WheelSet.shortfall(self, torque: Vector, seconds: Positive) -> Vector {
   missing
 }
 
-// Whether the wheels can make this torque for this long, with none standing in for another.
+// Whether the wheels can make this torque for this long, with none standing in for another. That's
+// never so if they have a dead axis.
 pub fn WheelSet.makes_plainly(self, torque: Vector, seconds: Positive) -> Bool {
   @span.dead_axes.is_empty() and @wheels.all(wheel => {
     share = @span.share(wheel.design.axis, torque)
@@ -93,8 +94,8 @@ pub fn WheelSet.most_torque(self, direction: Vector, seconds: Positive) -> F64 {
   total
 }
 
-// Whether any working wheel could be full after this long.
-pub fn WheelSet.may_fill_in(self, seconds: Positive) -> Bool {
+// Whether any working wheel could be full after this long at its greatest torque.
+pub fn WheelSet.any_could_be_full_after(self, seconds: Positive) -> Bool {
   @wheels.any(
     wheel => not wheel.has_failed
       and wheel.momentum.abs() + wheel.design.max_torque * seconds > wheel.design.max_momentum
