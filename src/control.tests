@@ -5,12 +5,18 @@ import ./samples { is_near, three_wheels }
 import ./wheel_set { WheelSet }
 
 fn controller(max_slew_rate: F64? = none) -> Controller {
+  inertia = Inertia.new(Mat3.from_scale(vec3(2.0, 2.0, 2.0)))
   Controller {
     tuning: Tuning { bandwidth: 0.5, max_slew_rate },
-    inertia: Inertia.new(Mat3.from_scale(vec3(2.0, 2.0, 2.0))),
+    inertia,
     camera: z_axis,
-    envelope: Envelope.of(WheelSet.new(three_wheels(), none)),
+    authority: Authority.new(WheelSet.new(three_wheels(), none), inertia, z_axis),
   }
+}
+
+// Returns what's asked of idle wheels, with the coils off.
+fn Controller.torque(self, target: Vector, rate: Vector, momentum: Vector) -> Vector {
+  @authority.fit(@demand(target, rate, momentum), zero, WheelSet.new(three_wheels(), none), 0.1)
 }
 
 test "near the target, the torque is that of a spring and a critical damper" {

@@ -1,14 +1,13 @@
 // The craft in flight: its controller, wheels and body, taken forward a step at a time.
+import ./authority { Authority, Demand }
 import ./body { Motion, Step }
 import ./control { Controller, Sweep }
-import ./envelope { Envelope }
 import ./geometry { Vector, zero }
 import ./mission { Mission }
 import ./moment { Moment, View }
 import ./orbit { Subject }
 import ./resting { Rest }
 import ./shedding { Shedding }
-import ./steering { without_dead_axes, without_missing_roll }
 import ./step_length { StepLimit }
 import ./wheel_set { WheelSet }
 
@@ -45,9 +44,7 @@ pub fn Craft.new(mission: Mission, failed: Int?) -> Craft {
     tuning: mission.tuning,
     inertia: mission.inertia,
     camera: mission.camera,
-    envelope: Envelope.of(wheel_set),
-    dead_axes: wheel_set.span.dead_axes,
-    fit: without_dead_axes(wheel_set.span.dead_axes, mission.inertia, mission.camera),
+    authority: Authority.new(wheel_set, mission.inertia, mission.camera),
   }
 
   motion =
@@ -98,7 +95,7 @@ pub fn Craft.advance(edit self, to: Duration, aim: Subject, may_use_coils: Bool)
 
   (now, seconds) = (@moment(), (to - @time).float_seconds())
   shedding = if may_use_coils {
-    Shedding.until(to, now, @mission, @wheel_set, @controller.envelope)
+    Shedding.until(to, now, @mission, @wheel_set, @controller.authority.envelope)
   } else {
     Shedding {}
   }
@@ -110,7 +107,7 @@ pub fn Craft.advance(edit self, to: Duration, aim: Subject, may_use_coils: Bool)
   torque = if @rest is :left_alone(_) {
     @controller.damping_torque(@rate()) - shedding.torque
   } else {
-    @fitted(@steering_torque(aim, to, now.momentum()) - shedding.torque, seconds)
+    @controller.authority.fit(@demand(aim, now, to), shedding.torque, @wheel_set, seconds)
   }
 
   @wheel_set.drive(-torque, seconds)
@@ -126,23 +123,11 @@ pub fn Craft.advance(edit self, to: Duration, aim: Subject, may_use_coils: Bool)
   @time = to
 }
 
-// Returns the torque to ask of the wheels in this one's place, so that a roll that they can't stop
-// doesn't move the camera.
-fn Craft.fitted(self, torque: Vector, seconds: F64) -> Vector {
-  live = @controller.fit.apply(torque)
-  if not @wheel_set.any_could_be_full_after(seconds) { return live }
-  without_missing_roll(
-    live,
-    -@wheel_set.shortfall(-live, seconds),
-    @mission.inertia,
-    @mission.camera,
-  )
-}
-
-// Returns the torque to hold until this time. It and `momentum` are in the body frame.
-fn Craft.steering_torque(self, aim: Subject, to: Duration, momentum: Vector) -> Vector {
+// Returns the torque to hold until this time, to turn the camera to its aim and keep it there.
+fn Craft.demand(self, aim: Subject, now: Moment, to: Duration) -> Demand {
+  (rate, momentum) = (now.rate(@mission), now.momentum())
   match aim {
-    :direction(direction) => @controller.torque(@motion.to_body(direction), @rate(), momentum)
+    :direction(direction) => @controller.demand(@motion.to_body(direction), rate, momentum)
     :ground(spot) => {
       (line, next) = (@mission.sightline(spot, @time), @mission.sightline(spot, to))
       seconds = (to - @time).float_seconds()
@@ -152,7 +137,7 @@ fn Craft.steering_torque(self, aim: Subject, to: Duration, momentum: Vector) -> 
         seconds,
       }
 
-      @controller.following_torque(@motion.to_body(line.direction), sweep, @rate(), momentum)
+      @controller.following_demand(@motion.to_body(line.direction), sweep, rate, momentum)
     }
   }
 }

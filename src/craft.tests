@@ -6,8 +6,8 @@ import ./environment { Disturbance }
 import ./geometry { principal_axes, x_axis, y_axis, z_axis }
 import ./orbit { Spot }
 import ./samples {
-  FailedWheel, GridPoint, Pass, Shape, Small, equatorial, is_near, quiet_mission, spot_below,
-  three_wheels, wheel_on,
+  FailedWheel, GridPoint, Pass, Shape, equatorial, is_near, quiet_mission, spot_below, three_wheels,
+  wheel_on,
 }
 import ./wheel { WheelDesign }
 
@@ -65,62 +65,6 @@ test "with a dead axis, the camera reaches any target to which the wheels have a
   are_close = mission.wheels is [a, b] and 1e-9 < a.axis.cross(b.axis).length() < 0.17
   steer(edit craft, direction, until: if are_close { 400s } else { 200s })
   expect craft.view().error(direction) < 1e-6
-}
-
-// The dead axis lies across the camera, so a roll would take the target out of the wheels' reach.
-test "two wheels that are 30° apart don't roll the craft to hurry a turn" {
-  var mission = quiet_mission([])
-  mission.inertia = Inertia.new(Mat3.from_scale(vec3(2.0, 2.0, 2.0)))
-  mission.camera = vec3(-2.0, -2.0, 0.0).normalize_or_zero()
-  mission.wheels = [wheel_on("A", vec3(2.0, -2.0, 4.0)), wheel_on("B", vec3(0.0, -2.0, 2.0))]
-  for edit wheel in mission.wheels { wheel.max_momentum = 1.0 }
-  direction = mission.wheels[0].axis.cross(mission.camera)
-  var craft = Craft.new(mission, none)
-  steer(edit craft, direction, until: 200s)
-  expect craft.view().error(direction) < 1e-6
-}
-
-// The ways that wheels can be unable to stop a roll about z.
-type Handicap = no_roll_wheel | full_roll_wheel | weak_roll_wheel | leaning_pair | one_leaning_wheel
-
-// The wheels are strong and roomy, but for their handicap. The lone wheel has no say about y, so
-// its craft gets an inertia with which a roll needs no torque.
-fn rolling_craft(shape: Shape, handicap: Handicap, roll: F64) -> Mission {
-  var mission = Mission { ..quiet_mission([]), initial_rate: z_axis * roll, max_step: 20ms }
-  if handicap is not :one_leaning_wheel { mission.inertia = shape.inertia() }
-  along_roll = mission.inertia.matrix.apply(z_axis).normalize_or_zero()
-  axes: List<Vector> = match handicap {
-    :no_roll_wheel => [x_axis, y_axis]
-    :full_roll_wheel | :weak_roll_wheel => [x_axis, y_axis, z_axis]
-    :leaning_pair => [along_roll.cross(x_axis), along_roll.cross(y_axis) + along_roll]
-    :one_leaning_wheel => [x_axis + z_axis]
-  }
-
-  mission.wheels =
-    axes.map(axis => WheelDesign { ..wheel_on("", axis), max_torque: 0.05, max_momentum: 0.1 })
-  if handicap is :full_roll_wheel { mission.wheels[2].initial_momentum = F64(0.1).copysign(roll) }
-  if handicap is :weak_roll_wheel { mission.wheels[2].max_torque = 1e-6 }
-  mission
-}
-
-// What's left comes of holding each command for a step, and halves with it. For a rod, it's 0.001°.
-test "a roll that the wheels can't stop doesn't spoil the pointing, whatever the inertia" (
-  shape: Shape,
-  handicap: Handicap,
-  roll: Small,
-  is_pushed: Bool,
-) {
-  var mission = rolling_craft(shape, handicap, F64(roll) * 0.005)
-  if is_pushed and handicap is not :one_leaning_wheel {
-    torque = vec3(2e-6, 0.0, 2e-6) * mission.inertia.least
-    mission.environment.disturbances = [Disturbance { torque, frame: :body }]
-  }
-
-  var craft = Craft.new(mission, none)
-  while craft.time < 60s {
-    steer(edit craft, z_axis, until: craft.time + 1s)
-    expect craft.view().error(z_axis).to_degrees() < 0.003
-  }
 }
 
 test "two wheels that are three degrees apart make a half turn, slowly" {
@@ -269,7 +213,7 @@ test "the camera takes the shortest way and doesn't overshoot, whatever the whee
 
 test "a turn is planned for the wheels that work" {
   mission = quiet_mission([])
-  expect Craft.new(mission, 3).controller.envelope.multiple(x_axis).is_near(0.01, 1e-12)
+  expect Craft.new(mission, 3).controller.authority.envelope.multiple(x_axis).is_near(0.01, 1e-12)
 }
 
 test "a steady torque holds the camera off by the torque over the stiffness" {

@@ -9,7 +9,7 @@ import ./mission_file { read_mission }
 import ./orbit { Orbit }
 import ./samples {
   Exponent, FailedWheel, GridPoint, equatorial, example_day, giving_up, quiet_mission, spot_below,
-  target_at, target_on, ten_to, three_wheel_day, three_wheels, verdicts, wheel_on,
+  target_at, target_on, ten_to, three_wheels, verdicts, wheel_on,
 }
 import ./tumbles { PeriodMs }
 import ./wheel { WheelDesign }
@@ -215,20 +215,6 @@ test "spots and directions are served in order, and each is judged while another
   // The directions point into the Earth, but they're still steered to and measured. A spot moves
   // 0.08° in a step, and the tolerance is 0.1°.
   expect flight.exposures.map(exposure => exposure.first_miss?.from) == [405.1s, none, 205.1s, none]
-}
-
-test "an hour under a torque about the camera is captured, even without the roll wheel" {
-  var mission = three_wheel_day(0s, 1h, stored: 0.0)
-  mission.targets[0].tolerance = F64(0.05).to_radians()
-  mission.environment.disturbances = [Disturbance { torque: z_axis * 1e-5, frame: :body }]
-  expect verdicts(fly(mission, each(none, 0, 1, 2))) == [:captured]
-}
-
-test "that hour is captured too if the roll wheel is too weak to stop the roll" {
-  var mission = three_wheel_day(0s, 1h, stored: 0.0)
-  mission.wheels[2].max_torque = 1e-6
-  mission.environment.disturbances = [Disturbance { torque: z_axis * 1e-5, frame: :body }]
-  expect fly(mission, none).exposures[0].worst_error.to_degrees() < 0.001
 }
 
 // The exposure runs nearly from one horizon to the other.

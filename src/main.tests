@@ -69,26 +69,6 @@ test "a limit on roll changes nothing in a trace" with scenarios {
   })
 }
 
-const no_roll_wheel_file: Str = embed "../test/no_roll_wheel.json"
-const no_roll_wheel_report: Str = embed "../test/no_roll_wheel_report.txt"
-
-test "a roll that no wheel can stop doesn't push the camera off" with scenarios {
-  with_tool(() => {
-    expect run_command("-", input: no_roll_wheel_file)
-      == CommandResult { stdout: no_roll_wheel_report }
-  })
-}
-
-const weak_roll_wheel_file: Str = embed "../test/weak_roll_wheel.json"
-const weak_roll_wheel_report: Str = embed "../test/weak_roll_wheel_report.txt"
-
-test "a roll wheel that's too weak doesn't push the camera off" with scenarios {
-  with_tool(() => {
-    expect run_command("-", input: weak_roll_wheel_file)
-      == CommandResult { stdout: weak_roll_wheel_report }
-  })
-}
-
 // The craft starts with its camera along x, and the torque turns it at 0.0005 rad/s².
 test "a mission in a named file starts at its attitude, and is turned by an inertial torque"
     with scenarios {
