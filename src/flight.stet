@@ -2,11 +2,11 @@
 import math
 import extra/space { angle_between }
 import ./craft { Craft }
-import ./exposure { Exposure, Target, Window }
+import ./exposure { Exposure, Target }
 import ./geometry { Vector, zero }
 import ./measure { Leg }
 import ./mission { Mission }
-import ./schedule { Stretch, stretch_from }
+import ./schedule { Schedule, Stretch }
 import ./visibility { stays_clear }
 import ./wheel_set { WheelSet }
 
@@ -43,8 +43,8 @@ pub fn fly_watched<E>(mission: Mission, failed: Int?, watch: fn(Craft, Stretch) 
       and craft.wheel_set.failed == failed
   }
 
-  claim before fly_step(craft, exposures, _, stretch, _) {
-    is_next(stretch.aim, exposures, craft.time)
+  claim before fly_step(craft, schedule, _, stretch, _) {
+    is_next(stretch.aim, schedule.exposures, craft.time)
   }
 
   // The view is the same in every flight, whatever failed, and even if the flight stopped.
@@ -84,83 +84,30 @@ pub fn fly_watched<E>(mission: Mission, failed: Int?, watch: fn(Craft, Stretch) 
   claim never uses Craft.advance except [fly_step]
   claim never uses Exposure.record except [fly_step]
 
-  var craft = Craft.new(mission, failed)
-  var exposures = mission.targets.map(target => Exposure.new(target, mission.orbit))
-  var windows = exposures.map(exposure => exposure.window())
-  var peak_fullness = craft.wheel_set.wheels.map(wheel => wheel.fullness())
-  var stopped_at: Duration? = none, last_aim: Size = 0
-  day_end = mission.day_end()
-  while stopped_at is none and craft.time < day_end {
-    invariant watched_up_to(exposures, mission.targets, craft.time)
-    invariant has_views_of(exposures, mission)
-    invariant are_windows_of(windows, exposures)
+  var craft = Craft.new(mission, failed), schedule = Schedule.new(mission)
+  var stretch = schedule.next_stretch(craft.time, last_aim: 0)
+  while craft.time < schedule.day_end {
+    invariant watched_up_to(schedule.exposures, mission.targets, craft.time)
+    invariant has_views_of(schedule.exposures, mission)
+    invariant stretch.lists_exposures(schedule.windows, craft.time)
+    invariant is_next(stretch.aim, schedule.exposures, craft.time)
 
-    stretch = stretch_from(windows, craft.time)
-      else Stretch { end: day_end, exposing: [], aim: last_aim }
-    last_aim = stretch.aim
-    while craft.time < stretch.end {
-      invariant watched_up_to(exposures, mission.targets, craft.time)
-      invariant has_views_of(exposures, mission)
-      invariant are_windows_of(windows, exposures)
-      invariant stretch.lists_exposures(windows, craft.time)
-
-      step = craft.longest_step(may_use_coils: stretch.exposing.is_empty()) else {
-        stopped_at = craft.time
-        break
-      }
-
-      to = min(craft.time + step, stretch.end)
-      fly_step(edit craft, edit exposures, mission.targets, stretch, to)
-      watch(craft, stretch)
-      for index, wheel in craft.wheel_set.wheels {
-        peak_fullness[index] = max(peak_fullness[index], wheel.fullness())
-      }
-
-      // Giving a picture up ends the stretch early.
-      if stretch.exposing.any(index => exposures[index].is_given_up()) {
-        update_windows(edit windows, exposures, stretch.exposing)
-        break
-      }
+    step = craft.longest_step(may_use_coils: stretch.exposing.is_empty()) else break
+    to = min(craft.time + step, stretch.end)
+    fly_step(edit craft, edit schedule, mission.targets, stretch, to)
+    watch(craft, stretch)
+    if schedule.has_ended(stretch, craft.time) {
+      stretch = schedule.next_stretch(craft.time, last_aim: stretch.aim)
     }
   }
 
-  prove watched_up_to(exposures, mission.targets, craft.time)
-  prove if stopped_at is none {
-    every target in mission.targets { target.end <= craft.time }
-  }
-
-  prove if stopped_at is none {
-    every exposure in exposures {
-      exposure.watched_until == exposure.target.end or exposure.is_given_up()
-    }
-  }
-
-  dead_axes = craft.wheel_set.span.dead_axes
-  final_stored = craft.wheel_set.stored().length()
   Flight {
     failed: craft.wheel_set.failed,
-    dead_axes,
-    exposures,
-    peak_fullness,
-    final_stored,
-    stopped_at,
-  }
-}
-
-fn update_windows(edit windows: List<Window>, exposures: [Exposure], changed: [Size]) {
-  proved require windows.size == exposures.size
-  proved require every index, exposure in exposures {
-    changed.has(index) or windows[index] == exposure.window()
-  }
-
-  claim are_windows_of(windows, exposures)
-
-  for done, index in changed {
-    invariant every at, exposure in exposures {
-      changed[done..].has(at) or windows[at] == exposure.window()
-    }
-
-    windows[index] = exposures[index].window()
+    dead_axes: craft.wheel_set.span.dead_axes,
+    exposures: schedule.exposures,
+    peak_fullness: craft.wheel_set.wheels.map(wheel => wheel.peak_fullness()),
+    final_stored: craft.wheel_set.stored().length(),
+    stopped_at: if craft.time < schedule.day_end { craft.time } else { none },
   }
 }
 
@@ -172,15 +119,6 @@ spec fn watched_up_to(exposures: [Exposure], targets: [Target], now: Duration) -
       and exposures[index].watched_until
         == max(target.start, min(now, exposures[index].window().end))
   }
-}
-
-spec fn windows_of(exposures: [Exposure]) -> [Window] {
-  exposures.map(exposure => exposure.window())
-}
-
-spec fn are_windows_of(windows: [Window], exposures: [Exposure]) -> Bool {
-  windows.size == exposures.size
-    and every index, exposure in exposures { windows[index] == exposure.window() }
 }
 
 spec fn is_unfinished(exposure: Exposure, now: Duration) -> Bool {
@@ -221,41 +159,41 @@ spec fn is_within_roll(craft: Craft, target: Target) -> Bool {
 
 fn fly_step(
   edit craft: Craft,
-  edit exposures: List<Exposure>,
+  edit schedule: Schedule,
   targets: [Target],
   stretch: Stretch,
   to: Duration,
 ) {
   require craft.time < to <= stretch.end
-  proved require stretch.hides_no_exposure(windows_of(exposures), craft.time)
-  proved require stretch.lists_exposures(windows_of(exposures), craft.time)
-  proved require watched_up_to(exposures, targets, craft.time)
-  claim craft.time == to and watched_up_to(exposures, targets, to)
-  claim every index, exposure in old exposures {
-    exposures[index].visibility == exposure.visibility
+  proved require stretch.lists_exposures(schedule.windows, craft.time)
+  proved require watched_up_to(schedule.exposures, targets, craft.time)
+  claim craft.time == to and watched_up_to(schedule.exposures, targets, to)
+  claim every index, exposure in (old schedule).exposures {
+    schedule.exposures[index].visibility == exposure.visibility
   }
 
   // A picture that's been given up, or isn't being taken, stays just as it was.
-  claim every index, exposure in old exposures {
+  claim every index, exposure in (old schedule).exposures {
     if exposure.is_given_up() or not stretch.exposing.has(index) {
-      identical(exposures[index], exposure)
+      identical(schedule.exposures[index], exposure)
     }
   }
 
   // Any other is lost for good if the camera is off its target as a step of it begins or ends.
   claim every index, target in targets {
-    if exposures[index].worst_error <= target.tolerance {
-      (old exposures)[index].worst_error <= target.tolerance
-        and if target.start < to and is_unfinished((old exposures)[index], old craft.time) {
-          is_on_target(old craft, target) and is_on_target(craft, target)
-        }
+    if schedule.exposures[index].worst_error <= target.tolerance {
+      (old schedule).exposures[index].worst_error <= target.tolerance
+        and if target.start < to
+            and is_unfinished((old schedule).exposures[index], old craft.time) {
+              is_on_target(old craft, target) and is_on_target(craft, target)
+            }
     }
   }
 
   // So it is if the craft rolls faster than the target allows.
   claim every index, target in targets {
-    if exposures[index].first_miss is none {
-      (old exposures)[index].first_miss is none
+    if schedule.exposures[index].first_miss is none {
+      (old schedule).exposures[index].first_miss is none
         and if target.start < to and old craft.time < target.end {
           is_within_roll(old craft, target) and is_within_roll(craft, target)
         }
@@ -265,19 +203,20 @@ fn fly_step(
   // The coils are off during any step that overlaps any exposure, unless that was already given up.
   claim every index, target in targets {
     if target.start < to and old craft.time < target.end {
-      craft.dipole == zero or (old exposures)[index].is_given_up()
+      craft.dipole == zero or (old schedule).exposures[index].is_given_up()
     }
   }
 
   // In any other step, they're free to shed momentum.
   claim before Craft.advance(_, _, _, may_use_coils) {
-    may_use_coils or any exposure in old exposures {
+    may_use_coils or any exposure in (old schedule).exposures {
       exposure.target.start < to and is_unfinished(exposure, old craft.time)
     }
   }
 
   prove if stretch.exposing.first() is some(index) {
-    exposures[index].target.start < to and is_unfinished(exposures[index], craft.time)
+    schedule.exposures[index].target.start < to
+      and is_unfinished(schedule.exposures[index], craft.time)
   }
 
   before = craft.moment()
@@ -287,25 +226,25 @@ fn fly_step(
   for done, index in stretch.exposing {
     invariant every at, target in targets {
       if stretch.exposing[..done].has(at) {
-        identical(exposures[at].target, target)
-          and exposures[at].watched_until == to
-          and if exposures[at].worst_error <= target.tolerance {
-            (old exposures)[at].worst_error <= target.tolerance
+        identical(schedule.exposures[at].target, target)
+          and schedule.exposures[at].watched_until == to
+          and if schedule.exposures[at].worst_error <= target.tolerance {
+            (old schedule).exposures[at].worst_error <= target.tolerance
               and is_on_target(old craft, target)
               and is_on_target(craft, target)
           }
-          and if exposures[at].first_miss is none {
-            (old exposures)[at].first_miss is none
+          and if schedule.exposures[at].first_miss is none {
+            (old schedule).exposures[at].first_miss is none
               and is_within_roll(old craft, target)
               and is_within_roll(craft, target)
           }
       } else {
-        identical(exposures[at], (old exposures)[at])
+        identical(schedule.exposures[at], (old schedule).exposures[at])
       }
     }
 
-    reading = leg.reading(targets[index], known: exposures[index].worst_error)
-    exposures[index].record(reading)
+    reading = leg.reading(targets[index], known: schedule.exposures[index].worst_error)
+    schedule.record(index, reading)
   }
 }
 

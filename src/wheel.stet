@@ -13,11 +13,13 @@ pub data WheelDesign {
 } where -max_momentum <= initial_momentum <= max_momentum
 
 // `torque` is the latest command, which speeds the wheel up and turns the craft the other way.
+// `peak_momentum` is the greatest size that its momentum has had.
 pub type Wheel {
   pub readonly design: WheelDesign,
   pub readonly has_failed: Bool,
   pub readonly torque: F64,
   pub readonly momentum: F64,
+  peak_momentum: F64,
 }
   claim if @has_failed { @torque == 0.0 and @momentum == 0.0 }
   claim -@design.max_torque <= @torque <= @design.max_torque
@@ -25,16 +27,12 @@ pub type Wheel {
 
 // A wheel that has failed has also stopped.
 pub fn Wheel.new(design: WheelDesign, has_failed: Bool) -> Wheel {
-  Wheel {
-    design,
-    has_failed,
-    torque: 0.0,
-    momentum: if has_failed { 0.0 } else { design.initial_momentum },
-  }
+  momentum = if has_failed { 0.0 } else { design.initial_momentum }
+  Wheel { design, has_failed, torque: 0.0, momentum, peak_momentum: momentum.abs() }
 }
 
-// How much of its momentum the wheel is using, from 0 to 1.
-pub fn Wheel.fullness(self) -> F64 { @momentum.abs() / @design.max_momentum }
+// The most of its room that the wheel has used, from 0 to 1.
+pub fn Wheel.peak_fullness(self) -> F64 { @peak_momentum / @design.max_momentum }
 
 // Returns the least and the greatest torque that the wheel can keep up for this long.
 pub fn Wheel.torque_range(self, seconds: Positive) -> (F64, F64) {
@@ -63,6 +61,7 @@ pub fn Wheel.command(edit self, torque: F64, seconds: Positive) {
 
   // This clamp only takes up rounding.
   @momentum = (@momentum + @torque * seconds).clamp(-@design.max_momentum, @design.max_momentum)
+  @peak_momentum = max(@peak_momentum, @momentum.abs())
 }
 
 // A torque from the wheel's range can only take it past its greatest momentum by rounding.

@@ -64,7 +64,7 @@ test "wheels that spin against each other slow down, without turning the craft" 
   designs[3].initial_momentum = -0.1 * F64(3.0).sqrt()
   var set = WheelSet.new(designs, none)
   for _ in 0..600 { expect is_near(set.made(zero), zero, 1e-15) }
-  expect set.wheels.all(wheel => wheel.fullness() < 0.001)
+  expect set.wheels.all(wheel => wheel.momentum.abs() / wheel.design.max_momentum < 0.001)
 }
 
 test "opposed wheels slow with a time constant of a minute, and a long step doesn't overshoot" {
