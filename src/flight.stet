@@ -90,7 +90,7 @@ pub fn fly_watched<E>(mission: Mission, failed: Int?, watch: fn(Craft, Stretch) 
     invariant watched_up_to(schedule.exposures, mission.targets, craft.time)
     invariant has_views_of(schedule.exposures, mission)
     invariant stretch.lists_exposures(schedule.windows, craft.time)
-    invariant is_next(stretch.aim, schedule.exposures, craft.time)
+    invariant stretch.aims_at_next(schedule.windows, craft.time)
 
     step = craft.longest_step(may_use_coils: stretch.exposing.is_empty()) else break
     to = min(craft.time + step, stretch.end)
@@ -172,6 +172,12 @@ fn fly_step(
     schedule.exposures[index].visibility == exposure.visibility
   }
 
+  // Only giving a picture up changes its window.
+  claim every index, window in (old schedule).windows {
+    schedule.windows[index] == window
+      or (stretch.exposing.has(index) and schedule.exposures[index].is_given_up())
+  }
+
   // A picture that's been given up, or isn't being taken, stays just as it was.
   claim every index, exposure in (old schedule).exposures {
     if exposure.is_given_up() or not stretch.exposing.has(index) {
@@ -244,6 +250,10 @@ fn fly_step(
     }
 
     reading = leg.reading(targets[index], known: schedule.exposures[index].worst_error)
+    prove if reading.error <= targets[index].tolerance { is_on_target(old craft, targets[index]) }
+    prove if reading.error <= targets[index].tolerance { is_on_target(craft, targets[index]) }
+    prove if targets[index].allows_roll(reading.roll) { is_within_roll(old craft, targets[index]) }
+    prove if targets[index].allows_roll(reading.roll) { is_within_roll(craft, targets[index]) }
     schedule.record(index, reading)
   }
 }

@@ -17,6 +17,14 @@ pub type Leg {
   last_view: View,
   turning: Turning,
 }
+  claim identical(@first_view.direction, @before.motion.attitude.rotate(@mission.camera))
+  claim identical(@last_view.direction, @after.motion.attitude.rotate(@mission.camera))
+  claim identical(@turning.first.roll, roll_at(@before, @mission))
+  claim identical(@turning.last.roll, roll_at(@after, @mission))
+
+spec fn roll_at(moment: Moment, mission: Mission) -> F64 {
+  moment.motion.rate(mission.inertia, moment.stored).dot(mission.camera)
+}
 
 pub fn Leg.new(before: Moment, after: Moment, mission: Mission) -> Leg {
   Leg {
@@ -150,7 +158,7 @@ fn bound_between(first: Gap, last: Gap, turning: Turning) -> F64 {
 }
 
 pub spec fn rolls_within(moment: Moment, limit: F64, mission: Mission) -> Bool {
-  moment.motion.rate(mission.inertia, moment.stored).dot(mission.camera).abs() <= limit
+  roll_at(moment, mission).abs() <= limit
 }
 
 // Returns the greatest rate about the camera's axis, in radians a second.

@@ -37,6 +37,11 @@ pub fn Schedule.next_stretch(self, now: Duration, last_aim: Size) -> Stretch {
 
 // Giving a picture up ends its stretch early.
 pub fn Schedule.has_ended(self, stretch: Stretch, now: Duration) -> Bool {
+  claim result or now < stretch.end
+  claim result or every index, exposure in @exposures {
+    not (stretch.exposing.has(index) and exposure.is_given_up())
+  }
+
   now >= stretch.end or stretch.exposing.any(index => @exposures[index].is_given_up())
 }
 
@@ -57,6 +62,17 @@ pub spec fn Stretch.lists_exposures(self, windows: [Window], from: Duration) -> 
         window.end <= from or @end <= window.start
       }
     }
+}
+
+// If any window is still to end, the aim is the one of those that starts first, or is listed first.
+pub spec fn Stretch.aims_at_next(self, windows: [Window], now: Duration) -> Bool {
+  every index, window in windows {
+    if now < window.end {
+      windows.get(@aim) is some(served)
+        and now < served.end
+        and (served.start, @aim) <= (window.start, index)
+    }
+  }
 }
 
 // Returns the stretch that begins now, or none once every exposure is over. The camera goes to the
