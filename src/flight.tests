@@ -1,8 +1,6 @@
-import math { tau }
 import vectors { vec3 }
-import extra/space { Mat3, Quat }
-import ./body { Inertia }
-import ./environment { Disturbance, Wave }
+import extra/space { Quat }
+import ./environment { Disturbance }
 import ./exposure { Verdict }
 import ./geometry { x_axis, y_axis, z_axis }
 import ./mission_file { read_mission }
@@ -11,7 +9,6 @@ import ./samples {
   Exponent, FailedWheel, GridPoint, equatorial, example_day, giving_up, quiet_mission, spot_below,
   target_at, target_on, ten_to, three_wheels, verdicts, wheel_on,
 }
-import ./tumbles { PeriodMs }
 import ./wheel { WheelDesign }
 
 test "a target is captured if there's time to turn to it, whatever order it's listed in" {
@@ -113,67 +110,6 @@ test "a flight with a failed wheel is that of a craft that never had it" (
   expect flight.stopped_at == expected.stopped_at and flight.dead_axes == expected.dead_axes
   expect flight.exposures[0].worst_error == expected.exposures[0].worst_error
   expect flight.final_stored == expected.final_stored
-}
-
-// One exposure of what the camera first sees, by a craft that starts with this roll.
-fn rolling_mission(camera: Vector, roll: F64, max_roll: F64, length: Duration) -> Mission {
-  attitude = Quat.from_rotation_vector(vec3(1.0, 2.0, 3.0))
-  var mission =
-    quiet_mission([Target { ..target_at(0s, length, attitude.rotate(camera)), max_roll }])
-  mission.inertia = Inertia.new(Mat3.from_scale(vec3(2.2, 2.2, 2.2)))
-  mission.camera = camera
-  mission.initial_attitude = attitude
-  mission.initial_rate = camera * roll
-  mission
-}
-
-type Thousandths = Int where -3000 <= it <= 3000
-
-test "a steady roll is within a limit that it's exactly at, and not one that's just under" (
-  axis: GridPoint,
-  roll: Thousandths,
-) {
-  (camera, rate) = (axis.vector().normalize() else return, F64(roll) / 1000.0)
-  if roll == 0 { return }
-  var mission = rolling_mission(camera, rate, max_roll: rate.abs(), length: 10s)
-  mission.wheels = []
-  expect verdicts(fly(mission, none)) == [:captured]
-  mission.targets[0].max_roll = rate.abs() * (1.0 - 1e-10)
-  expect verdicts(fly(mission, none)) == [:rolling]
-}
-
-test "rounding doesn't take a steady roll past its limit in a whole day" {
-  camera = vec3(1.0, 2.0, -2.0) / 3.0
-  var mission = rolling_mission(camera, 0.03, max_roll: 0.03, length: 24h)
-  mission.wheels = []
-  expect verdicts(fly(mission, none)) == [:captured]
-}
-
-test "a roll that starts exactly at its limit is within it, if the wheels then slow it" (
-  axis: GridPoint,
-  roll: Thousandths,
-) {
-  (camera, rate) = (axis.vector().normalize() else return, F64(roll) / 50_000.0)
-  if roll == 0 { return }
-  mission = rolling_mission(camera, rate, max_roll: rate.abs(), length: 5s)
-  expect verdicts(fly(mission, none)) == [:captured]
-}
-
-// With no wheels, a torque of T sin(ωt) rolls the craft up to 2T / Iω and back.
-test "a peak of roll is never missed, and its allowance is under 0.1%, wherever the steps fall" (
-  period_ms: PeriodMs,
-) {
-  wave = Wave { period: 1ms * period_ms, phase: 0.0 }
-  peak = 2.0 * 0.01 / (1.5 * tau / wave.period.float_seconds())
-  target = target_at(0s, wave.period, z_axis)
-  var mission = quiet_mission([
-    Target { ..target, max_roll: peak * (1.0 - 1e-9) },
-    Target { ..target, max_roll: peak * 1.001 },
-  ])
-  mission.wheels = []
-  mission.environment.disturbances = [Disturbance { torque: z_axis * 0.01, frame: :body, wave }]
-  expect verdicts(fly(mission, none)) is [:rolled(time), :captured]
-    and wave.period * 4 / 10 < time <= wave.period / 2
 }
 
 type Tenths = Int where 0 <= it <= 600

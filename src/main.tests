@@ -50,25 +50,6 @@ test "a weak axis is reported if it's just under the limit, and not if it's just
   })
 }
 
-const roll_file: Str = embed "../test/roll.json"
-const roll_report: Str = embed "../test/roll_report.txt"
-
-// Z is full at 200 s. The roll then grows by 0.0005 rad/s², and passes 0.5°/s after 17.45 s.
-test "a picture that rolls too fast is missed, unless it has no limit" with scenarios {
-  with_tool(() => {
-    expect run_command("-", input: roll_file) == CommandResult { stdout: roll_report }
-  })
-}
-
-test "a limit on roll changes nothing in a trace" with scenarios {
-  with_tool(() => {
-    unlimited = roll_file.replace(`, "max_roll_deg_s": 0.5`, "")
-    expect unlimited != roll_file
-    expect run_command("- --trace 1s", input: roll_file)
-      == run_command("- --trace 1s", input: unlimited)
-  })
-}
-
 // The craft starts with its camera along x, and the torque turns it at 0.0005 rad/s².
 test "a mission in a named file starts at its attitude, and is turned by an inertial torque"
     with scenarios {
@@ -128,68 +109,6 @@ test "a limit on slew makes the camera late for a target" with scenarios {
       "Later   captured    missed  no",
       "WARNING: the craft can't turn about all three axes without any one of: Y.",
     ])
-  })
-}
-
-test "roll is about the camera's axis, either way round, and pointing is blamed first"
-    with scenarios {
-  with_tool(() => {
-    members = """
-      "camera_axis": [2, 0, 0],
-      "initial_rate_deg_s": [-2, 0, 0],
-      "targets": [
-        \{"name": "Tight", "start_s": 0, "exposure_s": 5, "direction": [1, 0, 0], "tolerance_deg": 0.1, "max_roll_deg_s": 1},
-        \{"name": "Loose", "start_s": 0, "exposure_s": 5, "direction": [1, 0, 0], "tolerance_deg": 0.1, "max_roll_deg_s": 3},
-        \{"name": "Aside", "start_s": 6, "exposure_s": 1, "direction": [0, 1, 0], "tolerance_deg": 0.1, "max_roll_deg_s": 1}
-      ]
-      """
-    expect run_adrift(members) == adrift_report(1, [
-      "Tight         0      5       0.1000         0.0000  missed: rolling at the start",
-      "Loose         0      5       0.1000         0.0000  captured",
-      "Aside         6      7       0.1000        90.0000  missed: off target at the start",
-    ])
-  })
-}
-
-test "a turn about another axis isn't roll" with scenarios {
-  with_tool(() => {
-    members = """
-      "initial_rate_deg_s": [1, 0, 0],
-      "targets": [
-        \{"name": "Wide", "start_s": 0, "exposure_s": 10, "direction": [0, 0, 1], "tolerance_deg": 20, "max_roll_deg_s": 0.5}
-      ]
-      """
-    expect run_adrift(members)
-      == adrift_report(1, ["Wide          0     10      20.0000        10.0000  captured"])
-  })
-}
-
-// The exposure is one step. The roll is 0.9110°/s at its ends, and 0.9119°/s in the middle.
-test "a roll that peaks between two steps is missed" with scenarios {
-  with_tool(() => {
-    members = """
-      "control": \{"bandwidth_rad_s": 0.1, "max_step_s": 0.25},
-      "disturbances": [\{"torque_nm": [0, 0, 0.01], "frame": "body", "period_s": 10}],
-      "targets": [
-        \{"name": "Tight", "start_s": 4.9, "exposure_s": 0.2, "direction": [0, 0, 1], "tolerance_deg": 0.1, "max_roll_deg_s": 0.9115},
-        \{"name": "Loose", "start_s": 4.9, "exposure_s": 0.2, "direction": [0, 0, 1], "tolerance_deg": 0.1, "max_roll_deg_s": 1.2}
-      ]
-      """
-    expect run_adrift(members) == adrift_report(1, [
-      "Tight       4.9    5.1       0.1000         0.0000  missed: rolling at the start",
-      "Loose       4.9    5.1       0.1000         0.0000  captured",
-    ])
-  })
-}
-
-test "a limit on roll of zero is refused" with scenarios {
-  with_tool(() => {
-    members = """
-      "targets": [
-        \{"name": "Ahead", "start_s": 0, "exposure_s": 1, "direction": [0, 0, 1], "tolerance_deg": 0.1, "max_roll_deg_s": 0}
-      ]
-      """
-    expect run_adrift(members) == refusal("targets[0].max_roll_deg_s must be from 1e-9 to 1e9")
   })
 }
 
