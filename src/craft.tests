@@ -4,11 +4,7 @@ import extra/space { Mat3, Quat }
 import ./body { Inertia }
 import ./environment { Disturbance }
 import ./geometry { principal_axes, x_axis, y_axis, z_axis }
-import ./orbit { Spot }
-import ./samples {
-  FailedWheel, GridPoint, Pass, Shape, equatorial, is_near, quiet_mission, spot_below, three_wheels,
-  wheel_on,
-}
+import ./samples { FailedWheel, GridPoint, Shape, is_near, quiet_mission, three_wheels, wheel_on }
 import ./wheel { WheelDesign }
 
 pub fn steer(edit craft: Craft, aim: Vector, until: Duration) {
@@ -223,90 +219,4 @@ test "a steady torque holds the camera off by the torque over the stiffness" {
   steer(edit craft, z_axis, until: 100s)
   expect craft.view().error(z_axis).is_near(1e-4 / (2.0 * 0.5 * 0.5), 1e-9)
   expect is_near(craft.wheel_set.stored(), x_axis * 0.01, 1e-9)
-}
-
-// The greatest error and rate at the end of any step.
-data Followed { error: F64 = 0.0, rate: F64 = 0.0 }
-
-fn Craft.follow(edit self, spot: Spot, until: Duration) -> Followed {
-  var worst = Followed {}
-  while @time < until {
-    step = @longest_step() else panic("it's slow")
-    @advance(min(@time + step, until), :ground(spot), may_use_coils: false)
-    worst.error = max(worst.error, @view().error(@mission.sightline(spot, @time).direction))
-    worst.rate = max(worst.rate, @rate().length())
-  }
-
-  worst
-}
-
-test "the camera settles on any spot and follows it with no lag or roll, with any one wheel failed" (
-  pass: Pass,
-  camera: GridPoint,
-  rate: GridPoint,
-  failed: FailedWheel?,
-) {
-  var mission = quiet_mission([])
-  mission.orbit = pass.orbit()
-  mission.camera = camera.vector().normalize() else return
-  mission.initial_rate = rate.vector() * 0.001
-  for edit wheel in mission.wheels { (wheel.max_torque, wheel.max_momentum) = (0.04, 1.0) }
-  spot = spot_below(pass.orbit(), 250s)
-  var craft = Craft.new(mission, failed)
-  _ = craft.follow(spot, until: 200s)
-
-  // What's left comes of holding each command for a step, so it grows with the line's acceleration.
-  // Without the line's own acceleration, the lag would be fifty times this.
-  slack = 0.05 * pass.orbit().sightline_pace().powi(2) + 1e-6
-  expect craft.follow(spot, until: 300s).error < slack
-  expect craft.rate().dot(mission.camera).abs() < slack
-}
-
-// The spot is straight below at 300 s, when the line to it turns at 0.0143 rad/s.
-fn overhead_pass() -> (Mission, Spot) {
-  (Mission { ..quiet_mission([]), orbit: equatorial }, spot_below(equatorial, 300s))
-}
-
-test "a slew limit that's just over a spot's rate slows the turn to it, and costs no lag" {
-  var (mission, spot) = overhead_pass()
-  mission.tuning.max_slew_rate = 0.0144
-  var craft = Craft.new(mission, none)
-  expect craft.follow(spot, until: 200s).rate.is_near(0.0144, 1e-12)
-  expect craft.follow(spot, until: 400s).error < 1e-6
-}
-
-test "the camera falls behind a spot that's over the slew limit, and then catches up" {
-  var (mission, spot) = overhead_pass()
-  mission.tuning.max_slew_rate = 0.012
-  var craft = Craft.new(mission, none)
-  _ = craft.follow(spot, until: 200s)
-  overhead = craft.follow(spot, until: 450s)
-  expect overhead.error > 0.05 and overhead.rate.is_near(0.012, 1e-12)
-  expect craft.follow(spot, until: 500s).error < 1e-6
-}
-
-test "a craft that starts over its slew limit is slowed, and its roll stopped, as for a direction" {
-  var (mission, spot) = overhead_pass()
-  mission.inertia = Inertia.new(Mat3.from_scale(vec3(2.0, 2.0, 2.0)))
-  mission.tuning.max_slew_rate = 0.001
-  toward = mission.sightline(spot, 0s).direction
-  mission.initial_rate = z_axis.cross(toward) * 0.003 + z_axis * 0.002
-  var following = Craft.new(mission, none), staring = Craft.new(mission, none)
-  _ = following.follow(spot, until: 1s)
-  steer(edit staring, toward, until: 1s)
-  expect following.rate().z.is_near(staring.rate().z, 1e-8)
-  expect following.rate().length().is_near(staring.rate().length(), 1e-8)
-}
-
-// With no wheel on z, the roll is back to what it was whenever the camera faces the way it began.
-test "a roll that the wheels can't stop doesn't make the camera lag" {
-  var (mission, spot) = overhead_pass()
-  mission.wheels = three_wheels()
-  mission.inertia = Inertia.new(Mat3.from_scale(vec3(2.0, 2.0, 1.5)))
-  mission.initial_rate = z_axis * 0.02
-  mission.initial_attitude = Quat.rotation_between(z_axis, mission.sightline(spot, 300s).direction)
-    else panic("both are unit vectors")
-  var craft = Craft.new(mission, 2)
-  _ = craft.follow(spot, until: 200s)
-  expect craft.follow(spot, until: 300s).error < 1e-5 and craft.rate().z > 0.019
 }

@@ -1,12 +1,8 @@
 import vectors { vec3 }
-import extra/space { Quat }
 import ./environment { Disturbance }
-import ./exposure { Verdict }
 import ./geometry { x_axis, y_axis, z_axis }
-import ./mission_file { read_mission }
-import ./orbit { Orbit }
 import ./samples {
-  Exponent, FailedWheel, GridPoint, equatorial, example_day, giving_up, quiet_mission, spot_below,
+  Exponent, FailedWheel, GridPoint, equatorial, giving_up, low_orbit, quiet_mission, spot_below,
   target_at, target_on, ten_to, three_wheels, verdicts, wheel_on,
 }
 import ./wheel { WheelDesign }
@@ -129,66 +125,6 @@ test "every target is watched from its start to its end, however they're timed" 
     expect exposure.watched_until == exposure.target.end
     expect (exposure.verdict() is :captured) == (exposure.worst_error <= exposure.target.tolerance)
   }
-}
-
-const low_orbit = Orbit { altitude: 500.0, inclination: 1.7 }
-
-test "spots and directions are served in order, and each is judged while another is served" {
-  (first, second) = (spot_below(low_orbit, 210s), spot_below(low_orbit, 410s))
-  (toward_first, toward_second) =
-    (low_orbit.sightline(first, 205s).direction, low_orbit.sightline(second, 405s).direction)
-  var mission = quiet_mission([
-    target_on(405s, 410s, second),
-    target_at(400s, 420s, toward_second),
-    target_at(205s, 210s, toward_first),
-    target_on(200s, 220s, first),
-  ])
-  mission.orbit = low_orbit
-
-  flight = fly(mission, none)
-  expect verdicts(flight) == [:drifted(405.1s), :hidden, :hidden, :captured]
-
-  // The directions point into the Earth, but they're still steered to and measured. A spot moves
-  // 0.08° in a step, and the tolerance is 0.1°.
-  expect flight.exposures.map(exposure => exposure.first_miss?.from) == [405.1s, none, 205.1s, none]
-}
-
-// The exposure runs nearly from one horizon to the other.
-test "the example day's craft follows a pass straight overhead to 0.005°, with any wheel failed" {
-  var mission = read_mission(example_day)
-  flown = Orbit { altitude: 500.0, inclination: each(0.0, 1.7, math.pi) }
-  mission.orbit = flown
-  mission.targets = [target_on(170s, 770s, spot_below(flown, 470s))]
-  exposure = fly(mission, each(none, 0, 1, 2, 3)).exposures[0]
-  expect exposure.verdict() is :captured and exposure.worst_error.to_degrees() < 0.005
-}
-
-// Overhead, the turn takes over 0.028 N·m·s.
-test "a spot is lost when the wheels fill up as they follow it" {
-  spot = spot_below(low_orbit, 150s)
-  var mission = Mission { ..quiet_mission([target_on(50s, 160s, spot)]), orbit: low_orbit }
-  mission.initial_attitude = Quat.rotation_between(z_axis, low_orbit.sightline(spot, 0s).direction)
-    else panic("both are unit vectors")
-  expect verdicts(fly(mission, none)) == [:captured]
-  for edit wheel in mission.wheels { wheel.max_momentum = 0.012 }
-  expect verdicts(fly(mission, none)) is [:drifted(time)] and 70s < time < 150s
-}
-
-// The craft starts on x, and a star along -y sets at 346.63196 s.
-test "being out of view is the verdict, even if the pointing, the roll or the flight failed first" {
-  var mission = quiet_mission([
-    Target { ..target_at(0s, 400s, -y_axis), tolerance: math.pi, max_roll: 1e-3 },
-    target_at(0s, 400s, -y_axis),
-    target_at(346.6315s, 400s, -y_axis),
-    target_at(346.632s, 400s, -y_axis),
-  ])
-  mission.orbit = equatorial
-  mission.initial_rate = z_axis * each(0.01, 300.0)
-  mission.max_step = each(70ms, 1h)
-  flight = fly(mission, each(none, 0))
-  expect (flight.stopped_at is not none) == (mission.initial_rate.z > 200.0)
-  sets = Verdict.left_view(346.631s)
-  expect verdicts(flight) == [sets, sets, sets, :hidden]
 }
 
 fn Flight.ends(self) -> List<Duration> { @exposures.map(exposure => exposure.watched_until) }

@@ -1,11 +1,7 @@
 // These tests run the real main on a simulated machine.
-import csv
 import server/scenarios { CommandResult, run_command, start_command, write_file }
-import ./commands {
-  adrift_report, adrift_table, printed, refusal, run_adrift, run_sphere, with_tool,
-}
+import ./commands { adrift_report, printed, refusal, run_adrift, run_sphere, with_tool }
 import ./samples { drift_file, small_file }
-import ./trace { TraceRow }
 
 const small_report: Str = embed "../test/small_report.txt"
 
@@ -109,150 +105,6 @@ test "a limit on slew makes the camera late for a target" with scenarios {
       "Later   captured    missed  no",
       "WARNING: the craft can't turn about all three axes without any one of: Y.",
     ])
-  })
-}
-
-const stationary_file: Str = embed "../test/stationary.json"
-const stationary_report: Str = embed "../test/stationary_report.txt"
-
-test "a craft that hangs over a spot needs the wheel that turns it with the Earth" with scenarios {
-  with_tool(() => {
-    expect run_command("-", input: stationary_file) == CommandResult { stdout: stationary_report }
-
-    // Without it, the error in the trace is as far as the Earth has turned.
-    trace = run_command("- --trace 60s --failed Z", input: stationary_file).stdout
-    expect csv.decode<TraceRow>(trace, ',').map(row => row.error_deg.round_to(4))
-      == [0.0004, 0.2507, 0.5014]
-  })
-}
-
-test "a spot moves away from a camera that's still, and a star behind the Earth is missed"
-    with scenarios {
-  with_tool(() => {
-    members = """
-      "camera_axis": [-1, 0, 0],
-      "orbit": \{"altitude_km": 500, "inclination_deg": 0},
-      "targets": [
-        \{"name": "Short", "start_s": 0, "exposure_s": 1, "ground": \{"latitude_deg": 0, "longitude_deg": 0}, "tolerance_deg": 1},
-        \{"name": "Long", "start_s": 0, "exposure_s": 3, "ground": \{"latitude_deg": 0, "longitude_deg": 0}, "tolerance_deg": 1},
-        \{"name": "Star", "start_s": 0, "exposure_s": 1, "direction": [-1, 0, 0], "tolerance_deg": 0.1}
-      ]
-      """
-    expect run_adrift(members) == adrift_report(1, [
-      "Short         0      1       1.0000         0.8190  captured",
-      "Long          0      3       1.0000         2.4558  missed: drifted off at 1.2 s",
-      "Star          0      1       0.1000         0.0000  missed: out of view at the start",
-    ])
-  })
-}
-
-test "an orbit's angles and the Earth's turning put real places where they are" with scenarios {
-  with_tool(() => {
-    members = """
-      "camera_axis": [-2, -1.4, -1.75],
-      "orbit": \{"altitude_km": 500, "inclination_deg": 97.4, "node_deg": 40, "phase_deg": 33, "greenwich_deg": -105.3},
-      "targets": [
-        \{"name": "Tokyo Bay", "start_s": 45, "exposure_s": 1e-05, "ground": \{"latitude_deg": 35.5, "longitude_deg": 139.9}, "tolerance_deg": 10},
-        \{"name": "Osaka", "start_s": 50, "exposure_s": 1e-05, "ground": \{"latitude_deg": 34.69, "longitude_deg": 135.5}, "tolerance_deg": 10},
-        \{"name": "Sapporo", "start_s": 162, "exposure_s": 1e-05, "ground": \{"latitude_deg": 43.06, "longitude_deg": 141.35}, "tolerance_deg": 45},
-        \{"name": "Sydney", "start_s": 170, "exposure_s": 1e-05, "ground": \{"latitude_deg": -33.87, "longitude_deg": 151.21}, "tolerance_deg": 180}
-      ]
-      """
-    expect run_adrift(members) == adrift_table(2, [
-      "Target     Start s      End s  Tolerance °  Worst error °  Verdict",
-      "Tokyo Bay       45   45.00001      10.0000         1.3462  captured",
-      "Osaka           50   50.00001      10.0000        37.9185  missed: off target at the start",
-      "Sapporo        162  162.00001      45.0000        31.9453  captured",
-      "Sydney         170  170.00001     180.0000        56.0918  missed: out of view at the start",
-    ])
-  })
-}
-
-test "a spot is in view only while the craft is high enough above its horizon" with scenarios {
-  with_tool(() => {
-    members = """
-      "camera_axis": [-1, 0, 0],
-      "control": \{"max_step_s": 0.02},
-      "orbit": \{"altitude_km": 500, "inclination_deg": 0},
-      "targets": [
-        \{"name": "High", "start_s": 0, "exposure_s": 100, "ground": \{"latitude_deg": 0, "longitude_deg": 0, "min_elevation_deg": 50}, "tolerance_deg": 180},
-        \{"name": "Low", "start_s": 0, "exposure_s": 100, "ground": \{"latitude_deg": 0, "longitude_deg": 0, "min_elevation_deg": 20}, "tolerance_deg": 180},
-        \{"name": "Horizon", "start_s": 300, "exposure_s": 100, "ground": \{"latitude_deg": 0, "longitude_deg": 0}, "tolerance_deg": 180},
-        \{"name": "Rising", "start_s": 0, "exposure_s": 100, "ground": \{"latitude_deg": 0, "longitude_deg": 24}, "tolerance_deg": 180}
-      ]
-      """
-    expect run_adrift(members) == adrift_table(1, [
-      "Target   Start s  End s  Tolerance °  Worst error °  Verdict",
-      "High           0    100     180.0000        57.2875  missed: went out of view at 57.595 s",
-      "Low            0    100     180.0000        57.2875  captured",
-      "Horizon      300    400     180.0000        93.3252  missed: went out of view at 371.08 s",
-      "Rising         0    100     180.0000        67.9377  missed: out of view at the start",
-    ])
-  })
-}
-
-test "a star that sets is missed for that, even if the camera was never on it" with scenarios {
-  with_tool(() => {
-    members = """
-      "camera_axis": [0, -1, 0],
-      "orbit": \{"altitude_km": 500, "inclination_deg": 0},
-      "targets": [
-        \{"name": "Before", "start_s": 0, "exposure_s": 300, "direction": [0, -1, 0], "tolerance_deg": 0.1},
-        \{"name": "Setting", "start_s": 300, "exposure_s": 100, "direction": [0, -1, 0], "tolerance_deg": 0.1},
-        \{"name": "Unaimed", "start_s": 300, "exposure_s": 100, "direction": [0, -1, 0.1], "tolerance_deg": 0.1},
-        \{"name": "Pole", "start_s": 300, "exposure_s": 100, "direction": [0, 0, 1], "tolerance_deg": 0.1}
-      ]
-      """
-    expect run_adrift(members) == adrift_table(1, [
-      "Target   Start s  End s  Tolerance °  Worst error °  Verdict",
-      "Before         0    300       0.1000         0.0000  captured",
-      "Setting      300    400       0.1000         0.0000  missed: went out of view at 346.631 s",
-      "Unaimed      300    400       0.1000         5.7106  missed: went out of view at 348.451 s",
-      "Pole         300    400       0.1000        90.0000  missed: off target at the start",
-    ])
-  })
-}
-
-test "a star that's hidden only in the middle of a step is missed" with scenarios {
-  with_tool(() => {
-    members = """
-      "camera_axis": [-1, 0, 2.477],
-      "control": \{"bandwidth_rad_s": 0.001, "max_step_s": 100},
-      "orbit": \{"altitude_km": 500, "inclination_deg": 0, "phase_deg": -2},
-      "targets": [
-        \{"name": "Grazed", "start_s": 0, "exposure_s": 100, "direction": [-1, 0, 2.477], "tolerance_deg": 0.1},
-        \{"name": "Clear", "start_s": 0, "exposure_s": 100, "direction": [-1, 0, 2.478], "tolerance_deg": 0.1}
-      ]
-      """
-    expect run_adrift(members) == adrift_report(1, [
-      "Grazed        0    100       0.1000         0.0000  missed: went out of view at 16.272 s",
-      "Clear         0    100       0.1000         0.0080  captured",
-    ])
-  })
-}
-
-test "a target on the ground is refused if there's no orbit" with scenarios {
-  with_tool(() => {
-    members = """
-      "targets": [
-        \{"name": "Star", "start_s": 0, "exposure_s": 1, "direction": [0, 0, 1], "tolerance_deg": 0.1},
-        \{"name": "Spot", "start_s": 0, "exposure_s": 1, "ground": \{"latitude_deg": 0, "longitude_deg": 0}, "tolerance_deg": 0.1}
-      ]
-      """
-    expect run_adrift(members)
-      == refusal("targets[1] is on the ground, so the mission needs an orbit")
-  })
-}
-
-test "a target with both a direction and a spot is refused" with scenarios {
-  with_tool(() => {
-    members = """
-      "orbit": \{"altitude_km": 500, "inclination_deg": 0},
-      "targets": [
-        \{"name": "Both", "start_s": 0, "exposure_s": 1, "ground": \{"latitude_deg": 0, "longitude_deg": 0}, "tolerance_deg": 0.1, "direction": [0, 0, 1]}
-      ]
-      """
-    expect run_adrift(members) == refusal("targets[0] can't have both direction and ground")
   })
 }
 

@@ -142,6 +142,7 @@ pub fn verdicts(flight: Flight) -> List<Verdict> {
 }
 
 pub const equatorial = Orbit { altitude: 500.0, inclination: 0.0 }
+pub const low_orbit = Orbit { altitude: 500.0, inclination: 1.7 }
 
 pub table Height | altitude: F64 {
   lowest         | 100.0

@@ -1,7 +1,11 @@
+import server/scenarios
+import ./commands { adrift_report, adrift_table, run_adrift, with_tool }
+import ./exposure { Target, Verdict }
+import ./flight { fly }
 import ./geometry { x_axis, y_axis, z_axis }
 import ./globe { view_margin }
 import ./orbit { Spot }
-import ./samples { GridPoint, Pass, equatorial, radians }
+import ./samples { GridPoint, Pass, equatorial, quiet_mission, radians, target_at, verdicts }
 
 // This craft goes round as fast as the Earth does.
 const synchronous = Orbit { altitude: 35_786.035_931_157, inclination: 0.0 }
@@ -100,4 +104,84 @@ test "no separation bends by more than the search allows for" (
     offset => haversine(separation(flown, subject, 1m * time + offset))
   ) else panic("there are three")
   expect (before + after - 2.0 * now).abs() <= most_bend(flown, subject) * 100.0 + 1e-13
+}
+
+// The craft starts on x, and a star along -y sets at 346.63196 s.
+test "being out of view is the verdict, even if the pointing, the roll or the flight failed first" {
+  var mission = quiet_mission([
+    Target { ..target_at(0s, 400s, -y_axis), tolerance: math.pi, max_roll: 1e-3 },
+    target_at(0s, 400s, -y_axis),
+    target_at(346.6315s, 400s, -y_axis),
+    target_at(346.632s, 400s, -y_axis),
+  ])
+  mission.orbit = equatorial
+  mission.initial_rate = z_axis * each(0.01, 300.0)
+  mission.max_step = each(70ms, 1h)
+  flight = fly(mission, each(none, 0))
+  expect (flight.stopped_at is not none) == (mission.initial_rate.z > 200.0)
+  sets = Verdict.left_view(346.631s)
+  expect verdicts(flight) == [sets, sets, sets, :hidden]
+}
+
+test "a spot is in view only while the craft is high enough above its horizon" with scenarios {
+  with_tool(() => {
+    members = """
+      "camera_axis": [-1, 0, 0],
+      "control": \{"max_step_s": 0.02},
+      "orbit": \{"altitude_km": 500, "inclination_deg": 0},
+      "targets": [
+        \{"name": "High", "start_s": 0, "exposure_s": 100, "ground": \{"latitude_deg": 0, "longitude_deg": 0, "min_elevation_deg": 50}, "tolerance_deg": 180},
+        \{"name": "Low", "start_s": 0, "exposure_s": 100, "ground": \{"latitude_deg": 0, "longitude_deg": 0, "min_elevation_deg": 20}, "tolerance_deg": 180},
+        \{"name": "Horizon", "start_s": 300, "exposure_s": 100, "ground": \{"latitude_deg": 0, "longitude_deg": 0}, "tolerance_deg": 180},
+        \{"name": "Rising", "start_s": 0, "exposure_s": 100, "ground": \{"latitude_deg": 0, "longitude_deg": 24}, "tolerance_deg": 180}
+      ]
+      """
+    expect run_adrift(members) == adrift_table(1, [
+      "Target   Start s  End s  Tolerance °  Worst error °  Verdict",
+      "High           0    100     180.0000        57.2875  missed: went out of view at 57.595 s",
+      "Low            0    100     180.0000        57.2875  captured",
+      "Horizon      300    400     180.0000        93.3252  missed: went out of view at 371.08 s",
+      "Rising         0    100     180.0000        67.9377  missed: out of view at the start",
+    ])
+  })
+}
+
+test "a star that sets is missed for that, even if the camera was never on it" with scenarios {
+  with_tool(() => {
+    members = """
+      "camera_axis": [0, -1, 0],
+      "orbit": \{"altitude_km": 500, "inclination_deg": 0},
+      "targets": [
+        \{"name": "Before", "start_s": 0, "exposure_s": 300, "direction": [0, -1, 0], "tolerance_deg": 0.1},
+        \{"name": "Setting", "start_s": 300, "exposure_s": 100, "direction": [0, -1, 0], "tolerance_deg": 0.1},
+        \{"name": "Unaimed", "start_s": 300, "exposure_s": 100, "direction": [0, -1, 0.1], "tolerance_deg": 0.1},
+        \{"name": "Pole", "start_s": 300, "exposure_s": 100, "direction": [0, 0, 1], "tolerance_deg": 0.1}
+      ]
+      """
+    expect run_adrift(members) == adrift_table(1, [
+      "Target   Start s  End s  Tolerance °  Worst error °  Verdict",
+      "Before         0    300       0.1000         0.0000  captured",
+      "Setting      300    400       0.1000         0.0000  missed: went out of view at 346.631 s",
+      "Unaimed      300    400       0.1000         5.7106  missed: went out of view at 348.451 s",
+      "Pole         300    400       0.1000        90.0000  missed: off target at the start",
+    ])
+  })
+}
+
+test "a star that's hidden only in the middle of a step is missed" with scenarios {
+  with_tool(() => {
+    members = """
+      "camera_axis": [-1, 0, 2.477],
+      "control": \{"bandwidth_rad_s": 0.001, "max_step_s": 100},
+      "orbit": \{"altitude_km": 500, "inclination_deg": 0, "phase_deg": -2},
+      "targets": [
+        \{"name": "Grazed", "start_s": 0, "exposure_s": 100, "direction": [-1, 0, 2.477], "tolerance_deg": 0.1},
+        \{"name": "Clear", "start_s": 0, "exposure_s": 100, "direction": [-1, 0, 2.478], "tolerance_deg": 0.1}
+      ]
+      """
+    expect run_adrift(members) == adrift_report(1, [
+      "Grazed        0    100       0.1000         0.0000  missed: went out of view at 16.272 s",
+      "Clear         0    100       0.1000         0.0080  captured",
+    ])
+  })
 }
