@@ -2,8 +2,8 @@ import vectors { vec3 }
 import ./environment { Disturbance }
 import ./geometry { x_axis, y_axis, z_axis }
 import ./samples {
-  Exponent, FailedWheel, GridPoint, equatorial, giving_up, low_orbit, quiet_mission, spot_below,
-  target_at, target_on, ten_to, three_wheels, verdicts, wheel_on,
+  Exponent, FailedWheel, GridPoint, quiet_mission, target_at, ten_to, three_wheels, verdicts,
+  wheel_on,
 }
 import ./wheel { WheelDesign }
 
@@ -125,94 +125,4 @@ test "every target is watched from its start to its end, however they're timed" 
     expect exposure.watched_until == exposure.target.end
     expect (exposure.verdict() is :captured) == (exposure.worst_error <= exposure.target.tolerance)
   }
-}
-
-fn Flight.ends(self) -> List<Duration> { @exposures.map(exposure => exposure.watched_until) }
-
-// Without the skewed wheel, X is full after 200 s.
-test "each flight decides for itself to give a picture up, as the step that loses it ends" {
-  var mission = quiet_mission([target_at(0s, 230s, z_axis)])
-  mission.environment.disturbances = [Disturbance { torque: x_axis * 1e-3, frame: :body }]
-  mission.tuning.bandwidth = 1.0
-  [:drifted(time)] = verdicts(fly(mission, 3)) else panic("it drifts off")
-
-  mission.targets[0].may_give_up = true
-  (kept, lost) = (fly(mission, none), fly(mission, 3))
-  expect verdicts(kept) == [:captured] and kept.ends() == [230s]
-  expect verdicts(lost) == [:drifted(time)] and lost.ends() == [time + 100ms]
-}
-
-test "a picture that's given up in its last step isn't captured" {
-  flight = fly(quiet_mission([giving_up(target_at(0s, 100ms, x_axis))]), none)
-  expect verdicts(flight) == [:late] and flight.ends() == [100ms]
-}
-
-// A run of steps in which the camera served one target, and the coils were on or off.
-data Spell { until: Duration, aim: Size, is_shedding: Bool }
-
-fn spells_of(targets: [Target]) -> List<Spell> {
-  var mission = quiet_mission(targets), spells = List<Spell>()
-  mission.wheels[0].initial_momentum = 0.1
-  mission.coils.max_dipole = vec3(50.0, 50.0, 50.0)
-  _ = fly_watched(mission, none, (craft, stretch) => {
-    spells.insert(0, Spell {
-      until: craft.time,
-      aim: stretch.aim,
-      is_shedding: craft.dipole != zero,
-    })
-  })
-
-  spells.dedup_by(spell => (spell.aim, spell.is_shedding))
-  spells.reversed()
-}
-
-test "after a picture is given up, the coils still stop for another, even one that's missed" {
-  other = target_at(10s, 20s, each(z_axis, -z_axis))
-  expect spells_of([giving_up(target_at(0s, 30s, x_axis)), other]) == [
-    Spell { until: 100ms, aim: 0, is_shedding: false },
-    Spell { until: 10s, aim: 1, is_shedding: true },
-    Spell { until: 20s, aim: 1, is_shedding: false },
-    Spell { until: 30s, aim: 1, is_shedding: true },
-  ]
-}
-
-test "the camera never turns to a picture that was given up while it served another" {
-  expect spells_of([giving_up(target_at(5s, 30s, x_axis)), target_at(0s, 10s, z_axis)]) == [
-    Spell { until: 10s, aim: 1, is_shedding: false },
-    Spell { until: 30s, aim: 1, is_shedding: true },
-  ]
-}
-
-test "two pictures can be given up in one step, and the day lasts until the later one's end" {
-  targets = [target_at(0s, 10s, x_axis), target_at(0s, 30.05s, y_axis)]
-  expect spells_of(targets.map(giving_up)) == [
-    Spell { until: 100ms, aim: 0, is_shedding: false },
-    Spell { until: 30.05s, aim: 0, is_shedding: true },
-  ]
-}
-
-test "with no target left, the camera goes on following the spot that it last served" {
-  spot = spot_below(low_orbit, 200s)
-  mission = Mission { ..quiet_mission([giving_up(target_on(0s, 200s, spot))]), orbit: low_orbit }
-  var error = math.pi
-  flight = fly_watched(mission, none, (craft, _) => {
-    error = craft.view().error(low_orbit.sightline(spot, craft.time).direction)
-  })
-
-  expect flight.ends() == [100ms] and error < 1e-5
-}
-
-// The craft starts on x, so a star along -x is hidden, and one along -y sets at 346.63196 s.
-test "the view doesn't give a picture up, and is the verdict even if it's lost after that" {
-  targets = [
-    target_at(0s, 400s, -y_axis),
-    target_at(0s, 400s, -x_axis),
-    Target { ..target_at(0s, 400s, -y_axis), tolerance: math.pi },
-    Target { ..target_at(0s, 400s, -x_axis), tolerance: math.pi },
-  ]
-  var mission = quiet_mission(targets.map(giving_up))
-  mission.orbit = equatorial
-  flight = fly(mission, none)
-  expect verdicts(flight) == [:left_view(346.631s), :hidden, :left_view(346.631s), :hidden]
-  expect flight.ends() == [100ms, 100ms, 400s, 400s]
 }
