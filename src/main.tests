@@ -1,4 +1,5 @@
-// These tests run the real main on a simulated machine.
+// The whole command: its input, its report and its exit codes. A case that shows one rule is with
+// that rule's other tests.
 import server/scenarios { CommandResult, run_command, start_command, write_file }
 import ./commands { adrift_report, printed, refusal, run_sphere, with_tool }
 import ./samples { drift_file, small_file }
@@ -20,29 +21,6 @@ const drift_report: Str = embed "../test/drift_report.txt"
 test "a picture that drifts off is printed as missed, and doesn't survive" with scenarios {
   with_tool(() => {
     expect run_command("-", input: drift_file) == CommandResult { stdout: drift_report }
-  })
-}
-
-const flat_file: Str = embed "../test/flat.json"
-const flat_report: Str = embed "../test/flat_report.txt"
-
-test "wheels in one plane are reported when they're typed to two decimals" with scenarios {
-  with_tool(() => {
-    expect run_command("-", input: flat_file) == CommandResult { stdout: flat_report }
-  })
-}
-
-const leaning_file: Str = embed "../test/leaning.json"
-const leaning_report: Str = embed "../test/leaning_report.txt"
-const leaning_more_report: Str = embed "../test/leaning_more_report.txt"
-
-// The root sum of squares of four leans is 0.0172 in the first file, and 0.018 in the second.
-test "a weak axis is reported if it's just under the limit, and not if it's just over"
-    with scenarios {
-  with_tool(() => {
-    expect run_command("-", input: leaning_file) == CommandResult { stdout: leaning_report }
-    expect run_command("-", input: leaning_file.replace("0.0086", "0.009"))
-      == CommandResult { stdout: leaning_more_report }
   })
 }
 
@@ -105,22 +83,6 @@ test "a limit on slew makes the camera late for a target" with scenarios {
       "Later   captured    missed  no",
       "WARNING: the craft can't turn about all three axes without any one of: Y.",
     ])
-  })
-}
-
-test "wheels along one line are reported, and so is a craft with none left" with scenarios {
-  with_tool(() => {
-    parallel = small_file
-      .replace(`"axis": [0, 1, 0]`, `"axis": [-1, 0, 0]`)
-      .replace(`"axis": [0, 0, 1]`, `"axis": [1, 0, 0]`)
-    expect run_command("-", input: parallel).stdout.lines()[1]
-      == "WARNING: the wheels can't turn the craft about all three axes. They make torque only about body axis [1, 0, 0]."
-
-    only_z =
-      small_file.lines().filter(line => not line.contains(`"X"`) and not line.contains(`"Y"`))
-    expect run_command("-", input: only_z.join("\n")).stdout.contains(
-      "Wheel Z failed: 1 of 2 captured\nWARNING: the wheels can't turn the craft about all three axes. They make no torque at all.\n"
-    )
   })
 }
 

@@ -6,7 +6,7 @@ import ./commands { with_tool }
 import ./craft { Craft, steer }
 import ./environment { Field, FieldSample }
 import ./flight { fly, fly_watched }
-import ./geometry { y_axis, z_axis }
+import ./geometry { x_axis, y_axis, z_axis }
 import ./samples {
   AnyAxis, GridPoint, SampleWheel, Shape, quiet_mission, sphere_with_coils, target_at, three_wheels,
   verdicts, wheel_on,
@@ -93,6 +93,18 @@ test "one wheel doesn't push a rod off its target, though it stores nothing" {
   mission.wheels = [wheel_on("Y", y_axis)]
   mission.targets = [target_at(600s, 610s, mission.initial_attitude.rotate(mission.camera))]
   expect fly(mission, none).exposures[0].worst_error < 1e-9
+}
+
+// The two wheels are a tenth of a degree from parallel, so y counts as dead. But they store
+// 0.0004 N·m·s about it, which would pass to the craft if they were slowed.
+test "a craft at rest stays on target when nearly parallel wheels spin against each other" {
+  var mission = quiet_mission([target_at(0s, 300s, z_axis)])
+  mission.wheels = [
+    WheelDesign { ..wheel_on("X", x_axis), initial_momentum: 0.19 },
+    WheelDesign { ..wheel_on("Spare", vec3(1.0, 0.002, 0.0)), initial_momentum: -0.19 },
+    wheel_on("Z", z_axis),
+  ]
+  expect verdicts(fly(mission, none)) == [:captured]
 }
 
 test "a craft that's been left at rest still turns to its next target" {
